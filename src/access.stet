@@ -1,0 +1,27 @@
+// Who is calling, and which rows they may reach. A statement takes each table from one of these
+// functions, so a handler can't reach rows that its caller shouldn't.
+
+import json { Json }
+import sql { Everyone, Row, Writable }
+import server/members
+import server/members_sql
+import server/tables
+
+// ## Callers
+
+// In order of rank, since the library knows a role by its number. The office and the owner are both
+// `http.Staff`.
+pub type Role = sweep | office | owner
+pub Role is Json
+pub Role is Row
+
+pub const accounts = members_sql.Accounts { options: members.Options { names: :emails } }
+
+// ## Tables
+
+pub type People {}
+People is tables.Shared { name = "person" }
+
+pub fn own_person(member_id: Str) -> Writable<People, Everyone> {
+  People.rows().restrict_to("id = {member_id}")
+}

@@ -1,0 +1,32 @@
+// The tables, and the rules that the database checks at each commit.
+
+import server/db
+import server/idempotency_sql
+import server/jobs_sql
+import server/members_sql
+import server/session_sql
+
+pub type Migrations {}
+
+// At startup the server runs any of these that it hasn't run before. To change a table, add a step
+// at the end, and never edit one that has run.
+pub Migrations is db.Schema {
+  steps = [
+    db.app_id("5d86a87a6f6bcf84"),
+    idempotency_sql.create_table,
+    jobs_sql.create_calls_table,
+    members_sql.create_table,
+    session_sql.create_table,
+    db.step(
+      "create_person",
+      """
+        create table person (
+          id text primary key references st_member,
+          name text not null,
+          email text not null,
+          role text not null,
+          is_active boolean not null)
+        """,
+    ),
+  ]
+}

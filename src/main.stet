@@ -1,0 +1,51 @@
+// A chimney sweeping firm's due book. Any number of copies can share the database. NOTES.md has the
+// rules that must always hold, database.stet has the tables, and access.stet says who reaches them.
+
+import cores
+import settings
+import system
+import server/account
+import server/config
+import server/db { Db }
+import server/http
+import server/members_sql
+import server/session
+import server/session_sql
+import ./access { Role }
+import ./database
+import ./people
+import ./sign_in
+
+fn add_routes(edit router: http.Router<Text>) { sign_in.add_routes(edit router) }
+
+// README.md lists the settings.
+pub fn main() {
+  system.private_file_modes()
+  host = settings.host("HOST") else "127.0.0.1"
+  port = settings.port("PORT") else 8080
+  http_config = http.Config { max_body: 65_536, staff_role: Int(Role.office) }
+
+  // Check the settings first, since a migration can't be undone.
+  session.bearer_only()
+  http_config.validate(host)
+  account.reserve_hash_memory()
+
+  // Transactions behave as if they ran one at a time, across all copies of the server. So what a
+  // handler has checked is still true when it commits.
+  var opened = db.open_from_settings(db.all_serializable())
+  opened.migrate<database.Migrations>()
+  with Db = opened { people.add_owner_from_settings() }
+
+  cores.each(config.core_count(port), _ => {
+    with Db = opened, session.Sessions = session_sql.in_db() {
+      http.serve(
+        host,
+        port,
+        http_config,
+        request => members_sql.identify_caller(request, access.accounts),
+        http.json_errors,
+        add_routes,
+      )
+    }
+  })
+}
