@@ -3,8 +3,10 @@
 
 import json { Json }
 import sql { Everyone, Row, Writable }
+import server/http { Staff }
 import server/members
 import server/members_sql
+import server/row_ids
 import server/tables
 
 // ## Callers
@@ -25,3 +27,13 @@ People is tables.Shared { name = "person" }
 pub fn own_person(member_id: Str) -> Writable<People, Everyone> {
   People.rows().restrict_to("id = {member_id}")
 }
+
+pub type Fuels {}
+Fuels is tables.Shared { name = "fuel" }
+
+pub Fuels is row_ids.Table {
+  Key = Int
+  fn column() -> row_ids.Column { Fuels.whole().ids_in("id") }
+}
+
+pub fn fuels(_: Staff<Text>) -> Writable<Fuels, Everyone> { Fuels.rows() }

@@ -28,5 +28,14 @@ pub Migrations is db.Schema {
           is_active boolean not null)
         """,
     ),
+    db.step(
+      "create_fuel",
+      """
+        create table fuel (
+          id bigserial primary key,
+          name text not null unique,
+          interval_months integer not null check (interval_months > 0))
+        """,
+    ),
   ]
 }

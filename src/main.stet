@@ -13,10 +13,14 @@ import server/session
 import server/session_sql
 import ./access { Role }
 import ./database
+import ./fuels
 import ./people
 import ./sign_in
 
-fn add_routes(edit router: http.Router<Text>) { sign_in.add_routes(edit router) }
+fn add_routes(edit router: http.Router<Text>) {
+  sign_in.add_routes(edit router)
+  fuels.add_routes(edit router)
+}
 
 // README.md lists the settings.
 pub fn main() {
