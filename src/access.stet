@@ -37,3 +37,13 @@ pub Fuels is row_ids.Table {
 }
 
 pub fn fuels(_: Staff<Text>) -> Writable<Fuels, Everyone> { Fuels.rows() }
+
+pub type Flues {}
+Flues is tables.Shared { name = "flue" }
+
+pub Flues is row_ids.Table {
+  Key = Int
+  fn column() -> row_ids.Column { Flues.whole().ids_in("id") }
+}
+
+pub fn flues(_: Staff<Text>) -> Writable<Flues, Everyone> { Flues.rows() }

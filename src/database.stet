@@ -37,5 +37,21 @@ pub Migrations is db.Schema {
           interval_months integer not null check (interval_months > 0))
         """,
     ),
+    db.step(
+      "create_flue",
+      """
+        create table flue (
+          id bigserial primary key,
+          customer text not null,
+          email text,
+          address text not null,
+          area text not null,
+          fuel_id bigint not null references fuel,
+          hours numeric(4, 2) not null check (hours > 0),
+          added_on date not null,
+          due_on date not null);
+        create index flue_by_due_date on flue (due_on, id)
+        """,
+    ),
   ]
 }

@@ -12,7 +12,9 @@ import server/members_sql
 import server/session
 import server/session_sql
 import ./access { Role }
+import ./calendar
 import ./database
+import ./flues
 import ./fuels
 import ./people
 import ./sign_in
@@ -20,6 +22,7 @@ import ./sign_in
 fn add_routes(edit router: http.Router<Text>) {
   sign_in.add_routes(edit router)
   fuels.add_routes(edit router)
+  flues.add_routes(edit router)
 }
 
 // README.md lists the settings.
@@ -27,6 +30,7 @@ pub fn main() {
   system.private_file_modes()
   host = settings.host("HOST") else "127.0.0.1"
   port = settings.port("PORT") else 8080
+  firm_zone = calendar.zone_from_settings()
   http_config = http.Config { max_body: 65_536, staff_role: Int(Role.office) }
 
   // Check the settings first, since a migration can't be undone.
@@ -41,7 +45,9 @@ pub fn main() {
   with Db = opened { people.add_owner_from_settings() }
 
   cores.each(config.core_count(port), _ => {
-    with Db = opened, session.Sessions = session_sql.in_db() {
+    with Db = opened,
+        session.Sessions = session_sql.in_db(),
+        settings.Given = settings.give(firm_zone) {
       http.serve(
         host,
         port,
