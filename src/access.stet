@@ -38,6 +38,9 @@ pub Fuels is row_ids.Table {
 
 pub fn fuels(_: Staff<Text>) -> Writable<Fuels, Everyone> { Fuels.rows() }
 
+// Whoever records a visit needs the fuel's interval.
+pub fn readable_fuels() -> sql.Rows<Fuels> { Fuels.rows().read_only() }
+
 pub type Flues {}
 Flues is tables.Shared { name = "flue" }
 
@@ -47,3 +50,8 @@ pub Flues is row_ids.Table {
 }
 
 pub fn flues(_: Staff<Text>) -> Writable<Flues, Everyone> { Flues.rows() }
+
+pub type Visits {}
+Visits is tables.Shared { name = "visit" }
+
+pub fn visits(_: Staff<Text>) -> Writable<Visits, Everyone> { Visits.rows() }

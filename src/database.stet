@@ -1,6 +1,7 @@
 // The tables, and the rules that the database checks at each commit.
 
 import server/db
+import server/db_rules
 import server/idempotency_sql
 import server/jobs_sql
 import server/members_sql
@@ -51,6 +52,36 @@ pub Migrations is db.Schema {
           added_on date not null,
           due_on date not null);
         create index flue_by_due_date on flue (due_on, id)
+        """,
+    ),
+    db.step(
+      "create_visit",
+      """
+        create table visit (
+          flue_id bigint not null references flue on delete cascade,
+          day date not null,
+          recorded_by text not null references person,
+          primary key (flue_id, day));
+        alter table flue add last_visit_on date check (due_on > last_visit_on);
+        create index flue_by_fuel on flue (fuel_id, last_visit_on)
+        """,
+    ),
+    db_rules.always(
+      "last_visit_is_latest",
+      "flue",
+      "last_visit_on is not distinct from (select max(day) from visit where flue_id = flue.id)",
+    ),
+
+    // Postgres clamps to the end of a short month too, so this checks each due date by a second
+    // calendar, whichever route has set it.
+    db_rules.always(
+      "due_date_follows_interval",
+      "flue",
+      """
+        due_on = coalesce(
+          (last_visit_on + make_interval(
+            months => (select interval_months from fuel where fuel.id = flue.fuel_id)))::date,
+          added_on)
         """,
     ),
   ]

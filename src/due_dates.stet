@@ -33,6 +33,17 @@ pub fn after_visit(visit: Date, interval: Interval) -> Date? {
   visit.plus_months(interval)
 }
 
+// A flue that has never been visited is due from the day that it was added to the book.
+pub fn of_flue(added_on: Date, last_visit: Date?, interval: Interval) -> Date {
+  claim match last_visit {
+    some(visit) => after_visit(visit, interval) == some(result)
+    none => result == added_on
+  }
+
+  visit = last_visit else return added_on
+  after_visit(visit, interval) else panic("a visit isn't in the future, so it's far from 9999")
+}
+
 // A later visit never brings a flue's inspection forward, even where a short month clamps one.
 pub proof fn later_visit_is_not_due_sooner(earlier: Date, later: Date, interval: Interval) {
   require earlier <= later

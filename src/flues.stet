@@ -12,8 +12,9 @@ import server/row_ids { Id }
 import server/verbs { Verbs }
 import ./access { Flues }
 import ./calendar
+import ./due_dates { Interval }
 import ./fields { Address, Area, Email, Name, WorkHours }
-import ./fuels { Fuel }
+import ./fuels
 
 pub fn add_routes(edit router: http.Router<Text>) {
   router.read("GET /flues", list_flues)
@@ -31,6 +32,7 @@ pub data Flue is Row {
   fuel_id: Int,
   hours: WorkHours,
   added_on: Date,
+  last_visit_on: Date?,
   due_on: Date,
 }
 
@@ -55,22 +57,34 @@ data NewFlue is Json {
   area: Area = "",
   fuel_id: Int,
   hours: WorkHours,
+  last_visit_on: Date? = none,
 }
 
 fn add_flue(staff: Staff<Text>, edit tx: Tx, new: NewFlue) -> Created<Flue> {
-  fuel = named_fuel(staff, edit tx, new.fuel_id)
+  if new.last_visit_on is some(day) { calendar.refuse_future("last_visit_on", day) }
   today = calendar.today()
-  Created(row.required(tx.execute_one<Flue>("""
+  due_on = due_dates.of_flue(today, new.last_visit_on, chosen_interval(edit tx, new.fuel_id))
+  flue = row.required(tx.execute_one<Flue>("""
     insert into {access.flues(staff)}
-      (customer, email, address, area, fuel_id, hours, added_on, due_on)
+      (customer, email, address, area, fuel_id, hours, added_on, last_visit_on, due_on)
     values
-      ({new.customer}, {new.email}, {new.address}, {new.area}, {fuel.id}, {new.hours}, {today}, {today})
+      ({new.customer}, {new.email}, {new.address}, {new.area}, {new.fuel_id}, {new.hours},
+       {today}, {new.last_visit_on}, {due_on})
     returning *
-    """)))
+    """))
+
+  if new.last_visit_on is some(day) {
+    tx.execute("""
+      insert into {access.visits(staff)} (flue_id, day, recorded_by)
+      values ({flue.id}, {day}, {staff.id})
+      """)
+  }
+
+  Created(flue)
 }
 
-fn named_fuel(staff: Staff<Text>, edit tx: Tx, fuel_id: Int) -> Fuel {
-  error.check_field("fuel_id", tx.find<Fuel>(access.fuels(staff), fuel_id), "isn't a fuel's id")
+fn chosen_interval(edit tx: Tx, fuel_id: Int) -> Interval {
+  error.check_field("fuel_id", fuels.interval_of(edit tx, fuel_id), "isn't a fuel's id")
 }
 
 fn remove_flue(staff: Staff<Text>, edit tx: Tx, id: Int) {

@@ -17,7 +17,7 @@ pub fn add_routes(edit router: http.Router<Text>) {
   router.change("POST /fuels", add_fuel)
 }
 
-pub data Fuel is Json, Row { id: Id<Fuels>, name: Text, interval_months: Interval }
+data Fuel is Json, Row { id: Id<Fuels>, name: Text, interval_months: Interval }
 
 // What the office may set.
 data Terms is Json { name: Name, interval_months: Interval }
@@ -33,4 +33,8 @@ fn add_fuel(staff: Staff<Text>, edit tx: Tx, new: Terms) -> Created<Fuel> {
     on conflict (name) do nothing returning *
     """)
   Created(added else fail error.conflict("another fuel has that name", code: "name_taken"))
+}
+
+pub fn interval_of(edit tx: Tx, fuel_id: Int) -> Interval? {
+  tx.find<Fuel>(access.readable_fuels(), fuel_id)?.interval_months
 }

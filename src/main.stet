@@ -18,11 +18,13 @@ import ./flues
 import ./fuels
 import ./people
 import ./sign_in
+import ./visits
 
 fn add_routes(edit router: http.Router<Text>) {
   sign_in.add_routes(edit router)
   fuels.add_routes(edit router)
   flues.add_routes(edit router)
+  visits.add_routes(edit router)
 }
 
 // README.md lists the settings.

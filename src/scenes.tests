@@ -2,7 +2,9 @@
 // and clock. The clock starts on 2027-03-01, just after 09:00 UTC.
 
 import json { Json }
-import server/db { Schema }
+import sql
+import time { Date }
+import server/db { Db, Schema }
 import server/scenarios { Reply, TestClient, anonymous, as_user }
 import server/test_db
 import ./database
@@ -36,8 +38,27 @@ pub data TestFlue is Json {
   area: Text = "",
   fuel_id: Int,
   hours: Hours = 1,
+  last_visit_on: Date? = none,
 }
 
 pub fn post_flue(office: TestClient, flue: TestFlue) -> Reply {
   office.post("/flues", json.encode(flue))
+}
+
+pub fn add_flue(office: TestClient, flue: TestFlue) -> Int { post_flue(office, flue).int_at("id") }
+
+pub fn date(text: Str) -> Date { Date.parse(text) else panic("not a date") }
+
+pub fn visit(client: TestClient, flue_id: Int, day: Str) -> Reply {
+  client.post("/flues/{flue_id}/visits", json.object().put("day", day).finish())
+}
+
+// Sends a statement straight to the database, as a route with a bug might. Returns why it was
+// refused, which is empty if it wasn't.
+pub fn refusal_of(statement: sql.Statement) -> Text {
+  with db.Pool = db.new_pool(), Db = test_db.of_scene() {
+    _ = db.execute(statement) catch e { return e.operator_message() }
+  }
+
+  ""
 }
