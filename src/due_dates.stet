@@ -33,6 +33,13 @@ pub fn after_visit(visit: Date, interval: Interval) -> Date? {
   visit.plus_months(interval)
 }
 
+// For a visit that's in the book, which refuses one in the future.
+pub fn after_past_visit(visit: Date, interval: Interval) -> Date {
+  claim after_visit(visit, interval) == some(result)
+
+  after_visit(visit, interval) else panic("today is over a century before the year 10000")
+}
+
 // A flue that has never been visited is due from the day that it was added to the book.
 pub fn of_flue(added_on: Date, last_visit: Date?, interval: Interval) -> Date {
   claim match last_visit {
@@ -40,8 +47,7 @@ pub fn of_flue(added_on: Date, last_visit: Date?, interval: Interval) -> Date {
     none => result == added_on
   }
 
-  visit = last_visit else return added_on
-  after_visit(visit, interval) else panic("a visit isn't in the future, so it's far from 9999")
+  after_past_visit(last_visit else return added_on, interval)
 }
 
 // A later visit never brings a flue's inspection forward, even where a short month clamps one.

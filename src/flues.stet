@@ -20,6 +20,7 @@ pub fn add_routes(edit router: http.Router<Text>) {
   router.read("GET /flues", list_flues)
   router.read("GET /flues/:id", show_flue)
   router.change("POST /flues", add_flue)
+  router.change("PATCH /flues/:id", change_flue)
   router.change("DELETE /flues/:id", remove_flue)
 }
 
@@ -81,6 +82,30 @@ fn add_flue(staff: Staff<Text>, edit tx: Tx, new: NewFlue) -> Created<Flue> {
   }
 
   Created(flue)
+}
+
+// What the office may change. The dates follow from the visits and the fuel.
+data Details is Json, Row {
+  customer: Name,
+  email: Email?,
+  address: Address,
+  area: Area,
+  fuel_id: Int,
+  hours: WorkHours,
+}
+
+fn change_flue(staff: Staff<Text>, edit tx: Tx, id: Int, patch: http.Patch<Details>) -> Flue {
+  rows = access.flues(staff)
+  flue = error.found(tx.find<Flue>(rows, id))
+  new = patch.applied_to(row.required(tx.one<Details>("select * from {rows} where id = {id}")))
+  interval = chosen_interval(edit tx, new.fuel_id)
+  due_on = due_dates.of_flue(flue.added_on, flue.last_visit_on, interval)
+  row.required(tx.execute_one<Flue>("""
+    update {rows}
+    set customer = {new.customer}, email = {new.email}, address = {new.address}, area = {new.area},
+      fuel_id = {new.fuel_id}, hours = {new.hours}, due_on = {due_on}
+    where id = {id} returning *
+    """))
 }
 
 fn chosen_interval(edit tx: Tx, fuel_id: Int) -> Interval {

@@ -1,5 +1,6 @@
+import json
 import server/scenarios { kill, start }
-import ./scenes { TestFlue, owner, post_flue, with_server }
+import ./scenes { TestFlue, date, owner, post_flue, with_server }
 
 with scenarios
 
@@ -55,5 +56,22 @@ test "a retry doesn't add a flue twice, even if a reply is lost" {
     _ = simulate(only: [:lost_reply], () => post_flue(office, flue))
     expect post_flue(office, flue).status() == 201
     expect office.get("/flues").int_at("items.size") == 1
+  })
+}
+
+test "a change of fuel moves the due date, which can't be set by hand" {
+  with_server(() => {
+    office = owner()
+    (wood, gas) = (scenes.add_fuel(office, 6), scenes.add_fuel(office, 12))
+    _ = post_flue(office, TestFlue { fuel_id: wood, last_visit_on: date("2026-08-31") })
+    changed = office.patch("/flues/1", json.object().put("fuel_id", gas).put("area", "N1").finish())
+    expect changed.text_at("due_on") == "2027-08-31" and changed.text_at("area") == "N1"
+    expect changed.text_at("customer") == "Mrs Banks"
+
+    for bad in [`{"due_on":"2030-01-01"}`, `{"fuel_id":99}`, `{"hours":0}`, `{"email":"ann"}`] {
+      expect office.patch("/flues/1", bad).status() == 400
+    }
+
+    expect office.get("/flues/1").body == changed.body
   })
 }
