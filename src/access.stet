@@ -1,6 +1,7 @@
 // Who is calling, and which rows they may reach. A statement takes each table from one of these
 // functions, so a handler can't reach rows that its caller shouldn't.
 
+import error
 import json { Json }
 import sql { Everyone, Row, Writable }
 import server/http { Staff }
@@ -19,10 +20,25 @@ pub Role is Row
 
 pub const accounts = members_sql.Accounts { options: members.Options { names: :emails } }
 
+// The library would let the office add a peer, whom they then couldn't shut out.
+pub fn permission_to_add(staff: Staff<Text>, role: Role) -> members.Permission {
+  if Int(role) >= staff.role {
+    fail error.forbidden("you can only add people below your own role", code: "outranked")
+  }
+
+  members.as_staff(staff)
+}
+
 // ## Tables
 
 pub type People {}
 People is tables.Shared { name = "person" }
+
+pub People is row_ids.Table {
+  fn column() -> row_ids.Column { People.whole().ids_in("id") }
+}
+
+pub fn people(_: Staff<Text>) -> Writable<People, Everyone> { People.rows() }
 
 pub fn own_person(member_id: Str) -> Writable<People, Everyone> {
   People.rows().restrict_to("id = {member_id}")

@@ -84,5 +84,6 @@ pub Migrations is db.Schema {
           added_on)
         """,
     ),
+    members_sql.create_reset_table,
   ]
 }

@@ -3,11 +3,13 @@
 
 import cores
 import settings
+import smtp
 import system
 import server/account
 import server/config
 import server/db { Db }
 import server/http
+import server/mail
 import server/members_sql
 import server/session
 import server/session_sql
@@ -16,15 +18,18 @@ import ./calendar
 import ./database
 import ./flues
 import ./fuels
+import ./outgoing_mail
 import ./people
 import ./sign_in
 import ./visits
 
-fn add_routes(edit router: http.Router<Text>) {
+fn add_routes(edit router: http.Router<Text>, sender: smtp.Address) {
   sign_in.add_routes(edit router)
+  people.add_routes(edit router)
   fuels.add_routes(edit router)
   flues.add_routes(edit router)
   visits.add_routes(edit router)
+  router.background(() => sign_in.mail_codes(sender))
 }
 
 // README.md lists the settings.
@@ -33,9 +38,11 @@ pub fn main() {
   host = settings.host("HOST") else "127.0.0.1"
   port = settings.port("PORT") else 8080
   firm_zone = calendar.zone_from_settings()
+  sender = outgoing_mail.sender_from_settings()
   http_config = http.Config { max_body: 65_536, staff_role: Int(Role.office) }
 
   // Check the settings first, since a migration can't be undone.
+  _ = outgoing_mail.relay_from_settings()  // Each core makes its own below.
   session.bearer_only()
   http_config.validate(host)
   account.reserve_hash_memory()
@@ -49,14 +56,15 @@ pub fn main() {
   cores.each(config.core_count(port), _ => {
     with Db = opened,
         session.Sessions = session_sql.in_db(),
-        settings.Given = settings.give(firm_zone) {
+        settings.Given = settings.give(firm_zone),
+        mail.Transport = outgoing_mail.relay_from_settings() {
       http.serve(
         host,
         port,
         http_config,
         request => members_sql.identify_caller(request, access.accounts),
         http.json_errors,
-        add_routes,
+        router => add_routes(edit router, sender),
       )
     }
   })

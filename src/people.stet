@@ -2,23 +2,62 @@
 
 import json { Json }
 import sql { Row }
+import server/db { Page, Tx }
+import server/http { Created, Staff }
 import server/members
-import ./access { Role, accounts }
+import server/owned
+import server/password_reset
+import server/row
+import server/row_ids { Id }
+import server/verbs { Verbs }
+import ./access { People, Role, accounts }
+import ./fields { Email, Name }
+
+pub fn add_routes(edit router: http.Router<Text>) {
+  router.read("GET /people", list_people)
+  router.change("POST /people", add_person)
+}
 
 // The library keeps the account. This row, which has the same id, is what the book's statements
 // read, so a change to one has to change the other in the same transaction.
-pub data Person is Json, Row { id: Text, name: Text, email: Text, role: Role, is_active: Bool }
+pub data Person is Json, Row {
+  id: Id<People>,
+  name: Text,
+  email: Text,
+  role: Role,
+  is_active: Bool,
+}
 
 // Each address is added only once, so a restart doesn't reset the owner's password.
 pub fn add_owner_from_settings() {
   rank = Int(Role.owner)
   members.add_admin_from_env_with("OWNER_EMAIL", "OWNER_PASSWORD", accounts, rank, (tx, member) => {
     tx.insert(access.own_person(member.id), Person {
-      id: member.id,
+      id: Id<People>(member.id),
       name: "Owner",
       email: member.name,
       role: :owner,
       is_active: true,
     })
   })
+}
+
+fn list_people(staff: Staff<Text>, paging: owned.Wanted<100>) -> Page<Person> {
+  db.page<Person>(access.people(staff), "name, id", paging.page())
+}
+
+data NewPerson is Json { name: Name, email: Email, role: Role }
+
+// They're mailed a code with which to choose a password, so the office never knows it. Until then,
+// adding them again sends a new code.
+fn add_person(staff: Staff<Text>, edit tx: Tx, new: NewPerson) -> Created<Person> {
+  permission = access.permission_to_add(staff, new.role)
+  member = password_reset.invite(edit tx, new.email, permission, accounts)
+  members.set_role(edit tx, member.id, Int(new.role), permission, accounts)
+  Created(row.required(tx.execute_one<Person>("""
+    insert into {access.people(staff)} (id, name, email, role, is_active)
+    values ({member.id}, {new.name}, {member.name}, {new.role}, true)
+    on conflict (id) do update set name = excluded.name, role = excluded.role
+    returning *
+    """)))
 }

@@ -7,6 +7,7 @@ import time { Date }
 import server/db { Db, Schema }
 import server/scenarios { Reply, TestClient, anonymous, as_user }
 import server/test_db
+import ./access { Role }
 import ./database
 import ./fields { Hours }
 import ./main
@@ -15,7 +16,12 @@ pub const owner_email: Str = "owner@example.com"
 pub const password: Str = "soot and cinders"
 
 pub fn with_server(scene: fn()) {
-  settings: [Str] = ["OWNER_EMAIL={owner_email}", "OWNER_PASSWORD={password}"]
+  settings: [Str] = [
+    "OWNER_EMAIL={owner_email}",
+    "OWNER_PASSWORD={password}",
+    "SMTP={scenarios.mail_relay_address("smtp")}",
+    "MAIL_FROM=office@example.com",
+  ]
   test_db.run(main.main, database.Migrations.steps, settings: settings, scene)
 }
 
@@ -24,6 +30,34 @@ pub fn try_login(email: Str, typed: Str = password) -> Reply {
 }
 
 pub fn owner() -> TestClient { as_user("owner").with_login(try_login(owner_email)) }
+
+pub fn invite(staff: TestClient, name: Str, role: Role = :sweep) -> Reply {
+  body = json.object().put("name", name).put("email", "{name}@example.com").put("role", role.name)
+  staff.post("/people", body.finish())
+}
+
+// Takes the step, and returns the code in the mail that it causes.
+pub fn code_mailed_to(email: Str, step: fn()) -> Text {
+  since = scenarios.checkpoint()
+  step()
+  expect scenarios.becomes_true(20s, () => not since.outgoing_calls("MAIL {email}").is_empty())
+  mail = scenarios.last_as_reply(since.outgoing_calls("MAIL {email}"))
+  copy (mail.body.words().last() else panic("the mail is empty"))
+}
+
+pub fn set_password(code: Str, new: Str = password) -> Reply {
+  anonymous().post("/password", json.object().put("code", code).put("password", new).finish())
+}
+
+pub data Colleague { id: Text, client: TestClient }
+
+pub fn join(name: Str, role: Role = :sweep) -> Colleague {
+  email = "{name}@example.com"
+  code = code_mailed_to(email, () => { expect invite(owner(), name, role).status() == 201 })
+  expect set_password(code).status() == 204
+  login = try_login(email)
+  Colleague { id: login.text_at("id"), client: as_user(name).with_login(login) }
+}
 
 pub fn add_fuel(office: TestClient, months: Int) -> Int {
   body = json.object().put("name", "{months}-month fuel").put("interval_months", months)

@@ -1,9 +1,11 @@
 // Sessions and passwords.
 
 import json { Json }
+import smtp
 import server/account { Password }
 import server/http { Anyone, NoLimit, Request, Response }
 import server/members
+import server/password_reset
 import server/row
 import server/verbs { Verbs }
 import ./access { accounts }
@@ -11,7 +13,10 @@ import ./people { Person }
 
 // The public routes have no limit here, because the library has its own for each.
 pub fn add_routes(edit router: http.Router<Text>) {
-  router.with(members.slow, group => group.write("POST /login", log_in))
+  router.with(members.slow, group => {
+    group.write("POST /login", log_in)
+    group.write("POST /password", set_password)
+  })
 }
 
 data Credentials is Json { email: Text, password: Password }
@@ -22,4 +27,25 @@ fn log_in(_: Anyone<NoLimit>, request: Request, given: Credentials) -> Response 
     person = row.required(tx.find<Person>(access.own_person(member.id), member.id))
     http.json(200, json.encode(person))
   })
+}
+
+data NewPassword is Json { code: Text, password: Password }
+
+fn set_password(_: Anyone<NoLimit>, request: Request, new: NewPassword) -> Response {
+  password_reset.finish(request, new.code, new.password, accounts, (_, _) => http.empty(204))
+}
+
+// Runs until the server stops.
+pub fn mail_codes(sender: smtp.Address) {
+  password_reset.mail_codes(
+    sender.as_str(),
+    accounts,
+    code => "To choose a new password for the due book, use this code within an hour:\n\n{code}\n",
+    invitation_text: code => some(invitation(code)),
+    invitation_subject: "Choose your password",
+  )
+}
+
+fn invitation(code: Str) -> Text {
+  "You've been added to the due book. To choose a password, use this code within a week:\n\n{code}\n"
 }

@@ -1,0 +1,46 @@
+import server/scenarios
+import ./scenes { invite, join, owner, try_login, with_server }
+
+with scenarios
+
+test "an invited sweep chooses a password with the mailed code, which works once" {
+  with_server(() => {
+    code = scenes.code_mailed_to("bert@example.com", () => {
+      expect invite(owner(), "bert").status() == 201
+    })
+
+    expect try_login("bert@example.com").status() == 401
+    expect scenes.set_password("0".repeat(code.size)).status() == 403
+    expect scenes.set_password(code, "short").status() == 400
+    expect scenes.set_password(code).status() == 204
+    expect try_login("bert@example.com").text_at("role") == "sweep"
+
+    expect scenes.set_password(code, "a thief's password").status() == 403
+    expect try_login("bert@example.com", "a thief's password").status() == 401
+  })
+}
+
+test "someone can be invited again until they've joined" {
+  with_server(() => {
+    office = owner()
+    first = scenes.code_mailed_to("bert@example.com", () => { _ = invite(office, "bert") })
+    _ = join("bert")
+    expect scenes.set_password(first).status() == 403
+    expect invite(office, "bert").status() == 409
+    expect office.get("/people").int_at("items.size") == 2
+  })
+}
+
+test "people can only add those below their own role" {
+  with_server(() => {
+    (clerk, sweep) = (join("clara", :office).client, join("bert").client)
+    expect invite(clerk, "sam").status() == 201
+    expect invite(clerk, "olga", :office).status() == 403
+    expect invite(owner(), "otto", :owner).status() == 403
+    expect invite(sweep, "sue").status() == 403
+
+    // Nor can a second invitation lower the role that the owner gave.
+    expect invite(owner(), "olga", :office).status() == 201
+    expect invite(clerk, "olga").status() == 403
+  })
+}
