@@ -1,5 +1,6 @@
 // The firm's sweeps and office staff.
 
+import error
 import json { Json }
 import sql { Row }
 import server/db { Page, Tx }
@@ -16,6 +17,7 @@ import ./fields { Email, Name }
 pub fn add_routes(edit router: http.Router<Text>) {
   router.read("GET /people", list_people)
   router.change("POST /people", add_person)
+  router.change("PATCH /people/:id", set_active)
 }
 
 // The library keeps the account. This row, which has the same id, is what the book's statements
@@ -60,4 +62,24 @@ fn add_person(staff: Staff<Text>, edit tx: Tx, new: NewPerson) -> Created<Person
     on conflict (id) do update set name = excluded.name, role = excluded.role
     returning *
     """)))
+}
+
+data Activity is Json { is_active: Bool }
+
+// For the end of a season, and the start of the next. The library refuses unless the caller
+// outranks them.
+fn set_active(staff: Staff<Text>, edit tx: Tx, id: Str, wanted: Activity) -> Person {
+  person = error.found(
+    tx.execute_one<Person>(
+      "update {access.people(staff)} set is_active = {wanted.is_active} where id = {id} returning *"
+    )
+  )
+
+  if wanted.is_active {
+    members.enable(edit tx, id, members.as_staff(staff), accounts)
+  } else {
+    members.disable(edit tx, id, members.as_staff(staff), accounts)
+  }
+
+  person
 }

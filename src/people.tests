@@ -44,3 +44,19 @@ test "people can only add those below their own role" {
     expect invite(clerk, "olga").status() == 403
   })
 }
+
+test "people can only shut out those below their own role" {
+  with_server(() => {
+    (clerk, sweep) = (join("clara", :office), join("bert"))
+    owner_id = try_login(scenes.owner_email).text_at("id")
+    for id in [owner_id, clerk.id] {
+      expect scenes.set_active(clerk.client, id, false).status() == 403
+    }
+
+    expect not clerk.client.get("/people").contains(`"is_active":false`)
+    expect scenes.set_active(clerk.client, "nobody", false).status() == 404
+    expect scenes.set_active(clerk.client, sweep.id, false).json_at("is_active") == "false"
+    expect scenes.set_active(owner(), clerk.id, false).status() == 200
+    expect clerk.client.get("/people").status() == 401
+  })
+}

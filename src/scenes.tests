@@ -59,6 +59,10 @@ pub fn join(name: Str, role: Role = :sweep) -> Colleague {
   Colleague { id: login.text_at("id"), client: as_user(name).with_login(login) }
 }
 
+pub fn set_active(staff: TestClient, id: Str, is_active: Bool) -> Reply {
+  staff.patch("/people/{id}", json.object().put("is_active", is_active).finish())
+}
+
 pub fn add_fuel(office: TestClient, months: Int) -> Int {
   body = json.object().put("name", "{months}-month fuel").put("interval_months", months)
   office.post("/fuels", body.finish()).int_at("id")

@@ -3,7 +3,7 @@
 import json { Json }
 import smtp
 import server/account { Password }
-import server/http { Anyone, NoLimit, Request, Response }
+import server/http { Anyone, NoLimit, Request, Response, SignedIn }
 import server/members
 import server/password_reset
 import server/row
@@ -13,6 +13,8 @@ import ./people { Person }
 
 // The public routes have no limit here, because the library has its own for each.
 pub fn add_routes(edit router: http.Router<Text>) {
+  router.write("POST /logout", log_out)
+  router.write("POST /forgot-password", request_code)
   router.with(members.slow, group => {
     group.write("POST /login", log_in)
     group.write("POST /password", set_password)
@@ -27,6 +29,18 @@ fn log_in(_: Anyone<NoLimit>, request: Request, given: Credentials) -> Response 
     person = row.required(tx.find<Person>(access.own_person(member.id), member.id))
     http.json(200, json.encode(person))
   })
+}
+
+fn log_out(caller: SignedIn<Text>, request: Request) -> Response {
+  members.log_out(request, caller, accounts)
+}
+
+data Forgotten is Json { email: Text }
+
+// The reply is the same for any address, so that it doesn't tell who works here.
+fn request_code(_: Anyone<NoLimit>, request: Request, forgotten: Forgotten) -> Response {
+  password_reset.request_code(request, forgotten.email, accounts)
+  http.empty(202)
 }
 
 data NewPassword is Json { code: Text, password: Password }
