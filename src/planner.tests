@@ -1,0 +1,47 @@
+fn flue(id: Int, hours: WorkHours, day: Int = 1, area: Str = "") -> DueFlue {
+  DueFlue { id, due_on: Date.of(2027, 3, day) else panic("not a day in March"), area, hours }
+}
+
+// The ids on each route, and then those on the overflow list.
+fn planned(due: [DueFlue], worked: [Hours], cap: WorkHours = 8) -> Text {
+  var lists = List.filled(worked.size + 1, List<Int>())
+  for each in plan(due, worked, cap) { lists[each.route else worked.size].push(each.flue.id) }
+  "{lists}"
+}
+
+test "a route can be filled exactly to the cap, and no further" {
+  expect planned([flue(1, 4), flue(2, 4), flue(3, 0.01)], [0]) == "[[1, 2], [3]]"
+}
+
+test "the most overdue go first, and a shorter visit can fill the gap that's left" {
+  due = [flue(1, 5, day: 9), flue(2, 5, day: 2), flue(3, 3, day: 20)]
+  expect planned(due, [0]) == "[[2, 3], [1]]"
+}
+
+test "sweeps share the work, counting what they've done already" {
+  due = [flue(1, 2), flue(2, 2), flue(3, 2)]
+  expect planned(due, [0, 0]) == "[[1, 3], [2], []]"
+  expect planned(due, [7, 3]) == "[[], [1, 2], [3]]"
+}
+
+test "an area stays with one sweep while they have room" {
+  due = [
+    flue(1, 3, area: "Elm"),
+    flue(2, 3, area: "elm"),
+    flue(3, 3, area: "Elm"),
+    flue(4, 1, area: "Oak"),
+  ]
+  expect planned(due, [0, 0, 0]) == "[[1, 2], [3], [4], []]"
+}
+
+test "with no sweeps, or a visit that's longer than the cap, a flue is left over" {
+  expect planned([flue(1, 1)], []) == "[[1]]"
+  expect planned([flue(1, 8.01), flue(2, 1)], [0]) == "[[2], [1]]"
+  expect planned([], [0]) == "[[], []]"
+}
+
+// The claims only cover calls that return.
+test "any day can be planned" (due: List<DueFlue>, worked: List<WorkHours>, cap: WorkHours) {
+  within_cap: List<Hours> = worked.map(hours => Hours(min(hours, cap)))
+  expect plan(due, within_cap, cap).size == due.size
+}
