@@ -71,3 +71,13 @@ pub type Visits {}
 Visits is tables.Shared { name = "visit" }
 
 pub fn visits(_: Staff<Text>) -> Writable<Visits, Everyone> { Visits.rows() }
+
+pub type Routes {}
+Routes is tables.Shared { name = "route" }
+
+pub fn routes(_: Staff<Text>) -> Writable<Routes, Everyone> { Routes.rows() }
+
+pub type Stops {}
+Stops is tables.Shared { name = "stop" }
+
+pub fn stops(_: Staff<Text>) -> Writable<Stops, Everyone> { Stops.rows() }

@@ -85,5 +85,34 @@ pub Migrations is db.Schema {
         """,
     ),
     members_sql.create_reset_table,
+
+    // A stop keeps the hours that it was planned with, so a change to its flue can't overfill it.
+    db.step(
+      "create_route",
+      """
+        create table route (
+          day date not null,
+          sweep_id text not null references person,
+          cap_hours numeric(4, 2) not null,
+          primary key (day, sweep_id));
+        create table stop (
+          day date not null,
+          flue_id bigint not null references flue on delete cascade,
+          sweep_id text not null,
+          hours numeric(4, 2) not null check (hours > 0),
+          constraint on_one_route primary key (flue_id, day),
+          foreign key (day, sweep_id) references route);
+        create index stop_by_route on stop (day, sweep_id)
+        """,
+    ),
+    db_rules.always(
+      "route_is_under_cap",
+      "route",
+      """
+        cap_hours >= (
+          select coalesce(sum(hours), 0) from stop
+          where stop.day = route.day and stop.sweep_id = route.sweep_id)
+        """,
+    ),
   ]
 }

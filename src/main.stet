@@ -20,6 +20,7 @@ import ./flues
 import ./fuels
 import ./outgoing_mail
 import ./people
+import ./planning
 import ./sign_in
 import ./visits
 
@@ -29,6 +30,7 @@ fn add_routes(edit router: http.Router<Text>, sender: smtp.Address) {
   fuels.add_routes(edit router)
   flues.add_routes(edit router)
   visits.add_routes(edit router)
+  planning.add_routes(edit router)
   router.background(() => sign_in.mail_codes(sender))
 }
 

@@ -1,10 +1,11 @@
 // Shares the flues that are due among the day's routes.
 
+import sql { Row }
 import time { Date }
 import unicode
 import ./fields { Hours, WorkHours }
 
-pub data DueFlue { id: Int, due_on: Date, area: Text, hours: WorkHours }
+pub data DueFlue is Row { id: Int, due_on: Date, area: Text, hours: WorkHours }
 
 // `route` is a position in the list of routes, or none for the overflow list.
 pub data Placement { flue: DueFlue, route: Size? }

@@ -91,6 +91,22 @@ pub fn visit(client: TestClient, flue_id: Int, day: Str) -> Reply {
   client.post("/flues/{flue_id}/visits", json.object().put("day", day).finish())
 }
 
+// Adds a sweep who hasn't chosen a password, and returns their id.
+pub fn add_sweep(office: TestClient, name: Str) -> Text { invite(office, name).text_at("id") }
+
+// Adds a fuel with a 12-month interval, whose id it returns, and flues that are due today.
+pub fn add_due_flues(office: TestClient, visit_hours: [Hours]) -> Int {
+  fuel_id = add_fuel(office, 12)
+  for hours in visit_hours { _ = add_flue(office, TestFlue { fuel_id, hours }) }
+  fuel_id
+}
+
+data TestPlan is Json { cap_hours: Hours, sweeps_off: List<Text> }
+
+pub fn plan(office: TestClient, cap_hours: Hours, off: [Text] = []) -> Reply {
+  office.post("/routes", json.encode(TestPlan { cap_hours, sweeps_off: off }))
+}
+
 // Sends a statement straight to the database, as a route with a bug might. Returns why it was
 // refused, which is empty if it wasn't.
 pub fn refusal_of(statement: sql.Statement) -> Text {

@@ -1,0 +1,99 @@
+// Plans today's routes, and saves them. Only today can be planned, so a flue can't be waiting on
+// two days' routes at once.
+
+import error
+import json { Json }
+import sql { Row }
+import time { Date }
+import server/db { Tx }
+import server/http { Staff }
+import server/verbs { Verbs }
+import ./access
+import ./calendar
+import ./fields { Hours, WorkHours }
+import ./limits
+import ./people { Person }
+import ./planner { DueFlue }
+
+pub fn add_routes(edit router: http.Router<Text>) {
+  router.with(limits.whole_book, group => group.change("POST /routes", plan_today))
+}
+
+// Every active sweep gets a route, unless their id is in `sweeps_off`.
+data Wanted is Json { cap_hours: WorkHours, sweeps_off: List<Text> = [] }
+
+// How many of the flues that are due went each way.
+data Planned is Json { day: Date, routed: Int, overflow: Int }
+
+data Stop is Row { day: Date, flue_id: Int, sweep_id: Text, hours: WorkHours }
+
+fn plan_today(staff: Staff<Text>, edit tx: Tx, wanted: Wanted) -> Planned {
+  (day, cap) = (calendar.today(), wanted.cap_hours)
+  sweep_ids = working_sweeps(staff, edit tx, wanted.sweeps_off)
+  clear_unvisited(staff, edit tx, day)
+  worked = hours_worked(staff, edit tx, day)
+  if worked.any((_, hours) => hours > cap) {
+    fail error.conflict("a sweep has already worked more than that today", code: "cap_too_low")
+  }
+
+  open_routes(staff, edit tx, day, sweep_ids, cap)
+
+  // None of these still has a stop, since a flue that was visited today isn't due.
+  due = tx.all<DueFlue>("select * from {access.flues(staff)} where due_on <= {day} order by id")
+  placements = planner.plan(due, sweep_ids.map(id => worked.get(id) else 0), cap)
+  stops = placements.filter_map(each => {
+    sweep_id = sweep_ids[try each.route]
+    some(Stop { day, flue_id: each.flue.id, sweep_id, hours: each.flue.hours })
+  })
+
+  _ = tx.insert_all(access.stops(staff), stops)
+  Planned { day, routed: stops.size, overflow: due.size - stops.size }
+}
+
+// If the day was planned before, the visits that have been made stay on their routes, so that
+// planning again can't give a sweep a second day's work.
+fn clear_unvisited(staff: Staff<Text>, edit tx: Tx, day: Date) {
+  stops = access.stops(staff)
+  tx.execute("""
+    delete from {stops} where day = {day} and not exists (
+      select from {access.visits(staff)} where visit.flue_id = stop.flue_id and visit.day = stop.day)
+    """)
+  tx.execute("""
+    delete from {access.routes(staff)} where day = {day} and not exists (
+      select from {stops} where stop.day = route.day and stop.sweep_id = route.sweep_id)
+    """)
+}
+
+fn working_sweeps(staff: Staff<Text>, edit tx: Tx, sweeps_off: [Text]) -> List<Text> {
+  sweeps =
+    tx.all<Person>("select * from {access.people(staff)} where role = 'sweep' order by name, id")
+  if not sweeps_off.all(id => sweeps.any(sweep => sweep.id.value == id)) {
+    fail error.with_field(error.bad_request("has an id that isn't a sweep's"), "sweeps_off")
+  }
+
+  sweeps
+    .filter(sweep => sweep.is_active and not sweeps_off.has(sweep.id.value))
+    .map(sweep => copy sweep.id.value)
+}
+
+// By the sweep's id. The only stops that are left by now are those that have been visited.
+fn hours_worked(staff: Staff<Text>, edit tx: Tx, day: Date) -> Map<Text, Hours> {
+  var worked = Map<Text, Hours>()
+  for stop in tx.all<Stop>("select * from {access.stops(staff)} where day = {day}") {
+    worked.get_or_insert(stop.sweep_id, 0) += stop.hours
+  }
+
+  worked
+}
+
+// The cap goes on the routes that are left from an earlier plan too.
+fn open_routes(staff: Staff<Text>, edit tx: Tx, day: Date, sweep_ids: [Text], cap: WorkHours) {
+  routes = access.routes(staff)
+  tx.execute("update {routes} set cap_hours = {cap} where day = {day}")
+  for sweep_id in sweep_ids {
+    tx.execute("""
+      insert into {routes} (day, sweep_id, cap_hours) values ({day}, {sweep_id}, {cap})
+      on conflict (day, sweep_id) do nothing
+      """)
+  }
+}

@@ -1,0 +1,84 @@
+import tasks
+import server/scenarios
+import server/test_db
+import ./scenes { TestFlue, add_due_flues, add_sweep, date, owner, plan, visit, with_server }
+
+with scenarios
+
+// Each saved stop, as the sweep's name and the flue's id.
+fn saved_stops() -> List<Text> {
+  test_db.rows("select name || ' ' || flue_id from stop join person on id = sweep_id order by 1")
+    .map(cells => cells[0] else panic("neither part is null"))
+}
+
+test "the flues that are due are shared among the sweeps who are working" {
+  with_server(() => {
+    office = owner()
+    ids = ["ann", "bert", "cy", "di"].map(name => add_sweep(office, name))
+    _ = scenes.invite(office, "clara", :office)
+    _ = scenes.set_active(office, ids[3], false)
+    fuel_id = add_due_flues(office, [5, 5, 5, 3])
+    _ = scenes.add_flue(office, TestFlue { fuel_id, last_visit_on: date("2026-03-02") })
+
+    expect plan(office, 8, off: [ids[1]]).body == `{"day":"2027-03-01","routed":3,"overflow":1}`
+    expect saved_stops() == ["ann 1", "ann 4", "cy 2"]
+
+    expect plan(office, 8, off: ["nobody"]).text_at("field") == "sweeps_off"
+    expect plan(office, 0).status() == 400 and plan(office, 25).status() == 400
+    expect saved_stops() == ["ann 1", "ann 4", "cy 2"]
+  })
+}
+
+test "planning again counts the visits that have been made" {
+  with_server(() => {
+    office = owner()
+    ann = add_sweep(office, "ann")
+    _ = add_due_flues(office, [4, 4, 4])
+    _ = plan(office, 8)
+    _ = visit(office, 2, "2027-03-01")
+
+    expect plan(office, 8).int_at("overflow") == 1 and saved_stops() == ["ann 1", "ann 2"]
+    expect plan(office, 3.99).text_at("code") == "cap_too_low"
+    expect plan(office, 12).int_at("overflow") == 0
+
+    _ = add_sweep(office, "bert")
+    expect plan(office, 4, off: [ann]).int_at("overflow") == 1
+    expect saved_stops() == ["ann 2", "bert 1"]
+  })
+}
+
+test "two plans and a visit at once leave one plan, under its cap" {
+  with_server(() => {
+    office = owner()
+    _ = add_sweep(office, "ann")
+    _ = add_due_flues(office, [2, 2, 2, 2, 2])
+    statuses = simulate(
+      only: [],
+      () => tasks.all(
+        () => plan(office, 4).status(),
+        () => plan(office, 6).status(),
+        () => visit(office, 1, "2027-03-01").status(),
+      ),
+    )
+    expect statuses == (200, 200, 200)
+    caps = test_db.rows("select cap_hours::int from route")
+    expect caps == [[some("{saved_stops().size * 2}")]]
+  })
+}
+
+test "the database refuses a route over its cap, and a flue on two routes" {
+  with_server(() => {
+    office = owner()
+    for name in ["ann", "bert"] { _ = add_sweep(office, name) }
+    _ = add_due_flues(office, [4])
+    _ = plan(office, 8)
+    expect scenes.refusal_of("update stop set hours = 8") == ""
+    expect scenes.refusal_of("update stop set hours = 8.01").contains("route_is_under_cap")
+    expect scenes.refusal_of("update route set cap_hours = 7").contains("route_is_under_cap")
+    expect scenes.refusal_of("""
+      insert into stop (day, flue_id, sweep_id, hours)
+      select day, 1, sweep_id, 1 from route where sweep_id not in (select sweep_id from stop)
+      """)
+      .contains("on_one_route")
+  })
+}
