@@ -16,6 +16,7 @@ import server/session_sql
 import ./access { Role }
 import ./calendar
 import ./database
+import ./day_sheet
 import ./flues
 import ./fuels
 import ./outgoing_mail
@@ -31,6 +32,7 @@ fn add_routes(edit router: http.Router<Text>, sender: smtp.Address) {
   flues.add_routes(edit router)
   visits.add_routes(edit router)
   planning.add_routes(edit router)
+  day_sheet.add_routes(edit router)
   router.background(() => sign_in.mail_codes(sender))
 }
 
