@@ -12,7 +12,7 @@ import ./fields { Hours }
 import ./limits
 
 pub fn add_routes(edit router: http.Router<Text>) {
-  router.with(limits.whole_book, group => group.query("GET /routes", show_day))
+  router.with(limits.whole_book, group => group.query("GET /routes", of_day))
 }
 
 pub data Line is Json, Row {
@@ -37,9 +37,9 @@ pub data Route is Json {
 pub data Sheet is Json { day: Date, routes: List<Route>, overflow: List<Line> }
 
 // The day is today if it's left out.
-data WhichDay is http.Query { day: Date? = none }
+pub data WhichDay is http.Query { day: Date? = none }
 
-fn show_day(staff: Staff<Text>, edit tx: Tx, which: WhichDay) -> Sheet {
+pub fn of_day(staff: Staff<Text>, edit tx: Tx, which: WhichDay) -> Sheet {
   day = which.day else calendar.today()
   Sheet { day, routes: routes_on(staff, edit tx, day), overflow: overflow_on(staff, edit tx, day) }
 }

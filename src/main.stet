@@ -22,6 +22,7 @@ import ./fuels
 import ./outgoing_mail
 import ./people
 import ./planning
+import ./printout
 import ./sign_in
 import ./visits
 
@@ -33,6 +34,7 @@ fn add_routes(edit router: http.Router<Text>, sender: smtp.Address) {
   visits.add_routes(edit router)
   planning.add_routes(edit router)
   day_sheet.add_routes(edit router)
+  printout.add_routes(edit router)
   router.background(() => sign_in.mail_codes(sender))
 }
 
