@@ -3,8 +3,9 @@
 
 import error
 import json { Json }
-import sql { Everyone, Row, Writable }
-import server/http { Staff }
+import sql { Everyone, Row, Rows, Writable }
+import time { Date }
+import server/http { MaybeStaff, SignedIn, Staff }
 import server/members
 import server/members_sql
 import server/row_ids
@@ -55,7 +56,7 @@ pub Fuels is row_ids.Table {
 pub fn fuels(_: Staff<Text>) -> Writable<Fuels, Everyone> { Fuels.rows() }
 
 // Whoever records a visit needs the fuel's interval.
-pub fn readable_fuels() -> sql.Rows<Fuels> { Fuels.rows().read_only() }
+pub fn readable_fuels() -> Rows<Fuels> { Fuels.rows().read_only() }
 
 pub type Flues {}
 Flues is tables.Shared { name = "flue" }
@@ -81,3 +82,52 @@ pub type Stops {}
 Stops is tables.Shared { name = "stop" }
 
 pub fn stops(_: Staff<Text>) -> Writable<Stops, Everyone> { Stops.rows() }
+
+// ## What a sweep reaches
+
+// The rows that routes are shown from.
+pub data RouteRows {
+  routes: Rows<Routes>,
+  stops: Rows<Stops>,
+  flues: Rows<Flues>,
+  visits: Rows<Visits>,
+  people: Rows<People>,
+}
+
+pub fn every_route(staff: Staff<Text>) -> RouteRows {
+  RouteRows {
+    routes: routes(staff).read_only(),
+    stops: stops(staff).read_only(),
+    flues: flues(staff).read_only(),
+    visits: visits(staff).read_only(),
+    people: people(staff).read_only(),
+  }
+}
+
+pub fn own_route(caller: SignedIn<Text>, day: Date) -> RouteRows {
+  stops = own_stops(caller, day)
+  RouteRows {
+    routes: Routes.rows().where("sweep_id = {caller.id} and day = {day}").read_only(),
+    flues: flues_at(stops).read_only(),
+    visits: Visits.rows().where("flue_id in (select stop.flue_id from {stops})").read_only(),
+    people: own_person(caller.id).read_only(),
+    stops,
+  }
+}
+
+// The office can record a visit to any flue, and a sweep to those on their route for that day.
+pub fn flues_to_visit(user: MaybeStaff<Text>, day: Date) -> Writable<Flues, Everyone> {
+  if user.staff is some(staff) { flues(staff) } else { flues_at(own_stops(user.caller, day)) }
+}
+
+pub fn own_visits(caller: SignedIn<Text>) -> Writable<Visits, Everyone> {
+  Visits.rows().restrict_to("recorded_by = {caller.id}")
+}
+
+fn own_stops(caller: SignedIn<Text>, day: Date) -> Rows<Stops> {
+  Stops.rows().where("sweep_id = {caller.id} and day = {day}").read_only()
+}
+
+fn flues_at(stops: Rows<Stops>) -> Writable<Flues, Everyone> {
+  Flues.rows().where("id in (select stop.flue_id from {stops})")
+}

@@ -1,18 +1,20 @@
 // A day's routes and its overflow list.
 
+import error
 import json { Json }
 import sql { Row }
 import time { Date }
 import server/db { Tx }
-import server/http { Staff }
+import server/http { SignedIn, Staff }
 import server/verbs { Verbs }
-import ./access
+import ./access { RouteRows }
 import ./calendar
 import ./fields { Hours }
 import ./limits
 
 pub fn add_routes(edit router: http.Router<Text>) {
   router.with(limits.whole_book, group => group.query("GET /routes", of_day))
+  router.query("GET /my-route", show_own_route)
 }
 
 pub data Line is Json, Row {
@@ -41,22 +43,30 @@ pub data WhichDay is http.Query { day: Date? = none }
 
 pub fn of_day(staff: Staff<Text>, edit tx: Tx, which: WhichDay) -> Sheet {
   day = which.day else calendar.today()
-  Sheet { day, routes: routes_on(staff, edit tx, day), overflow: overflow_on(staff, edit tx, day) }
+  routes = routes_on(access.every_route(staff), edit tx, day)
+  Sheet { day, routes, overflow: overflow_on(staff, edit tx, day) }
+}
+
+fn show_own_route(caller: SignedIn<Text>, edit tx: Tx, which: WhichDay) -> Route {
+  day = which.day else calendar.today()
+  [route] = routes_on(access.own_route(caller, day), edit tx, day)
+    else fail error.not_found("you have no route that day")
+  route
 }
 
 data Heading is Row { sweep_id: Text, sweep: Text, cap_hours: Hours }
 
-fn routes_on(staff: Staff<Text>, edit tx: Tx, day: Date) -> List<Route> {
+fn routes_on(rows: RouteRows, edit tx: Tx, day: Date) -> List<Route> {
   headings = tx.all<Heading>("""
     select sweep_id, person.name as sweep, cap_hours
-    from {access.routes(staff)} join {access.people(staff)} on person.id = route.sweep_id
+    from {rows.routes} join {rows.people} on person.id = route.sweep_id
     where route.day = {day} order by person.name, person.id
     """)
 
   var routes = List<Route>()
   for heading in take headings {
     Heading { sweep_id, sweep, cap_hours } = take heading
-    stops = stops_on(staff, edit tx, day, sweep_id)
+    stops = stops_on(rows, edit tx, day, sweep_id)
     total_hours = stops.sum(stop => stop.hours)
     routes.push(Route { sweep_id, sweep, cap_hours, total_hours, stops })
   }
@@ -64,14 +74,14 @@ fn routes_on(staff: Staff<Text>, edit tx: Tx, day: Date) -> List<Route> {
   routes
 }
 
-fn stops_on(staff: Staff<Text>, edit tx: Tx, day: Date, sweep_id: Str) -> List<Line> {
+fn stops_on(rows: RouteRows, edit tx: Tx, day: Date, sweep_id: Str) -> List<Line> {
   tx.all<Line>("""
     select stop.flue_id, customer, address, area, fuel.name as fuel, due_on, stop.hours,
       visit.day is not null as is_visited
-    from {access.stops(staff)}
-      join {access.flues(staff)} on flue.id = stop.flue_id
+    from {rows.stops}
+      join {rows.flues} on flue.id = stop.flue_id
       join {access.readable_fuels()} on fuel.id = flue.fuel_id
-      left join {access.visits(staff)} on visit.flue_id = stop.flue_id and visit.day = stop.day
+      left join {rows.visits} on visit.flue_id = stop.flue_id and visit.day = stop.day
     where stop.day = {day} and stop.sweep_id = {sweep_id}
     order by lower(area), address, flue.id
     """)

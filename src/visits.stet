@@ -5,7 +5,7 @@ import json { Json }
 import sql { Everyone, Row, Writable }
 import time { Date }
 import server/db { Page, Tx }
-import server/http { Staff }
+import server/http { MaybeStaff, Staff }
 import server/owned
 import server/verbs { Verbs }
 import ./access { Flues }
@@ -32,13 +32,14 @@ data NewVisit is Json { day: Date? = none }
 data Schedule is Json { last_visit_on: Date?, due_on: Date }
 
 // A second visit on one day changes nothing, and one that's entered late doesn't hide a later one.
-fn add_visit(staff: Staff<Text>, edit tx: Tx, id: Int, new: NewVisit) -> Schedule {
+fn add_visit(user: MaybeStaff<Text>, edit tx: Tx, id: Int, new: NewVisit) -> Schedule {
   day = new.day else calendar.today()
   calendar.refuse_future("day", day)
-  rows = access.flues(staff)
+  rows = access.flues_to_visit(user, day)
   flue = error.found(tx.find<Flue>(rows, id))
   tx.execute("""
-    insert into {access.visits(staff)} (flue_id, day, recorded_by) values ({id}, {day}, {staff.id})
+    insert into {access.own_visits(user.caller)} (flue_id, day, recorded_by)
+    values ({id}, {day}, {user.caller.id})
     on conflict (flue_id, day) do nothing
     """)
 

@@ -1,0 +1,71 @@
+import server/access_test { Customer }
+import server/scenarios { move_clock }
+import server/test_db
+import ./scenes { TestFlue, add_due_flues, join, owner, plan, visit, with_server }
+
+with scenarios
+
+test "a sweep sees and signs off only the flues on their own route" {
+  with_server(() => {
+    (office, ann, bert) = (owner(), join("ann").client, join("bert").client)
+    _ = add_due_flues(office, [5, 5, 5])
+    expect ann.get("/my-route").status() == 404
+
+    _ = plan(office, 8)
+    for at, sweep in [ann, bert] {
+      route = sweep.get("/my-route")
+      expect route.int_at("stops.size") == 1 and route.int_at("stops.0.flue_id") == at + 1
+    }
+
+    for others in [2, 3] { expect visit(ann, others, "2027-03-01").status() == 404 }
+    expect visit(ann, 1, "2027-02-28").status() == 404
+    expect ann.post("/flues/1/visits", "\{}").text_at("due_on") == "2028-03-01"
+    expect ann.get("/my-route").json_at("stops.0.is_visited") == "true"
+
+    // Yesterday's work can still be entered, under yesterday's date.
+    move_clock(24h)
+    expect bert.post("/flues/2/visits", "\{}").status() == 404
+    expect visit(bert, 2, "2027-03-01").text_at("due_on") == "2028-03-01"
+  })
+}
+
+test "a sweep can sign off a stop that the office has entered already" {
+  with_server(() => {
+    (office, ann) = (owner(), join("ann").client)
+    _ = add_due_flues(office, [1])
+    _ = plan(office, 8)
+    expect visit(office, 1, "2027-03-01").body == visit(ann, 1, "2027-03-01").body
+    expect office.get("/flues/1/visits").int_at("items.size") == 1
+  })
+}
+
+// Each sweep gets a flue that fills their day. Visiting it keeps it on their route in the next
+// plan.
+fn set_up_sweep(name: Str) -> Customer {
+  (office, sweep) = (owner(), join(name).client)
+  fuel = json.object().put("name", "fuel {office.get("/fuels").int_at("items.size")}")
+  fuel_id = office.post("/fuels", fuel.put("interval_months", 12).finish()).int_at("id")
+  id = scenes.add_flue(office, TestFlue { customer: "{name}'s customer", fuel_id, hours: 8 })
+  _ = plan(office, 8)
+  expect sweep.post("/flues/{id}/visits", "\{}").status() == 200
+  Customer {
+    people: [sweep],
+    staff: [office],
+    staff_only: [
+      "/people/*",
+      "/fuels/*",
+      "/routes",
+      "/routes.csv",
+      "/flues",
+      "/flues/:id",
+      "GET /flues/:id/visits",
+      "/flues/:id/visits/:day",
+    ],
+  }
+}
+
+// This finds each route by itself, including any that are added later.
+test "each route keeps sweeps apart, and out of the office's work" {
+  set_time_limit(5m)
+  access_test.run(with_server, set_up_sweep, read_rows: test_db.rows)
+}
