@@ -68,6 +68,9 @@ pub Flues is row_ids.Table {
 
 pub fn flues(_: Staff<Text>) -> Writable<Flues, Everyone> { Flues.rows() }
 
+// Every flue, with no caller. package.stet lets only reminders.stet call this.
+pub fn flues_for_reminders() -> Writable<Flues, Everyone> { Flues.rows() }
+
 pub type Visits {}
 Visits is tables.Shared { name = "visit" }
 

@@ -114,5 +114,16 @@ pub Migrations is db.Schema {
           where stop.day = route.day and stop.sweep_id = route.sweep_id)
         """,
     ),
+    db.step(
+      "add_reminders",
+      """
+        alter table flue
+          add reminded_on date,
+          add was_reminder_refused boolean not null default false,
+          add reminder_count integer not null default 0;
+        create index flue_to_remind on flue (due_on, id)
+          where email is not null and (reminded_on is null or reminded_on < due_on)
+        """,
+    ),
   ]
 }

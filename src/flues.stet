@@ -35,6 +35,8 @@ pub data Flue is Row {
   added_on: Date,
   last_visit_on: Date?,
   due_on: Date,
+  reminded_on: Date?,
+  was_reminder_refused: Bool,
 }
 
 pub Flue is Json { writes_null = true }
@@ -100,6 +102,12 @@ fn change_flue(staff: Staff<Text>, edit tx: Tx, id: Int, patch: http.Patch<Detai
   new = patch.applied_to(row.required(tx.one<Details>("select * from {rows} where id = {id}")))
   interval = chosen_interval(edit tx, new.fuel_id)
   due_on = due_dates.of_flue(flue.added_on, flue.last_visit_on, interval)
+
+  // The last reminder may have gone to the wrong address, so the new one hasn't had it.
+  if new.email != flue.email {
+    tx.execute("update {rows} set reminded_on = null, was_reminder_refused = false where id = {id}")
+  }
+
   row.required(tx.execute_one<Flue>("""
     update {rows}
     set customer = {new.customer}, email = {new.email}, address = {new.address}, area = {new.area},

@@ -23,6 +23,7 @@ import ./outgoing_mail
 import ./people
 import ./planning
 import ./printout
+import ./reminders
 import ./sign_in
 import ./visits
 
@@ -36,6 +37,7 @@ fn add_routes(edit router: http.Router<Text>, sender: smtp.Address) {
   day_sheet.add_routes(edit router)
   printout.add_routes(edit router)
   router.background(() => sign_in.mail_codes(sender))
+  router.background(() => reminders.run(sender))
 }
 
 // README.md lists the settings.

@@ -1,5 +1,6 @@
 // The firm's sweeps and office staff.
 
+import backoff
 import error
 import json { Json }
 import sql { Row }
@@ -30,8 +31,13 @@ pub data Person is Json, Row {
   is_active: Bool,
 }
 
-// Each address is added only once, so a restart doesn't reset the owner's password.
+// Each address is added only once, so a restart doesn't reset the owner's password, and it's safe
+// to try again if the database goes away just as the server starts.
 pub fn add_owner_from_settings() {
+  backoff.retry(add_owner, e => error.is_unavailable(e.status, e.cause), max_attempts: 10)
+}
+
+fn add_owner() {
   rank = Int(Role.owner)
   members.add_admin_from_env_with("OWNER_EMAIL", "OWNER_PASSWORD", accounts, rank, (tx, member) => {
     tx.insert(access.own_person(member.id), Person {

@@ -1,0 +1,86 @@
+// Mails a customer once each time that their flue falls due.
+//
+// Nothing is queued ahead. Whether a reminder is owed follows from the flue's row, so no route that
+// moves a due date has to remember to add or cancel one.
+
+import smtp
+import sql { Everyone, Row, Writable }
+import time { Date }
+import zone
+import server/db { Tx }
+import server/jobs { Job }
+import server/jobs_sql
+import server/mail
+import ./access { Flues }
+import ./calendar
+
+// Runs until the server stops.
+pub fn run(sender: smtp.Address) {
+  jobs_sql.run_due(
+    "reminders",
+    owed,
+    none,
+    once_per: "reminder_count",
+    begin,
+    job => send(sender, job),
+    save,
+    pace: :one_peer,
+  )
+}
+
+// The index `flue_to_remind` has this condition, apart from today's date.
+fn owed() -> Writable<Flues, Everyone> {
+  access.flues_for_reminders().where("""
+    email is not null and (reminded_on is null or reminded_on < due_on)
+      and due_on <= {calendar.today()}
+    """)
+}
+
+data Reminder is Row { id: Int, customer: Text, email: Text?, address: Text, due_on: Date }
+
+// If the last try was cut short, the mail is sent again: two reminders are better than none.
+fn begin(edit _tx: Tx, reminder: Reminder, _was_cut_short: Bool) -> Reminder? { copy reminder }
+
+data Outcome { email: Text, was_refused: Bool }
+
+// Fails, and so is tried again, unless the relay takes the mail or refuses it for good.
+fn send(sender: smtp.Address, job: Job<Reminder>) -> Outcome {
+  reminder = job.value
+  email = reminder.email else panic("only a flue with an email address is owed a reminder")
+  to = smtp.Address.parse_international(email) else panic("it was checked as it came in")
+  message = smtp.Mail {
+    sender: smtp.Mailbox { name: "", address: sender },
+    to: [smtp.Mailbox { name: "", address: to }],
+    subject: "Your flue is due for inspection",
+    text: letter(reminder),
+  }
+
+  // A mailbox may hide a second mail with the same key. The date is in it because a try that was
+  // never saved leaves the job's key to the next due date.
+  verdict = mail.try_send("{job.idempotency_key}-{reminder.due_on}", message)
+  was_refused = verdict is :give_up(_, _)
+  if not was_refused { jobs.require_sent(verdict) }
+  Outcome { email, was_refused }
+}
+
+fn letter(reminder: Reminder) -> Text {
+  due = zone.format("%-d %B %Y", reminder.due_on.start_of_day())
+  """
+    Dear {reminder.customer},
+
+    The flue at {reminder.address} fell due for inspection on {due}.
+    One of our sweeps will call. Please reply to this mail if there's anything that they should know.
+
+    """
+}
+
+// If the address was corrected while the mail was on its way, the new one is still owed a reminder.
+fn save(edit tx: Tx, found: Reminder?, outcome: Outcome) {
+  reminder = found else return
+  flues = access.flues_for_reminders()
+  tx.execute("update {flues} set reminder_count = reminder_count + 1 where id = {reminder.id}")
+  tx.execute("""
+    update {flues} set reminded_on = {calendar.today()}, was_reminder_refused = {outcome.was_refused}
+    where id = {reminder.id} and email = {outcome.email}
+    """)
+}

@@ -1,0 +1,142 @@
+import server/scenarios {
+  Checkpoint, TestClient, becomes_true, checkpoint, consistently, day, kill, last_as_reply,
+  move_clock, set_peer, start, wait,
+}
+import ./scenes { TestFlue, date, owner, visit, with_server }
+
+with scenarios
+
+const email: Str = "banks@example.com"
+
+// The flue is inspected monthly.
+fn add_flue_visited_on(office: TestClient, last_visit: Str) -> Int {
+  fuel_id = scenes.add_fuel(office, 1)
+  scenes.add_flue(office, TestFlue { fuel_id, email, last_visit_on: date(last_visit) })
+}
+
+// Waits for that many mails to the address, and then for any more.
+fn settles_at(since: Checkpoint, count: Int, to: Str = email) -> Bool {
+  becomes_true(30s, () => since.outgoing_calls("MAIL {to}").size >= count)
+    and consistently(5s, () => since.outgoing_calls("MAIL {to}").size == count)
+}
+
+test "a customer is mailed on each due date, once, and not before" {
+  with_server(() => {
+    since = checkpoint()
+    id = add_flue_visited_on(owner(), "2027-02-02")
+    move_clock(14h + 55m)  // five minutes to midnight
+    expect settles_at(since, 0)
+
+    move_clock(10m)
+    expect settles_at(since, 1)
+    letter = last_as_reply(since.outgoing_calls("MAIL"))
+    expect letter.contains("17 Cherry Tree Lane fell due for inspection on 2 March 2027")
+    expect owner().get("/flues/{id}").text_at("reminded_on") == "2027-03-02"
+
+    kill()
+    start([])
+    move_clock(day * 3)
+    expect settles_at(since, 1)
+
+    _ = visit(owner(), id, "2027-03-05")
+    move_clock(day * 30)
+    expect settles_at(since, 1)
+    move_clock(day)
+    expect settles_at(since, 2)
+    expect since.places_reached(email) == [:mail(email), :peer("sql")]
+  })
+}
+
+test "correcting the book doesn't mail a customer again, but correcting their address does" {
+  with_server(() => {
+    (office, since) = (owner(), checkpoint())
+    id = add_flue_visited_on(office, "2026-01-10")
+    expect settles_at(since, 1)
+
+    _ = visit(office, id, "2027-03-01")
+    _ = office.delete("/flues/{id}/visits/2027-03-01")
+    _ = office.patch("/fuels/1", `{"interval_months":2}`)
+    _ = office.patch("/flues/{id}", `{"hours":2}`)
+    expect settles_at(since, 1)
+
+    _ = office.patch("/flues/{id}", `{"email":"winifred@example.com"}`)
+    expect settles_at(since, 1, "winifred@example.com") and settles_at(since, 1)
+  })
+}
+
+test "a reminder outlasts an outage and a crash, unless the flue is visited meanwhile" {
+  with_server(() => {
+    (office, since) = (owner(), checkpoint())
+    set_peer("smtp", :down)
+    _ = add_flue_visited_on(office, "2027-02-01")
+    visited = scenes.add_flue(office, TestFlue { fuel_id: 1, email: "dawes@example.com" })
+    wait(10s)
+    _ = visit(office, visited, "2027-03-01")
+
+    kill()
+    set_peer("smtp", :ok)
+    start([])
+    expect settles_at(since, 1) and since.outgoing_calls("MAIL").size == 1
+  })
+}
+
+test "an address that's corrected while its mail is on the way gets the reminder too" {
+  with_server(() => {
+    (office, since) = (owner(), checkpoint())
+    set_peer("smtp", :slow(5s))
+    id = add_flue_visited_on(office, "2027-02-01")
+    wait(2s)
+    _ = office.patch("/flues/{id}", `{"email":"winifred@example.com"}`)
+    set_peer("smtp", :ok)
+    expect settles_at(since, 1, "winifred@example.com") and settles_at(since, 1)
+  })
+}
+
+test "the office can see that the relay refused a reminder" {
+  with_server(() => {
+    office = owner()
+    set_peer("smtp", :status(550))
+    id = add_flue_visited_on(office, "2027-02-01")
+    expect becomes_true(
+      30s,
+      () => office.get("/flues/{id}").json_at("was_reminder_refused") == "true",
+    )
+
+    set_peer("smtp", :ok)
+    since = checkpoint()
+    corrected = office.patch("/flues/{id}", `{"email":"winifred@example.com"}`)
+    expect corrected.json_at("was_reminder_refused") == "false"
+    expect settles_at(since, 1, "winifred@example.com")
+  })
+}
+
+test "a reminder arrives, whatever fails on the way" {
+  set_time_limit(5m)
+  with_server(() => {
+    since = checkpoint()
+    _ = add_flue_visited_on(owner(), "2027-02-02")
+    simulate(() => {
+      move_clock(day)
+      wait(2s)
+    })
+
+    expect becomes_true(15m, () => not since.outgoing_calls("MAIL {email}").is_empty())
+  })
+}
+
+// The search above found that this stopped the server, as it was adding the owner.
+test "the server starts even if its connections are reset as it does" {
+  with_server(() => {
+    since = checkpoint()
+    _ = add_flue_visited_on(owner(), "2027-02-02")
+    simulate(
+      replay: "random_fault(step, 1), random_fault(step, 3), random_fault(step, 13), random_fault(step, 15), random_fault(step, 17), order(4091629824), dice(754472)",
+      () => {
+        move_clock(day)
+        wait(2s)
+      },
+    )
+
+    expect becomes_true(15m, () => not since.outgoing_calls("MAIL {email}").is_empty())
+  })
+}
