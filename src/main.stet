@@ -58,6 +58,10 @@ pub fn main() {
   // Transactions behave as if they ran one at a time, across all copies of the server. So what a
   // handler has checked is still true when it commits.
   var opened = db.open_from_settings(db.all_serializable())
+
+  // A new interval can take seconds to reach every flue of a large book. With the default of 2 s,
+  // it would keep losing to the reminders that are going out meanwhile.
+  opened.max_write_pause = 10s
   opened.migrate<database.Migrations>()
   with Db = opened { people.add_owner_from_settings() }
 

@@ -46,7 +46,7 @@ pub fn plan(due: [DueFlue], worked: [Hours], cap: WorkHours) -> List<Placement> 
       booked[route] == worked[route] + hours_on(route, placements) and booked[route] <= cap
     }
 
-    area = unicode.name_key(flue.area)
+    area = unicode.lower(flue.area)
     route = choose_route(booked, cap - flue.hours, route_of_area.get(area))
     if route is some(chosen) {
       booked[chosen] += flue.hours

@@ -1,0 +1,118 @@
+#!/usr/bin/env python3
+"""Runs a morning's work on the built server, with a large book that's all overdue.
+
+Every text is as long as it may be. FLUES sets the size of the book, and REMINDERS how many of its
+customers have an email address.
+"""
+import csv
+import io
+import json
+import os
+import subprocess
+import time
+import urllib.error
+import urllib.request
+from decimal import Decimal
+
+FLUES = int(os.environ.get("FLUES", 10_000))
+SWEEPS = 50
+REMINDERS = int(os.environ.get("REMINDERS", 200))
+LOGIN = {"email": "owner@example.com", "password": "soot and cinders"}
+headers = {"content-type": "application/json"}
+
+
+def call(method, path, body=None):
+    data = None if body is None else json.dumps(body).encode()
+    request = urllib.request.Request(os.environ["URL"] + path, data, headers, method=method)
+    with urllib.request.urlopen(request, timeout=150) as reply:
+        text = reply.read().decode("utf-8-sig")
+    return text if path.endswith(".csv") else json.loads(text, parse_float=Decimal)
+
+
+def timed(method, path, body=None):
+    started = time.monotonic()
+    reply = call(method, path, body)
+    print(f"{method} {path}: {time.monotonic() - started:.1f} s", flush=True)
+    return reply
+
+
+def sql(statement):
+    command = ["psql", os.environ["DATABASE_URL"], "-XAt", "-v", "ON_ERROR_STOP=1", "-c", statement]
+    return subprocess.run(command, check=True, stdout=subprocess.PIPE, text=True).stdout.strip()
+
+
+def wait_until(what, is_true):
+    deadline = time.monotonic() + 120
+    while not is_true():
+        assert server.poll() is None, "the server stopped"
+        assert time.monotonic() < deadline, f"gave up waiting until {what}"
+        time.sleep(0.2)
+
+
+def sign_in():
+    try:
+        headers["authorization"] = "Bearer " + call("POST", "/login", LOGIN)["token"]
+    except urllib.error.URLError as error:
+        if not isinstance(error.reason, ConnectionRefusedError):
+            raise
+    return "authorization" in headers
+
+
+def fill_book():
+    call("POST", "/fuels", {"name": "w" * 100, "interval_months": 12})
+    for n in range(SWEEPS):
+        call("POST", "/people", {"name": f"sweep {n}", "email": f"{n}@example.com", "role": "sweep"})
+
+    # The last visits are spread over ten years, and the latest was over two years ago.
+    sql(f"""
+        insert into flue
+          (customer, email, address, area, fuel_id, hours, added_on, last_visit_on, due_on)
+        select repeat('c', 100), case when n <= {REMINDERS} then 'c' || n || '@example.com' end,
+          repeat('a', 300), lpad((n % 500)::text, 100, 'x'), 1, (1 + n % 8) * 0.25, current_date,
+          visited, visited + interval '12 months'
+        from generate_series(1, {FLUES}) n, lateral (select current_date - 800 - n % 3650) v (visited);
+        insert into visit (flue_id, day, recorded_by)
+        select flue.id, last_visit_on, person.id from flue, person where role = 'owner';
+        analyze flue, visit
+        """)
+
+
+def check_morning():
+    # The reminders are going out meanwhile.
+    timed("PATCH", "/fuels/1", {"interval_months": 13})
+    planned = timed("POST", "/routes", {"cap_hours": 24})
+    assert planned["routed"] > 0 and planned["routed"] + planned["overflow"] == FLUES, planned
+
+    sheet = timed("GET", "/routes?day=" + planned["day"])
+    assert len(sheet["routes"]) == SWEEPS
+    for route in sheet["routes"]:
+        assert sum(stop["hours"] for stop in route["stops"]) == route["total_hours"] <= 24
+    lines = [stop for route in sheet["routes"] for stop in route["stops"]] + sheet["overflow"]
+    assert sorted(line["flue_id"] for line in lines) == list(range(1, FLUES + 1))
+
+    rows = csv.DictReader(io.StringIO(timed("GET", "/routes.csv")))
+    assert sorted(int(row["Flue"]) for row in rows if row["Flue"]) == list(range(1, FLUES + 1))
+
+    reminded = "select count(*), max(reminder_count) from flue where reminded_on is not null"
+    wait_until("each customer has had one reminder", lambda: sql(reminded) == f"{REMINDERS}|1")
+
+
+settings = {
+    "OWNER_EMAIL": LOGIN["email"],
+    "OWNER_PASSWORD": LOGIN["password"],
+    "MAIL_FROM": "office@example.com",
+    "SMTP": "log",
+}
+with open("server.log", "w") as log:
+    server = subprocess.Popen([os.environ["PROGRAM"]], env=os.environ | settings, stderr=log)
+try:
+    wait_until("the server is up", sign_in)
+    fill_book()
+    check_morning()
+except Exception:
+    with open("server.log") as log:
+        print("".join(log.readlines()[-20:]))
+    raise
+finally:
+    server.terminate()
+    server.wait(60)
