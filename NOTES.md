@@ -17,3 +17,44 @@
 4. Every flue that is due is on exactly one route or on the overflow list.
 5. A customer is reminded when their flue falls due, and not before.
 6. Only the office keeps the book. A sweep sees and signs off only the flues on their own route.
+
+## Other rules
+**Visits and flues**
+- A visit can't be dated in the future. A second visit on one day changes nothing.
+- The last visit is the one with the latest date, whenever it was entered.
+- Removing a flue removes its visits, and its stops from every day's routes.
+- Hours have two decimal places, and a visit or a cap is at most 24. An interval is 1 to 1,200 months.
+
+**Routes**
+- A flue is due on its due date and every day after, until it's visited. So a missed stop is planned
+  again the next day.
+- Only today can be planned. Every active sweep who isn't named as off gets a route, even if they
+  haven't chosen a password yet.
+- A flue goes to the sweep who was last given its area, if they have room, and otherwise to the one
+  with the fewest hours. No search is made for the tightest packing. A route is listed by area and
+  address.
+- A flue whose visit is longer than the cap stays on the overflow list.
+- Routes stay as they were planned until the office plans again, even if a flue's hours change, it
+  stops being due, or its sweep is shut out.
+- Planning again keeps the stops that were visited today, and counts their hours. A cap below what a
+  sweep has already worked is refused.
+- A day's overflow list is the flues that, as the book now stands, are due by that day and on none of
+  its routes. So it has those that were added after planning, and for a future day it's a forecast.
+  An old day's routes show each flue's present details and due date.
+
+**Reminders**
+- One is mailed as the due date begins, or at once for a flue that's added when it's already due. A
+  flue with no email address gets none.
+- If a due date moves, another is mailed only if the new date is after the day of the last reminder.
+  A changed email address gets the reminder afresh.
+- While the relay is down, it's tried until it's sent or the flue is no longer due. After a crash it
+  may arrive twice.
+- If the relay refuses it for good, the flue shows `was_reminder_refused`, and it isn't tried again
+  for that due date and address.
+
+**People**
+- The owner outranks the office, and the office outranks sweeps. People can add, shut out and let
+  back only those below them.
+- An invitation lasts a week, and adding the person again sends a new one. A reset code lasts an
+  hour, and a session 30 days.
+- Someone who's shut out gets no reset code until they're let back.
