@@ -125,5 +125,18 @@ pub Migrations is db.Schema {
           where email is not null and (reminded_on is null or reminded_on < due_on)
         """,
     ),
+
+    // The reminders' poll needs a time to search by, or it reads every flue. This is the earliest
+    // that the due date begins in any time zone, and the poll also tests the firm's own date.
+    db.step(
+      "add_earliest_reminder",
+      """
+        alter table flue add earliest_reminder timestamptz
+          generated always as ((due_on - interval '14 hours') at time zone 'UTC') stored;
+        drop index flue_to_remind;
+        create index flue_to_remind on flue (earliest_reminder, id)
+          where email is not null and (reminded_on is null or reminded_on < due_on)
+        """,
+    ),
   ]
 }

@@ -19,7 +19,7 @@ pub fn run(sender: smtp.Address) {
   jobs_sql.run_due(
     "reminders",
     owed,
-    none,
+    "earliest_reminder",
     once_per: "reminder_count",
     begin,
     job => send(sender, job),

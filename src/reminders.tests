@@ -47,6 +47,19 @@ test "a customer is mailed on each due date, once, and not before" {
   })
 }
 
+test "a reminder goes at the firm's midnight, even in the zone where that comes first" {
+  with_server(() => {
+    kill()
+    start(["TIME_ZONE=Pacific/Kiritimati"])  // It's just after 23:00 there.
+    since = checkpoint()
+    _ = add_flue_visited_on(owner(), "2027-02-02")
+    move_clock(55m)
+    expect settles_at(since, 0)
+    move_clock(10m)
+    expect settles_at(since, 1)
+  })
+}
+
 test "correcting the book doesn't mail a customer again, but correcting their address does" {
   with_server(() => {
     (office, since) = (owner(), checkpoint())
