@@ -1,0 +1,102 @@
+// A plain model of the book, written from SPEC.md and NOTES.md, for generated runs to compare the
+// server with. It takes the shapes of the server's replies, and none of its logic.
+
+import time { Date }
+import ./day_sheet { Line, Route, Sheet }
+import ./fields { Hours }
+
+pub data ModelFlue { id: Int, hours: Hours, added_on: Date, visits: List<Date> = [] }
+pub data ModelSweep { id: Text, name: Text }
+pub data ModelStop { flue_id: Int, hours: Hours }
+pub data ModelRoute { day: Date, sweep: ModelSweep, cap: Hours, stops: List<ModelStop> }
+
+pub data Model {
+  today: Date,
+  months: Int,
+  sweeps: List<ModelSweep> = [],
+  flues: List<ModelFlue> = [],
+  routes: List<ModelRoute> = [],
+}
+
+pub fn days_after(day: Date, days: Int) -> Date {
+  day.plus_days(days) else panic("it's about 2027")
+}
+
+// ## The book
+
+pub fn Model.flue(self, id: Int) -> read ModelFlue {
+  @flues.first_where(flue => flue.id == id) else panic("flue {id} isn't in the book")
+}
+
+// Counts the months one by one, and then steps back to a day that exists.
+pub fn Model.due_on(self, flue: ModelFlue) -> Date {
+  last = flue.visits.max() else return flue.added_on
+  var year: Int = last.year, month: Int = last.month, day_of_month: Int = last.day
+  for _ in 0..@months {
+    month = month % 12 + 1
+    if month == 1 { year += 1 }
+  }
+
+  loop {
+    if Date.of(year, month, day_of_month) is some(due) { return due }
+    day_of_month -= 1
+  }
+}
+
+pub fn Model.remove_flue(edit self, id: Int) {
+  @flues.retain(flue => flue.id != id)
+  for edit route in @routes { route.stops.retain(stop => stop.flue_id != id) }
+}
+
+// ## Routes
+
+// The stops that planning again has to keep on this sweep's route.
+pub fn Model.done_today(self, sweep: ModelSweep) -> List<ModelStop> {
+  @routes
+    .filter(route => route.day == @today and route.sweep.id == sweep.id)
+    .flat_map(route => route.stops.filter(stop => @flue(stop.flue_id).visits.has(@today)))
+}
+
+// The flues that are due by that day, and on none of its routes.
+pub fn Model.left_over(self, day: Date) -> List<ModelFlue> {
+  routed = @routes
+    .filter(route => route.day == day)
+    .flat_map(route => route.stops.map(stop => stop.flue_id))
+  @flues.filter(flue => @due_on(flue) <= day and not routed.has(flue.id))
+}
+
+// ## What's shown
+
+pub fn Model.sheet(self, day: Date) -> Sheet {
+  routes = @routes.filter(route => route.day == day).map(route => @shown(route))
+  overflow = @left_over(day).map(flue => @line(flue, flue.hours, day))
+  Sheet {
+    day,
+    routes: routes.sorted_by(route => route.sweep[..]),
+    overflow: overflow.sorted_by(line => (line.due_on, line.flue_id)),
+  }
+}
+
+fn Model.shown(self, route: ModelRoute) -> Route {
+  stops = route.stops.map(stop => @line(@flue(stop.flue_id), stop.hours, route.day))
+  Route {
+    sweep_id: route.sweep.id,
+    sweep: route.sweep.name,
+    cap_hours: route.cap,
+    total_hours: stops.sum(stop => stop.hours),
+    stops: stops.sorted_by(stop => stop.flue_id),
+  }
+}
+
+fn Model.line(self, flue: ModelFlue, hours: Hours, day: Date) -> Line {
+  Line {
+    flue_id: flue.id,
+    customer: "Mrs Banks",
+    address: "17 Cherry Tree Lane",
+    area: "",
+    fuel: "1-month fuel",
+    due_on: @due_on(flue),
+    hours,
+    is_visited: flue.visits.has(day),
+  }
+}
