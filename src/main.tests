@@ -2,25 +2,45 @@
 // each action against the plain model in model.tests.
 
 import json
+import time { Date }
 import server/scenarios { TestClient, day, move_clock }
 import ./day_sheet { Sheet }
 import ./fields { Hours }
-import ./model { Model, ModelFlue, ModelRoute, ModelStop, ModelSweep, days_after }
+import ./model { Model, ModelFuel, ModelRoute, ModelStop, ModelSweep, days_after }
 import ./scenes { TestFlue, owner, with_server }
 
 with scenarios
 
 type Pick = Int where 0 <= it <= 5
 type SomeHours = Int where 1 <= it <= 8
-type When = Int where 0 <= it <= 6
+type Fuel = wood | coal
+
+// The first two differ only in case.
+table Area | text: Str {
+  elm      | "elm"
+  big_elm  | "Elm"
+  oak      | "Oak"
+  unnamed  | ""
+}
+
+// On the first day, `february_2` makes a monthly flue due tomorrow.
+table When    | days_ago: Int {
+  today       | 0
+  yesterday   | 1
+  february_2  | 27
+  january_31  | 29
+  december_31 | 60
+  august_31   | 182
+}
 
 type Action =
-  | add_flue(hours: SomeHours)
+  | add_flue(hours: SomeHours, Fuel, Area, last_visit: When?)
   | remove_flue(Pick)
   | set_hours(Pick, SomeHours)
-  | visit(Pick, when: When)
+  | set_fuel(Pick, Fuel)
+  | visit(Pick, When)
   | remove_visit(Pick)
-  | set_interval(Pick)
+  | set_interval(Fuel, Pick)
   | plan(cap: SomeHours, is_ann_off: Bool)
   | next_day
   | next_month
@@ -28,42 +48,58 @@ type Action =
 type Actions = List<Action> where it.size <= 20
 
 // The server's side, and the model that it has to agree with.
-data Firm { office: TestClient, book: Model }
+data Firm { office: TestClient, book: Model, flues_added: Int = 0 }
+
+fn open_firm() -> Firm {
+  var firm = Firm { office: owner(), book: Model { today: scenes.date("2027-03-01") } }
+  for months in [1, 6] {
+    id = scenes.add_fuel(firm.office, months)
+    firm.book.fuels.push(ModelFuel { id, name: "{months}-month fuel", months })
+  }
+
+  for name in ["ann", "bert"] {
+    firm.book.sweeps.push(ModelSweep { id: scenes.add_sweep(firm.office, name), name })
+  }
+
+  firm
+}
 
 fn whole_hours(hours: SomeHours) -> Hours { Hours.units(hours * 100) }
+
+fn Firm.date_of(self, when: When) -> Date { days_after(@book.today, -when.days_ago) }
 
 // ## Actions
 
 fn Firm.act(edit self, action: Action) {
   match action {
-    :add_flue(hours) => {
-      id = scenes.add_flue(@office, TestFlue { fuel_id: 1, hours: whole_hours(hours) })
-      @book.flues.push(ModelFlue { id, hours: whole_hours(hours), added_on: @book.today })
-    }
+    :add_flue(hours, fuel, area, last_visit) => @add_flue(hours, fuel, area, last_visit)
     :remove_flue(at) => if @book.flues.get(at)?.id is some(id) {
       expect @office.delete("/flues/{id}").status() == 204
       @book.remove_flue(id)
     }
     :set_hours(at, hours) => if edit @book.flues.get(at) is some(flue) {
-      body = json.object().put("hours", hours).finish()
-      expect @office.patch("/flues/{flue.id}", body).status() == 200
       flue.hours = whole_hours(hours)
+      patch(@office, "/flues/{flue.id}", "hours", hours)
     }
-    :visit(at, when) => if edit @book.flues.get(at) is some(flue) {
-      // From the first day, these reach the ends of January, December and August, and the last
-      // makes a monthly flue due tomorrow.
-      visited = days_after(@book.today, -[0, 0, 1, 29, 60, 182, 27][when])
+    :set_fuel(at, fuel) => if edit @book.flues.get(at) is some(flue) {
+      flue.fuel_id = @book.fuels[Int(fuel)].id
+      patch(@office, "/flues/{flue.id}", "fuel_id", flue.fuel_id)
+    }
+    :visit(at, when) => {
+      visited = @date_of(when)
+      edit flue = @book.flues.get(at) else return
       expect scenes.visit(@office, flue.id, "{visited}").status() == 200
       flue.visits.push_unique(visited)
     }
-    :remove_visit(at) => if edit @book.flues.get(at) is some(flue)
-        and flue.visits.pop() is some(last) {
-      expect @office.delete("/flues/{flue.id}/visits/{last}").status() == 200
+    :remove_visit(at) => {
+      edit flue = @book.flues.get(at) else return
+      last_entered = flue.visits.pop() else return
+      expect @office.delete("/flues/{flue.id}/visits/{last_entered}").status() == 200
     }
-    :set_interval(pick) => {
-      @book.months = pick + 1
-      body = json.object().put("interval_months", @book.months).finish()
-      expect @office.patch("/fuels/1", body).status() == 200
+    :set_interval(which, pick) => {
+      edit fuel = @book.fuels[Int(which)]
+      fuel.months = pick + 1
+      patch(@office, "/fuels/{fuel.id}", "interval_months", fuel.months)
     }
     :plan(cap, is_ann_off) => {
       @plan(whole_hours(cap), off: if is_ann_off { [@book.sweeps[0].id] } else { [] })
@@ -71,6 +107,24 @@ fn Firm.act(edit self, action: Action) {
     :next_day => @pass_days(1)
     :next_month => @pass_days(30)
   }
+}
+
+fn patch(office: TestClient, path: Str, field: Str, value: Int) {
+  expect office.patch(path, json.object().put(field, value).finish()).status() == 200
+}
+
+fn Firm.add_flue(edit self, hours: SomeHours, fuel: Fuel, area: Area, last_visit: When?) {
+  @flues_added += 1
+  new = TestFlue {
+    customer: "Customer {@flues_added}",
+    address: "{99 - @flues_added} High Street",  // These sort the other way from the ids.
+    area: area.text,
+    fuel_id: @book.fuels[Int(fuel)].id,
+    hours: whole_hours(hours),
+    last_visit_on: last_visit.map(when => @date_of(when)),
+  }
+
+  @book.add_flue(scenes.add_flue(@office, new), new)
 }
 
 fn Firm.pass_days(edit self, days: Int) {
@@ -90,7 +144,7 @@ fn Firm.plan(edit self, cap: Hours, off: List<Text>) {
     return
   }
 
-  (today, saved) = (@book.today, @sheet())
+  (today, saved) = (@book.today, @sheet(@book.today))
   working = @book.sweeps.filter(sweep => not off.has(sweep.id))
   var routes = @book.routes.filter(route => route.day != today), routed = 0
   for sweep in @book.sweeps {
@@ -139,25 +193,44 @@ fn check_full(book: Model, route: ModelRoute) {
 
 // ## After each action
 
-fn Firm.sheet(self) -> Sheet { json.decode<Sheet>(@office.get("/routes").body) }
+fn Firm.sheet(self, shown: Date) -> Sheet {
+  json.decode<Sheet>(@office.get("/routes{@query_for(shown)}").body)
+}
 
-fn Firm.check(self) {
-  (listed, sheet) = (@office.get("/flues"), @sheet())
-  expect sheet == @book.sheet(@book.today)
+fn Firm.query_for(self, shown: Date) -> Text {
+  if shown == @book.today { "" } else { "?day={shown}" }
+}
+
+// Every day that was planned, one that's past, and two forecasts.
+fn Firm.other_days(self) -> List<Date> {
+  var days = [-1, 1, 31].map(offset => days_after(@book.today, offset))
+  for route in @book.routes { days.push_unique(route.day) }
+  days
+}
+
+fn Firm.check_book(self) {
+  listed = @office.get("/flues")
+  expect listed.int_at("items.size") == @book.flues.size
+  for at, flue in @book.flues {
+    due_on = @book.due_on(flue)
+    expect listed.text_at("items.{at}.due_on") == "{due_on}"
+    expect flue.visits.all(visited => visited < due_on)
+  }
+}
+
+fn Firm.check_day(self, shown: Date) {
+  sheet = @sheet(shown)
+  expect sheet == @book.sheet(shown)
 
   // The spec's own rules, in case the model's sheet breaks them too.
   for route in sheet.routes {
     expect route.stops.sum(stop => stop.hours) <= route.cap_hours
   }
 
-  for at, flue in @book.flues {
-    due_on = @book.due_on(flue)
-    expect listed.text_at("items.{at}.due_on") == "{due_on}"
-    expect flue.visits.all(visited => visited < due_on)
-
+  for flue in @book.flues {
     routed = sheet.routes.sum(route => route.stops.count(stop => stop.flue_id == flue.id))
     left_over = sheet.overflow.count(line => line.flue_id == flue.id)
-    if due_on <= @book.today {
+    if @book.due_on(flue) <= shown {
       expect routed + left_over == 1
     } else {
       expect routed <= 1 and left_over == 0
@@ -165,30 +238,27 @@ fn Firm.check(self) {
   }
 }
 
+// A day that's already planned, with overflow, gives the actions something to disturb. The fourth
+// flue has waited longest, and the fifth isn't due until tomorrow.
+const opening: List<Action> = [
+  :add_flue(3, :wood, :oak, none),
+  :add_flue(4, :coal, :elm, :august_31),
+  :add_flue(5, :wood, :unnamed, none),
+  :add_flue(6, :wood, :big_elm, :december_31),
+  :add_flue(1, :wood, :elm, :february_2),
+  :plan(8, false),
+]
+
 test "the rules hold after any run of office work" (actions: Actions) {
   set_time_limit(5m)
   with_server(() => {
-    var firm = Firm { office: owner(), book: Model { today: scenes.date("2027-03-01"), months: 1 } }
-    _ = scenes.add_fuel(firm.office, firm.book.months)
-    for name in ["ann", "bert"] {
-      firm.book.sweeps.push(ModelSweep { id: scenes.add_sweep(firm.office, name), name })
-    }
-
-    // A day that's already planned, with overflow, gives the actions something to disturb. The
-    // fourth flue has waited longest, and the fifth isn't due until tomorrow.
-    opening: List<Action> = [
-      :add_flue(3),
-      :add_flue(4),
-      :add_flue(5),
-      :add_flue(6),
-      :add_flue(1),
-      :visit(3, 4),
-      :visit(4, 6),
-      :plan(8, false),
-    ]
+    var firm = open_firm()
     for action in opening + actions {
       firm.act(action)
-      firm.check()
+      firm.check_book()
+      firm.check_day(firm.book.today)
     }
+
+    for other in firm.other_days() { firm.check_day(other) }
   })
 }

@@ -4,15 +4,28 @@
 import time { Date }
 import ./day_sheet { Line, Route, Sheet }
 import ./fields { Hours }
+import ./scenes { TestFlue }
 
-pub data ModelFlue { id: Int, hours: Hours, added_on: Date, visits: List<Date> = [] }
+pub data ModelFuel { id: Int, name: Text, months: Int }
+
+pub data ModelFlue {
+  id: Int,
+  customer: Text,
+  address: Text,
+  area: Text,
+  fuel_id: Int,
+  hours: Hours,
+  added_on: Date,
+  visits: List<Date> = [],
+}
+
 pub data ModelSweep { id: Text, name: Text }
 pub data ModelStop { flue_id: Int, hours: Hours }
 pub data ModelRoute { day: Date, sweep: ModelSweep, cap: Hours, stops: List<ModelStop> }
 
 pub data Model {
   today: Date,
-  months: Int,
+  fuels: List<ModelFuel> = [],
   sweeps: List<ModelSweep> = [],
   flues: List<ModelFlue> = [],
   routes: List<ModelRoute> = [],
@@ -28,11 +41,15 @@ pub fn Model.flue(self, id: Int) -> read ModelFlue {
   @flues.first_where(flue => flue.id == id) else panic("flue {id} isn't in the book")
 }
 
+fn Model.fuel_of(self, flue: ModelFlue) -> read ModelFuel {
+  @fuels.first_where(fuel => fuel.id == flue.fuel_id) else panic("a flue's fuel exists")
+}
+
 // Counts the months one by one, and then steps back to a day that exists.
 pub fn Model.due_on(self, flue: ModelFlue) -> Date {
   last = flue.visits.max() else return flue.added_on
   var year: Int = last.year, month: Int = last.month, day_of_month: Int = last.day
-  for _ in 0..@months {
+  for _ in 0..@fuel_of(flue).months {
     month = month % 12 + 1
     if month == 1 { year += 1 }
   }
@@ -41,6 +58,19 @@ pub fn Model.due_on(self, flue: ModelFlue) -> Date {
     if Date.of(year, month, day_of_month) is some(due) { return due }
     day_of_month -= 1
   }
+}
+
+pub fn Model.add_flue(edit self, id: Int, new: TestFlue) {
+  @flues.push(ModelFlue {
+    id,
+    customer: new.customer,
+    address: new.address,
+    area: new.area,
+    fuel_id: new.fuel_id,
+    hours: new.hours,
+    added_on: @today,
+    visits: if new.last_visit_on is some(day) { [day] } else { [] },
+  })
 }
 
 pub fn Model.remove_flue(edit self, id: Int) {
@@ -84,17 +114,17 @@ fn Model.shown(self, route: ModelRoute) -> Route {
     sweep: route.sweep.name,
     cap_hours: route.cap,
     total_hours: stops.sum(stop => stop.hours),
-    stops: stops.sorted_by(stop => stop.flue_id),
+    stops: stops.sorted_by(stop => (stop.area.lower_ascii(), stop.address[..])),
   }
 }
 
 fn Model.line(self, flue: ModelFlue, hours: Hours, day: Date) -> Line {
   Line {
     flue_id: flue.id,
-    customer: "Mrs Banks",
-    address: "17 Cherry Tree Lane",
-    area: "",
-    fuel: "1-month fuel",
+    customer: flue.customer,
+    address: flue.address,
+    area: flue.area,
+    fuel: @fuel_of(flue).name,
     due_on: @due_on(flue),
     hours,
     is_visited: flue.visits.has(day),
