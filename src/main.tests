@@ -1,5 +1,5 @@
-// Runs generated days at the office on the server, and checks NOTES.md's first four rules after
-// each action against the plain model in model.tests.
+// Runs generated days at the office on the server, and checks NOTES.md's rules after each action
+// against the plain model in model.tests. Rule 5, on reminders, has runs of its own.
 
 import json
 import time { Date }
@@ -14,6 +14,7 @@ with scenarios
 type Pick = Int where 0 <= it <= 5
 type SomeHours = Int where 1 <= it <= 8
 type Fuel = wood | coal
+type Sweep = ann | bert
 
 // The first two differ only in case.
 table Area | text: Str {
@@ -41,14 +42,17 @@ type Action =
   | visit(Pick, When)
   | remove_visit(Pick)
   | set_interval(Fuel, Pick)
-  | plan(cap: SomeHours, is_ann_off: Bool)
+  | plan(cap: SomeHours, off: Sweep?)
+  | sign_off(Sweep, stop: Pick, is_yesterdays: Bool)
+  | try_to_sign_off(Sweep, flue: Pick, When)
+  | shut_out_or_let_back(Sweep)
   | next_day
   | next_month
 
-type Actions = List<Action> where it.size <= 20
+type Actions = List<Action> where it.size <= 24
 
 // The server's side, and the model that it has to agree with.
-data Firm { office: TestClient, book: Model, flues_added: Int = 0 }
+data Firm { office: TestClient, sweeps: List<TestClient> = [], book: Model, flues_added: Int = 0 }
 
 fn open_firm() -> Firm {
   var firm = Firm { office: owner(), book: Model { today: scenes.date("2027-03-01") } }
@@ -57,8 +61,10 @@ fn open_firm() -> Firm {
     firm.book.fuels.push(ModelFuel { id, name: "{months}-month fuel", months })
   }
 
-  for name in ["ann", "bert"] {
-    firm.book.sweeps.push(ModelSweep { id: scenes.add_sweep(firm.office, name), name })
+  for sweep in Sweep.all {
+    joined = scenes.join(sweep.name)
+    firm.sweeps.push(joined.client)
+    firm.book.sweeps.push(ModelSweep { id: joined.id, name: sweep.name })
   }
 
   firm
@@ -85,11 +91,9 @@ fn Firm.act(edit self, action: Action) {
       flue.fuel_id = @book.fuels[Int(fuel)].id
       patch(@office, "/flues/{flue.id}", "fuel_id", flue.fuel_id)
     }
-    :visit(at, when) => {
-      visited = @date_of(when)
-      edit flue = @book.flues.get(at) else return
-      expect scenes.visit(@office, flue.id, "{visited}").status() == 200
-      flue.visits.push_unique(visited)
+    :visit(at, when) => if @book.flues.get(at)?.id is some(id) {
+      expect scenes.visit(@office, id, "{@date_of(when)}").status() == 200
+      @book.add_visit(id, @date_of(when))
     }
     :remove_visit(at) => {
       edit flue = @book.flues.get(at) else return
@@ -101,8 +105,22 @@ fn Firm.act(edit self, action: Action) {
       fuel.months = pick + 1
       patch(@office, "/fuels/{fuel.id}", "interval_months", fuel.months)
     }
-    :plan(cap, is_ann_off) => {
-      @plan(whole_hours(cap), off: if is_ann_off { [@book.sweeps[0].id] } else { [] })
+    :plan(cap, off) => {
+      @plan(whole_hours(cap), if off is some(who) { [@book.sweeps[Int(who)].id] } else { [] })
+    }
+    :sign_off(who, at, is_yesterdays) => {
+      planned = @date_of(if is_yesterdays { :yesterday } else { :today })
+      stops = @book.stops_of(@book.sweeps[Int(who)], planned)
+      if not stops.is_empty() { @sign_off(who, stops[at % stops.size].flue_id, planned) }
+    }
+    :try_to_sign_off(who, at, when) => if @book.flues.get(at)?.id is some(id) {
+      @sign_off(who, id, @date_of(when))
+    }
+    :shut_out_or_let_back(who) => {
+      edit sweep = @book.sweeps[Int(who)]
+      sweep.is_active = not sweep.is_active
+      expect scenes.set_active(@office, sweep.id, sweep.is_active).status() == 200
+      if sweep.is_active { @sweeps[Int(who)] = scenes.signed_in(sweep.name) }
     }
     :next_day => @pass_days(1)
     :next_month => @pass_days(30)
@@ -130,7 +148,26 @@ fn Firm.add_flue(edit self, hours: SomeHours, fuel: Fuel, area: Area, last_visit
 fn Firm.pass_days(edit self, days: Int) {
   move_clock(day * days)
   @book.today = days_after(@book.today, days)
-  @office = owner()  // A session lasts 30 days.
+
+  // A session lasts 30 days.
+  @office = owner()
+  for at, sweep in @book.sweeps {
+    if sweep.is_active { @sweeps[at] = scenes.signed_in(sweep.name) }
+  }
+}
+
+// Only a flue that's on their own route for that day can be signed off.
+fn Firm.sign_off(edit self, who: Sweep, flue_id: Int, visited: Date) {
+  sweep = @book.sweeps[Int(who)]
+  reply = scenes.visit(@sweeps[Int(who)], flue_id, "{visited}")
+  if not sweep.is_active {
+    expect reply.status() == 401
+  } else if @book.stops_of(sweep, visited).any(stop => stop.flue_id == flue_id) {
+    @book.add_visit(flue_id, visited)
+    expect reply.text_at("due_on") == "{@book.due_on(@book.flue(flue_id))}"
+  } else {
+    expect reply.status() == 404
+  }
 }
 
 // ## A fresh plan
@@ -145,7 +182,7 @@ fn Firm.plan(edit self, cap: Hours, off: List<Text>) {
   }
 
   (today, saved) = (@book.today, @sheet(@book.today))
-  working = @book.sweeps.filter(sweep => not off.has(sweep.id))
+  working = @book.sweeps.filter(sweep => sweep.is_active and not off.has(sweep.id))
   var routes = @book.routes.filter(route => route.day != today), routed = 0
   for sweep in @book.sweeps {
     done = @book.done_today(sweep)
@@ -222,6 +259,17 @@ fn Firm.check_day(self, shown: Date) {
   sheet = @sheet(shown)
   expect sheet == @book.sheet(shown)
 
+  for at, sweep in @book.sweeps {
+    reply = @sweeps[at].get("/my-route{@query_for(shown)}")
+    if not sweep.is_active {
+      expect reply.status() == 401
+    } else if sheet.routes.first_where(route => route.sweep_id == sweep.id) is some(route) {
+      expect reply.body == json.encode(route)
+    } else {
+      expect reply.status() == 404
+    }
+  }
+
   // The spec's own rules, in case the model's sheet breaks them too.
   for route in sheet.routes {
     expect route.stops.sum(stop => stop.hours) <= route.cap_hours
@@ -246,7 +294,7 @@ const opening: List<Action> = [
   :add_flue(5, :wood, :unnamed, none),
   :add_flue(6, :wood, :big_elm, :december_31),
   :add_flue(1, :wood, :elm, :february_2),
-  :plan(8, false),
+  :plan(8, none),
 ]
 
 test "the rules hold after any run of office work" (actions: Actions) {

@@ -19,7 +19,7 @@ pub data ModelFlue {
   visits: List<Date> = [],
 }
 
-pub data ModelSweep { id: Text, name: Text }
+pub data ModelSweep { id: Text, name: Text, is_active: Bool = true }
 pub data ModelStop { flue_id: Int, hours: Hours }
 pub data ModelRoute { day: Date, sweep: ModelSweep, cap: Hours, stops: List<ModelStop> }
 
@@ -73,6 +73,12 @@ pub fn Model.add_flue(edit self, id: Int, new: TestFlue) {
   })
 }
 
+pub fn Model.add_visit(edit self, id: Int, day: Date) {
+  for edit flue in @flues {
+    if flue.id == id { flue.visits.push_unique(day) }
+  }
+}
+
 pub fn Model.remove_flue(edit self, id: Int) {
   @flues.retain(flue => flue.id != id)
   for edit route in @routes { route.stops.retain(stop => stop.flue_id != id) }
@@ -80,11 +86,15 @@ pub fn Model.remove_flue(edit self, id: Int) {
 
 // ## Routes
 
+pub fn Model.stops_of(self, sweep: ModelSweep, day: Date) -> List<ModelStop> {
+  @routes
+    .filter(route => route.day == day and route.sweep.id == sweep.id)
+    .flat_map(route => copy route.stops)
+}
+
 // The stops that planning again has to keep on this sweep's route.
 pub fn Model.done_today(self, sweep: ModelSweep) -> List<ModelStop> {
-  @routes
-    .filter(route => route.day == @today and route.sweep.id == sweep.id)
-    .flat_map(route => route.stops.filter(stop => @flue(stop.flue_id).visits.has(@today)))
+  @stops_of(sweep, @today).filter(stop => @flue(stop.flue_id).visits.has(@today))
 }
 
 // The flues that are due by that day, and on none of its routes.

@@ -29,7 +29,11 @@ pub fn try_login(email: Str, typed: Str = password) -> Reply {
   anonymous().post("/login", json.object().put("email", email).put("password", typed).finish())
 }
 
-pub fn owner() -> TestClient { as_user("owner").with_login(try_login(owner_email)) }
+pub fn signed_in(name: Str) -> TestClient {
+  as_user(name).with_login(try_login("{name}@example.com"))
+}
+
+pub fn owner() -> TestClient { signed_in("owner") }
 
 pub fn invite(staff: TestClient, name: Str, role: Role = :sweep) -> Reply {
   body = json.object().put("name", name).put("email", "{name}@example.com").put("role", role.name)
