@@ -6,7 +6,7 @@ import time { Date }
 import server/scenarios { TestClient, day, move_clock }
 import ./day_sheet { Sheet }
 import ./fields { Hours }
-import ./model { Model, ModelFuel, ModelRoute, ModelStop, ModelSweep, days_after }
+import ./model { Model, ModelFuel, ModelRoute, ModelStop, ModelSweep, days_after, printed_rows }
 import ./scenes { TestFlue, owner, with_server }
 
 with scenarios
@@ -258,9 +258,14 @@ fn Firm.check_book(self) {
 fn Firm.check_day(self, shown: Date) {
   sheet = @sheet(shown)
   expect sheet == @book.sheet(shown)
+  expect scenes.csv_rows(@office.get("/routes.csv{@query_for(shown)}"))[1..] == printed_rows(sheet)
+  @check_own_routes(sheet)
+  @check_against_spec(sheet)
+}
 
+fn Firm.check_own_routes(self, sheet: Sheet) {
   for at, sweep in @book.sweeps {
-    reply = @sweeps[at].get("/my-route{@query_for(shown)}")
+    reply = @sweeps[at].get("/my-route{@query_for(sheet.day)}")
     if not sweep.is_active {
       expect reply.status() == 401
     } else if sheet.routes.first_where(route => route.sweep_id == sweep.id) is some(route) {
@@ -269,8 +274,10 @@ fn Firm.check_day(self, shown: Date) {
       expect reply.status() == 404
     }
   }
+}
 
-  // The spec's own rules, in case the model's sheet breaks them too.
+// Rules 3 and 4 in the spec's own words, in case the model's sheet breaks them too.
+fn Firm.check_against_spec(self, sheet: Sheet) {
   for route in sheet.routes {
     expect route.stops.sum(stop => stop.hours) <= route.cap_hours
   }
@@ -278,7 +285,7 @@ fn Firm.check_day(self, shown: Date) {
   for flue in @book.flues {
     routed = sheet.routes.sum(route => route.stops.count(stop => stop.flue_id == flue.id))
     left_over = sheet.overflow.count(line => line.flue_id == flue.id)
-    if @book.due_on(flue) <= shown {
+    if @book.due_on(flue) <= sheet.day {
       expect routed + left_over == 1
     } else {
       expect routed <= 1 and left_over == 0

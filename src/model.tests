@@ -140,3 +140,20 @@ fn Model.line(self, flue: ModelFlue, hours: Hours, day: Date) -> Line {
     is_visited: flue.visits.has(day),
   }
 }
+
+// The rows below the CSV's headings, with bars between their cells.
+pub fn printed_rows(sheet: Sheet) -> List<Text> {
+  var rows = List<Text>()
+  for route in sheet.routes {
+    for stop in route.stops { rows.push("{sheet.day}|{route.sweep}|{printed(stop)}") }
+    total = "Total, of at most {route.cap_hours} hours|||||{route.total_hours}"
+    rows.push("{sheet.day}|{route.sweep}||{total}|")
+  }
+
+  rows + sheet.overflow.map(line => "{sheet.day}|Overflow|{printed(line)}")
+}
+
+fn printed(line: Line) -> Text {
+  flue = "{line.flue_id}|{line.customer}|{line.address}|{line.area}|{line.fuel}"
+  "{flue}|{line.due_on}|{line.hours}|{if line.is_visited { "yes" } else { "" }}"
+}

@@ -1,11 +1,7 @@
-import server/scenarios { Reply }
-import ./scenes { TestFlue, add_sweep, owner, plan, with_server }
+import server/scenarios
+import ./scenes { TestFlue, add_sweep, csv_rows, owner, plan, with_server }
 
 with scenarios
-
-fn rows_of(reply: Reply) -> List<Text> {
-  csv.rows(reply.body.trim_prefix("\u{feff}"), ',').map(row => row.join("|"))
-}
 
 test "the printout has each route with its total, and then the overflow list" {
   with_server(() => {
@@ -17,14 +13,14 @@ test "the printout has each route with its total, and then the overflow list" {
 
     printout = office.get("/routes.csv")
     expect printout.header("content-disposition").contains("routes-2027-03-01.csv")
-    expect rows_of(printout) == [
+    expect csv_rows(printout) == [
       "Day|Route|Flue|Customer|Address|Area|Fuel|Due|Hours|Visited",
       "2027-03-01|ann|1|Mrs Banks|17 Cherry Tree Lane||12-month fuel|2027-03-01|1.50|",
       "2027-03-01|ann|3|Mrs Banks|17 Cherry Tree Lane||12-month fuel|2028-03-01|2.00|yes",
       "2027-03-01|ann||Total, of at most 8.00 hours|||||3.50|",
       "2027-03-01|Overflow|2|Mrs Banks|17 Cherry Tree Lane||12-month fuel|2027-03-01|7.00|",
     ]
-    expect rows_of(office.get("/routes.csv?day=2027-02-28")).size == 1
+    expect csv_rows(office.get("/routes.csv?day=2027-02-28")).size == 1
   })
 }
 
@@ -34,7 +30,7 @@ test "a customer's details can't break a row, or run as a formula" {
     fuel_id = scenes.add_fuel(office, 12)
     address = "\"Rookery\", Mühlweg\nFlat 2"
     _ = scenes.add_flue(office, TestFlue { fuel_id, customer: "=1+1", address, area: "01067" })
-    expect rows_of(office.get("/routes.csv"))[1..]
+    expect csv_rows(office.get("/routes.csv"))[1..]
       == ["2027-03-01|Overflow|1|'=1+1|{address}|'01067|12-month fuel|2027-03-01|1.00|"]
   })
 }

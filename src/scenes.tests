@@ -1,6 +1,7 @@
 // Helpers for the tests that run the real server beside an empty database, on a simulated network
 // and clock. The clock starts on 2027-03-01, just after 09:00 UTC.
 
+import csv
 import json { Json }
 import sql
 import time { Date }
@@ -109,6 +110,11 @@ data TestPlan is Json { cap_hours: Hours, sweeps_off: List<Text> }
 
 pub fn plan(office: TestClient, cap_hours: Hours, off: [Text] = []) -> Reply {
   office.post("/routes", json.encode(TestPlan { cap_hours, sweeps_off: off }))
+}
+
+// Each row, with bars between its cells.
+pub fn csv_rows(reply: Reply) -> List<Text> {
+  csv.rows(reply.body.trim_prefix("\u{feff}"), ',').map(row => row.join("|"))
 }
 
 // Sends a statement straight to the database, as a route with a bug might. Returns why it was
