@@ -304,11 +304,10 @@ const opening: List<Action> = [
   :plan(8, none),
 ]
 
-test "the rules hold after any run of office work" (actions: Actions) {
-  set_time_limit(5m)
+fn check_run(actions: [Action]) {
   with_server(() => {
     var firm = open_firm()
-    for action in opening + actions {
+    for action in actions {
       firm.act(action)
       firm.check_book()
       firm.check_day(firm.book.today)
@@ -316,4 +315,20 @@ test "the rules hold after any run of office work" (actions: Actions) {
 
     for other in firm.other_days() { firm.check_day(other) }
   })
+}
+
+test "the rules hold after any run of office work" (actions: Actions) {
+  set_time_limit(5m)
+  check_run(opening + actions)
+}
+
+// Chance seldom has a sweep sign off several stops, and the day then planned again.
+test "the rules hold after any run that begins with half of the day's work done" (
+  actions: Actions,
+  cap: SomeHours,
+) {
+  set_time_limit(5m)
+  short_visits = List<Action>.filled(4, :add_flue(1, :coal, :unnamed, :august_31))
+  morning: List<Action> = [:plan(8, none), :sign_off(:bert, 0, false), :sign_off(:bert, 1, false)]
+  check_run(opening + short_visits + morning + actions + [:plan(cap, none)])
 }
