@@ -1,297 +1,13 @@
-// Runs generated days at the office on the server, and checks NOTES.md's rules after each action
-// against the plain model in model.tests. Rule 5, on reminders, has runs of its own.
+// Runs generated days at the office on the server, and checks NOTES.md's rules after each action.
+// Rule 5, on reminders, has runs of its own.
 
-import json
-import time { Date }
-import server/scenarios { TestClient, day, move_clock }
-import ./day_sheet { Sheet }
-import ./fields { Hours }
-import ./model { Model, ModelFuel, ModelRoute, ModelStop, ModelSweep, days_after, printed_rows }
-import ./scenes { TestFlue, owner, with_server }
+import server/scenarios
+import ./firm { Action, SomeHours, open_firm }
+import ./scenes { with_server }
 
 with scenarios
 
-type Pick = Int where 0 <= it <= 5
-type SomeHours = Int where 1 <= it <= 8
-type Fuel = wood | coal
-type Sweep = ann | bert
-
-// The first two differ only in case.
-table Area | text: Str {
-  elm      | "elm"
-  big_elm  | "Elm"
-  oak      | "Oak"
-  unnamed  | ""
-}
-
-// On the first day, `february_2` makes a monthly flue due tomorrow.
-table When    | days_ago: Int {
-  today       | 0
-  yesterday   | 1
-  february_2  | 27
-  january_31  | 29
-  december_31 | 60
-  august_31   | 182
-}
-
-type Action =
-  | add_flue(hours: SomeHours, Fuel, Area, last_visit: When?)
-  | remove_flue(Pick)
-  | set_hours(Pick, SomeHours)
-  | set_fuel(Pick, Fuel)
-  | visit(Pick, When)
-  | remove_visit(Pick)
-  | set_interval(Fuel, Pick)
-  | plan(cap: SomeHours, off: Sweep?)
-  | sign_off(Sweep, stop: Pick, is_yesterdays: Bool)
-  | try_to_sign_off(Sweep, flue: Pick, When)
-  | shut_out_or_let_back(Sweep)
-  | next_day
-  | next_month
-
 type Actions = List<Action> where it.size <= 24
-
-// The server's side, and the model that it has to agree with.
-data Firm { office: TestClient, sweeps: List<TestClient> = [], book: Model, flues_added: Int = 0 }
-
-fn open_firm() -> Firm {
-  var firm = Firm { office: owner(), book: Model { today: scenes.date("2027-03-01") } }
-  for months in [1, 6] {
-    id = scenes.add_fuel(firm.office, months)
-    firm.book.fuels.push(ModelFuel { id, name: "{months}-month fuel", months })
-  }
-
-  for sweep in Sweep.all {
-    joined = scenes.join(sweep.name)
-    firm.sweeps.push(joined.client)
-    firm.book.sweeps.push(ModelSweep { id: joined.id, name: sweep.name })
-  }
-
-  firm
-}
-
-fn whole_hours(hours: SomeHours) -> Hours { Hours.units(hours * 100) }
-
-fn Firm.date_of(self, when: When) -> Date { days_after(@book.today, -when.days_ago) }
-
-// ## Actions
-
-fn Firm.act(edit self, action: Action) {
-  match action {
-    :add_flue(hours, fuel, area, last_visit) => @add_flue(hours, fuel, area, last_visit)
-    :remove_flue(at) => if @book.flues.get(at)?.id is some(id) {
-      expect @office.delete("/flues/{id}").status() == 204
-      @book.remove_flue(id)
-    }
-    :set_hours(at, hours) => if edit @book.flues.get(at) is some(flue) {
-      flue.hours = whole_hours(hours)
-      patch(@office, "/flues/{flue.id}", "hours", hours)
-    }
-    :set_fuel(at, fuel) => if edit @book.flues.get(at) is some(flue) {
-      flue.fuel_id = @book.fuels[Int(fuel)].id
-      patch(@office, "/flues/{flue.id}", "fuel_id", flue.fuel_id)
-    }
-    :visit(at, when) => if @book.flues.get(at)?.id is some(id) {
-      expect scenes.visit(@office, id, "{@date_of(when)}").status() == 200
-      @book.add_visit(id, @date_of(when))
-    }
-    :remove_visit(at) => {
-      edit flue = @book.flues.get(at) else return
-      last_entered = flue.visits.pop() else return
-      expect @office.delete("/flues/{flue.id}/visits/{last_entered}").status() == 200
-    }
-    :set_interval(which, pick) => {
-      edit fuel = @book.fuels[Int(which)]
-      fuel.months = pick + 1
-      patch(@office, "/fuels/{fuel.id}", "interval_months", fuel.months)
-    }
-    :plan(cap, off) => {
-      @plan(whole_hours(cap), if off is some(who) { [@book.sweeps[Int(who)].id] } else { [] })
-    }
-    :sign_off(who, at, is_yesterdays) => {
-      planned = @date_of(if is_yesterdays { :yesterday } else { :today })
-      stops = @book.stops_of(@book.sweeps[Int(who)], planned)
-      if not stops.is_empty() { @sign_off(who, stops[at % stops.size].flue_id, planned) }
-    }
-    :try_to_sign_off(who, at, when) => if @book.flues.get(at)?.id is some(id) {
-      @sign_off(who, id, @date_of(when))
-    }
-    :shut_out_or_let_back(who) => {
-      edit sweep = @book.sweeps[Int(who)]
-      sweep.is_active = not sweep.is_active
-      expect scenes.set_active(@office, sweep.id, sweep.is_active).status() == 200
-      if sweep.is_active { @sweeps[Int(who)] = scenes.signed_in(sweep.name) }
-    }
-    :next_day => @pass_days(1)
-    :next_month => @pass_days(30)
-  }
-}
-
-fn patch(office: TestClient, path: Str, field: Str, value: Int) {
-  expect office.patch(path, json.object().put(field, value).finish()).status() == 200
-}
-
-fn Firm.add_flue(edit self, hours: SomeHours, fuel: Fuel, area: Area, last_visit: When?) {
-  @flues_added += 1
-  new = TestFlue {
-    customer: "Customer {@flues_added}",
-    address: "{99 - @flues_added} High Street",  // These sort the other way from the ids.
-    area: area.text,
-    fuel_id: @book.fuels[Int(fuel)].id,
-    hours: whole_hours(hours),
-    last_visit_on: last_visit.map(when => @date_of(when)),
-  }
-
-  @book.add_flue(scenes.add_flue(@office, new), new)
-}
-
-fn Firm.pass_days(edit self, days: Int) {
-  move_clock(day * days)
-  @book.today = days_after(@book.today, days)
-
-  // A session lasts 30 days.
-  @office = owner()
-  for at, sweep in @book.sweeps {
-    if sweep.is_active { @sweeps[at] = scenes.signed_in(sweep.name) }
-  }
-}
-
-// Only a flue that's on their own route for that day can be signed off.
-fn Firm.sign_off(edit self, who: Sweep, flue_id: Int, visited: Date) {
-  sweep = @book.sweeps[Int(who)]
-  reply = scenes.visit(@sweeps[Int(who)], flue_id, "{visited}")
-  if not sweep.is_active {
-    expect reply.status() == 401
-  } else if @book.stops_of(sweep, visited).any(stop => stop.flue_id == flue_id) {
-    @book.add_visit(flue_id, visited)
-    expect reply.text_at("due_on") == "{@book.due_on(@book.flue(flue_id))}"
-  } else {
-    expect reply.status() == 404
-  }
-}
-
-// ## A fresh plan
-
-// Many plans keep the rules, so the model doesn't make one. It judges the server's, and then holds
-// the server to it until the next.
-fn Firm.plan(edit self, cap: Hours, off: List<Text>) {
-  reply = scenes.plan(@office, cap, off)
-  if @book.sweeps.any(sweep => @book.done_today(sweep).sum(stop => stop.hours) > cap) {
-    expect reply.status() == 409
-    return
-  }
-
-  (today, saved) = (@book.today, @sheet(@book.today))
-  working = @book.sweeps.filter(sweep => sweep.is_active and not off.has(sweep.id))
-  var routes = @book.routes.filter(route => route.day != today), routed = 0
-  for sweep in @book.sweeps {
-    done = @book.done_today(sweep)
-    added = if working.has(sweep) { added_stops(@book, saved, sweep) } else { [] }
-    routed += added.size
-    if working.has(sweep) or not done.is_empty() {
-      routes.push(ModelRoute { day: today, sweep, cap, stops: done + added })
-    }
-  }
-
-  @book.routes = routes
-  expect reply.int_at("routed") == routed
-  expect reply.int_at("overflow") == @book.left_over(today).size
-  for route in @book.routes {
-    if route.day == today and working.has(route.sweep) { check_full(@book, route) }
-  }
-}
-
-// Each has to be for a flue that's due, and takes the hours that the flue has now.
-fn added_stops(book: Model, saved: Sheet, sweep: ModelSweep) -> List<ModelStop> {
-  done = book.done_today(sweep).map(stop => stop.flue_id)
-  var added = List<ModelStop>()
-  for route in saved.routes.filter(route => route.sweep_id == sweep.id) {
-    for stop in route.stops.filter(stop => not done.has(stop.flue_id)) {
-      flue = book.flue(stop.flue_id)
-      expect book.due_on(flue) <= book.today
-      added.push(ModelStop { flue_id: flue.id, hours: flue.hours })
-    }
-  }
-
-  added
-}
-
-// No flue that's left over fits on this route, even in place of those that have waited less.
-fn check_full(book: Model, route: ModelRoute) {
-  for waiting in book.left_over(route.day) {
-    ahead = route.stops.filter(stop => {
-      flue = book.flue(stop.flue_id)
-      flue.visits.has(route.day) or book.due_on(flue) <= book.due_on(waiting)
-    })
-
-    expect ahead.sum(stop => stop.hours) + waiting.hours > route.cap
-  }
-}
-
-// ## After each action
-
-fn Firm.sheet(self, shown: Date) -> Sheet {
-  json.decode<Sheet>(@office.get("/routes{@query_for(shown)}").body)
-}
-
-fn Firm.query_for(self, shown: Date) -> Text {
-  if shown == @book.today { "" } else { "?day={shown}" }
-}
-
-// Every day that was planned, one that's past, and two forecasts.
-fn Firm.other_days(self) -> List<Date> {
-  var days = [-1, 1, 31].map(offset => days_after(@book.today, offset))
-  for route in @book.routes { days.push_unique(route.day) }
-  days
-}
-
-fn Firm.check_book(self) {
-  listed = @office.get("/flues")
-  expect listed.int_at("items.size") == @book.flues.size
-  for at, flue in @book.flues {
-    due_on = @book.due_on(flue)
-    expect listed.text_at("items.{at}.due_on") == "{due_on}"
-    expect flue.visits.all(visited => visited < due_on)
-  }
-}
-
-fn Firm.check_day(self, shown: Date) {
-  sheet = @sheet(shown)
-  expect sheet == @book.sheet(shown)
-  expect scenes.csv_rows(@office.get("/routes.csv{@query_for(shown)}"))[1..] == printed_rows(sheet)
-  @check_own_routes(sheet)
-  @check_against_spec(sheet)
-}
-
-fn Firm.check_own_routes(self, sheet: Sheet) {
-  for at, sweep in @book.sweeps {
-    reply = @sweeps[at].get("/my-route{@query_for(sheet.day)}")
-    if not sweep.is_active {
-      expect reply.status() == 401
-    } else if sheet.routes.first_where(route => route.sweep_id == sweep.id) is some(route) {
-      expect reply.body == json.encode(route)
-    } else {
-      expect reply.status() == 404
-    }
-  }
-}
-
-// Rules 3 and 4 in the spec's own words, in case the model's sheet breaks them too.
-fn Firm.check_against_spec(self, sheet: Sheet) {
-  for route in sheet.routes {
-    expect route.stops.sum(stop => stop.hours) <= route.cap_hours
-  }
-
-  for flue in @book.flues {
-    routed = sheet.routes.sum(route => route.stops.count(stop => stop.flue_id == flue.id))
-    left_over = sheet.overflow.count(line => line.flue_id == flue.id)
-    if @book.due_on(flue) <= sheet.day {
-      expect routed + left_over == 1
-    } else {
-      expect routed <= 1 and left_over == 0
-    }
-  }
-}
 
 // A day that's already planned, with overflow, gives the actions something to disturb. The fourth
 // flue has waited longest, and the fifth isn't due until tomorrow.
@@ -306,14 +22,14 @@ const opening: List<Action> = [
 
 fn check_run(actions: [Action]) {
   with_server(() => {
-    var firm = open_firm()
+    var run = open_firm()
     for action in actions {
-      firm.act(action)
-      firm.check_book()
-      firm.check_day(firm.book.today)
+      run.act(action)
+      run.check_book()
+      run.check_day(run.book.today)
     }
 
-    for other in firm.other_days() { firm.check_day(other) }
+    for other in run.other_days() { run.check_day(other) }
   })
 }
 
