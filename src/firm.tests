@@ -132,10 +132,18 @@ fn patch(office: TestClient, path: Str, field: Str, value: Int) {
   expect office.patch(path, json.object().put(field, value).finish()).status() == 200
 }
 
-fn Firm.add_flue(edit self, hours: SomeHours, fuel: Fuel, area: Area, last_visit: When?) {
+pub fn Firm.add_flue(
+  edit self,
+  hours: SomeHours,
+  fuel: Fuel,
+  area: Area,
+  last_visit: When?,
+  email: Text? = none,
+) {
   @flues_added += 1
   new = TestFlue {
     customer: "Customer {@flues_added}",
+    email,
     address: "{99 - @flues_added} High Street",  // These sort the other way from the ids.
     area: area.text,
     fuel_id: @book.fuels[Int(fuel)].id,
@@ -148,7 +156,12 @@ fn Firm.add_flue(edit self, hours: SomeHours, fuel: Fuel, area: Area, last_visit
 
 fn Firm.pass_days(edit self, days: Int) {
   move_clock(day * days)
-  @book.today = days_after(@book.today, days)
+  @begin_day(days_after(@book.today, days))
+}
+
+// Call this once the clock has been moved.
+pub fn Firm.begin_day(edit self, today: Date) {
+  @book.today = today
 
   // A session lasts 30 days.
   @office = owner()

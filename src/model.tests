@@ -11,12 +11,14 @@ pub data ModelFuel { id: Int, name: Text, months: Int }
 pub data ModelFlue {
   id: Int,
   customer: Text,
+  email: Text?,
   address: Text,
   area: Text,
   fuel_id: Int,
   hours: Hours,
   added_on: Date,
   visits: List<Date> = [],
+  reminded_on: Date? = none,
 }
 
 pub data ModelSweep { id: Text, name: Text, is_active: Bool = true }
@@ -64,6 +66,7 @@ pub fn Model.add_flue(edit self, id: Int, new: TestFlue) {
   @flues.push(ModelFlue {
     id,
     customer: new.customer,
+    email: new.email,
     address: new.address,
     area: new.area,
     fuel_id: new.fuel_id,
@@ -103,6 +106,28 @@ pub fn Model.left_over(self, day: Date) -> List<ModelFlue> {
     .filter(route => route.day == day)
     .flat_map(route => route.stops.map(stop => stop.flue_id))
   @flues.filter(flue => @due_on(flue) <= day and not routed.has(flue.id))
+}
+
+// ## Reminders
+
+pub fn ModelFlue.set_email(edit self, email: Text?) {
+  if email != @email { @reminded_on = none }
+  @email = email
+}
+
+// The flues whose customers are to be mailed now.
+pub fn Model.to_remind(self) -> List<ModelFlue> {
+  @flues.filter(flue => {
+    due_on = @due_on(flue)
+    is_told = flue.reminded_on is some(day) and day >= due_on
+    flue.email is not none and due_on <= @today and not is_told
+  })
+}
+
+pub fn Model.note_reminder(edit self, id: Int) {
+  for edit flue in @flues {
+    if flue.id == id { flue.reminded_on = @today }
+  }
 }
 
 // ## What's shown

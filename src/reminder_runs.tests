@@ -1,0 +1,159 @@
+// Checks rule 5 over generated runs: after each step, the mails that have gone out have to be
+// exactly those that the model calls for.
+
+import json
+import time { Date }
+import server/scenarios { Checkpoint, OutgoingCall, checkpoint, move_clock, start, wait }
+import ./firm { Firm, Fuel, Pick, When, open_firm }
+import ./model { ModelFlue, days_after }
+import ./scenes { with_server }
+
+with scenarios
+
+// None of these has summer time.
+table Place | zone: Str            | hours_ahead: Int {
+  greenwich | "UTC"                | 0
+  far_east  | "Pacific/Kiritimati" | 14
+  far_west  | "Pacific/Pago_Pago"  | -11
+}
+
+type Mailbox = banks | dawes
+
+// Just after the firm's midnight, or in the last hour before it.
+type Hour = early | late
+
+type Step =
+  | add_flue(Fuel, last_visit: When?, Mailbox?)
+  | remove_flue(Pick)
+  | visit(Pick, When)
+  | remove_visit(Pick)
+  | set_interval(Fuel, Pick)
+  | set_fuel(Pick, Fuel)
+  | set_hours(Pick)
+  | set_email(Pick, Mailbox?)
+  | go_to_tomorrow(Hour)
+  | go_to_eve_of_due_date(Pick)
+  | go_to_due_date(Pick)
+
+type Steps = List<Step> where it.size <= 16
+
+data Letter { to: Text, flue_id: Int, day: Date }
+data Run { firm: Firm, place: Place, since: Checkpoint, letters: List<Letter> = [] }
+
+fn address_of(mailbox: Mailbox?) -> Text? { mailbox.map(each => "{each.name}@example.com") }
+
+// ## Steps
+
+fn begin_run(place: Place) -> Run {
+  start(["TIME_ZONE={place.zone}"])
+  var run = Run { firm: open_firm(), place, since: checkpoint() }
+  run.go_to(run.firm.book.today, :late)
+  run
+}
+
+fn Run.take_step(edit self, step: Step) {
+  match step {
+    :add_flue(fuel, visit, mailbox) => @firm.add_flue(1, fuel, :unnamed, visit, address_of(mailbox))
+    :remove_flue(at) => @firm.act(:remove_flue(at))
+    :visit(at, when) => @firm.act(:visit(at, when))
+    :remove_visit(at) => @firm.act(:remove_visit(at))
+    :set_interval(fuel, months) => @firm.act(:set_interval(fuel, months))
+    :set_fuel(at, fuel) => @firm.act(:set_fuel(at, fuel))
+    :set_hours(at) => @firm.act(:set_hours(at, 2))
+    :set_email(at, mailbox) => if edit @firm.book.flues.get(at) is some(flue) {
+      flue.set_email(address_of(mailbox))
+      body = if flue.email is some(email) {
+        json.object().put("email", email).finish()
+      } else {
+        `{"email":null}`
+      }
+
+      expect @firm.office.patch("/flues/{flue.id}", body).status() == 200
+    }
+    :go_to_tomorrow(hour) => @go_to(days_after(@firm.book.today, 1), hour)
+    :go_to_eve_of_due_date(at) => if @coming_due_date(at) is some(due) {
+      @go_to(days_after(due, -1), :late)
+    }
+    :go_to_due_date(at) => if @coming_due_date(at) is some(due) { @go_to(due, :early) }
+  }
+}
+
+fn Run.coming_due_date(self, at: Pick) -> Date? {
+  due_on = @firm.book.due_on(try @firm.book.flues.get(at))
+  if due_on > @firm.book.today { due_on } else { none }
+}
+
+// The clock only goes forward.
+fn Run.go_to(edit self, day: Date, hour: Hour) {
+  midnight = day.start_of_day() - 1h * @place.hours_ahead
+  target = if hour is :early { midnight } else { midnight + 23h }
+  move_clock(max(target - Moment.from_ms(checkpoint().at), 0s))
+  @firm.begin_day(day)
+}
+
+// ## After each step
+
+fn Run.check_mail(edit self) {
+  owed = @firm.book.to_remind()
+  wait(3s)
+  mails = @since.outgoing_calls("MAIL")
+  @since = checkpoint()
+
+  expect mails.size == owed.size
+  for flue in owed {
+    to = flue.email else panic("only a flue with an email address is owed a reminder")
+    expect mails.count(mail => is_reminder(mail, to, flue, @firm.book.due_on(flue))) == 1
+    @firm.book.note_reminder(flue.id)
+    @letters.push(Letter { to, flue_id: flue.id, day: @firm.book.today })
+  }
+
+  @check_against_spec(mails)
+}
+
+const month_names: List<Text> = [
+  "January", "February", "March", "April", "May", "June", "July", "August", "September", "October",
+  "November", "December",
+]
+
+fn is_reminder(mail: OutgoingCall, to: Str, flue: ModelFlue, due_on: Date) -> Bool {
+  date = "{due_on.day} {month_names[due_on.month - 1]} {due_on.year}"
+  mail.text.starts_with("MAIL {to}")
+    and mail.body.contains("Dear {flue.customer},")
+    and mail.body.contains("{flue.address} fell due for inspection on {date}.")
+}
+
+// In case the model's rule is wrong too: nobody hears of a flue that isn't due, and every flue
+// that is has had a letter since it fell due, at the address that it has now.
+fn Run.check_against_spec(self, mails: [OutgoingCall]) {
+  for flue in @firm.book.flues {
+    due_on = @firm.book.due_on(flue)
+    if due_on > @firm.book.today {
+      expect not mails.any(mail => mail.body.contains(flue.address))
+    } else if flue.email is some(email) {
+      expect @letters.any(
+        sent => sent.flue_id == flue.id and sent.to == email and sent.day >= due_on
+      )
+    }
+  }
+}
+
+// One flue is overdue, one falls due tomorrow, and one is due but has no email address.
+const opening: List<Step> = [
+  :add_flue(:wood, :december_31, :banks),
+  :add_flue(:wood, :february_2, :dawes),
+  :add_flue(:coal, none, none),
+]
+
+test "each reminder goes when it's owed and at no other time, after any run of changes" (
+  place: Place,
+  steps: Steps,
+) {
+  set_time_limit(5m)
+  with_server(() => {
+    var run = begin_run(place)
+    for step in opening + steps {
+      run.take_step(step)
+      run.check_mail()
+    }
+  })
+}
