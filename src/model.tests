@@ -19,6 +19,7 @@ pub data ModelFlue {
   added_on: Date,
   visits: List<Date> = [],
   reminded_on: Date? = none,
+  was_reminder_refused: Bool = false,
 }
 
 pub data ModelSweep { id: Text, name: Text, is_active: Bool = true }
@@ -111,8 +112,10 @@ pub fn Model.left_over(self, day: Date) -> List<ModelFlue> {
 // ## Reminders
 
 pub fn ModelFlue.set_email(edit self, email: Text?) {
-  if email != @email { @reminded_on = none }
+  if email == @email { return }
   @email = email
+  @reminded_on = none
+  @was_reminder_refused = false
 }
 
 // The flues whose customers are to be mailed now.
@@ -124,9 +127,12 @@ pub fn Model.to_remind(self) -> List<ModelFlue> {
   })
 }
 
-pub fn Model.note_reminder(edit self, id: Int) {
+pub fn Model.note_reminder(edit self, id: Int, was_refused: Bool) {
   for edit flue in @flues {
-    if flue.id == id { flue.reminded_on = @today }
+    if flue.id == id {
+      flue.reminded_on = @today
+      flue.was_reminder_refused = was_refused
+    }
   }
 }
 

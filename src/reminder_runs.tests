@@ -3,7 +3,10 @@
 
 import json
 import time { Date }
-import server/scenarios { Checkpoint, OutgoingCall, checkpoint, move_clock, start, wait }
+import server/scenarios {
+  Checkpoint, OutgoingCall, PeerResponse, checkpoint, kill, move_clock, set_peer, start, wait,
+  wait_for,
+}
 import ./firm { Firm, Fuel, Pick, When, open_firm }
 import ./model { ModelFlue, days_after }
 import ./scenes { with_server }
@@ -22,6 +25,12 @@ type Mailbox = banks | dawes
 // Just after the firm's midnight, or in the last hour before it.
 type Hour = early | late
 
+table Relay | response: PeerResponse {
+  working   | :ok
+  down      | :down
+  refusing  | :status(550)
+}
+
 type Step =
   | add_flue(Fuel, last_visit: When?, Mailbox?)
   | remove_flue(Pick)
@@ -34,11 +43,22 @@ type Step =
   | go_to_tomorrow(Hour)
   | go_to_eve_of_due_date(Pick)
   | go_to_due_date(Pick)
+  | set_relay(Relay)
+  | crash
 
-type Steps = List<Step> where it.size <= 16
+type Steps = List<Step> where it.size <= 20
 
-data Letter { to: Text, flue_id: Int, day: Date }
-data Run { firm: Firm, place: Place, since: Checkpoint, letters: List<Letter> = [] }
+// One that the relay took or refused.
+data Letter { to: Text?, flue_id: Int, day: Date }
+
+data Run {
+  firm: Firm,
+  place: Place,
+  since: Checkpoint,
+  relay: Relay = :working,
+  has_had_outage: Bool = false,
+  letters: List<Letter> = [],
+}
 
 fn address_of(mailbox: Mailbox?) -> Text? { mailbox.map(each => "{each.name}@example.com") }
 
@@ -75,6 +95,15 @@ fn Run.take_step(edit self, step: Step) {
       @go_to(days_after(due, -1), :late)
     }
     :go_to_due_date(at) => if @coming_due_date(at) is some(due) { @go_to(due, :early) }
+    :set_relay(relay) => {
+      set_peer("smtp", relay.response, optional: true)
+      @relay = relay
+      if relay is :down { @has_had_outage = true }
+    }
+    :crash => {
+      kill()
+      start([])
+    }
   }
 }
 
@@ -94,20 +123,38 @@ fn Run.go_to(edit self, day: Date, hour: Hour) {
 // ## After each step
 
 fn Run.check_mail(edit self) {
-  owed = @firm.book.to_remind()
+  tried = if @relay is :down { [] } else { @firm.book.to_remind() }
+  for flue in tried {
+    @firm.book.note_reminder(flue.id, was_refused: @relay is :refusing)
+    @letters.push(Letter { to: flue.email, flue_id: flue.id, day: @firm.book.today })
+  }
+
+  // Tries are up to ten minutes apart once they have failed.
+  if @has_had_outage { wait_for(11m, () => @is_book_up_to_date()) }
   wait(3s)
+  expect @is_book_up_to_date()
+
   mails = @since.outgoing_calls("MAIL")
   @since = checkpoint()
-
-  expect mails.size == owed.size
-  for flue in owed {
-    to = flue.email else panic("only a flue with an email address is owed a reminder")
-    expect mails.count(mail => is_reminder(mail, to, flue, @firm.book.due_on(flue))) == 1
-    @firm.book.note_reminder(flue.id)
-    @letters.push(Letter { to, flue_id: flue.id, day: @firm.book.today })
+  delivered = if @relay is :working { tried } else { [] }
+  expect mails.size == delivered.size
+  for flue in delivered {
+    expect mails.count(mail => is_reminder(mail, flue, @firm.book.due_on(flue))) == 1
   }
 
   @check_against_spec(mails)
+}
+
+fn Run.is_book_up_to_date(self) -> Bool {
+  listed = @firm.office.get("/flues")
+  for at, flue in @firm.book.flues {
+    if listed.json_at("items.{at}.reminded_on") != json.encode(flue.reminded_on)
+        or listed.json_at("items.{at}.was_reminder_refused") != "{flue.was_reminder_refused}" {
+      return false
+    }
+  }
+
+  true
 }
 
 const month_names: List<Text> = [
@@ -115,7 +162,8 @@ const month_names: List<Text> = [
   "November", "December",
 ]
 
-fn is_reminder(mail: OutgoingCall, to: Str, flue: ModelFlue, due_on: Date) -> Bool {
+fn is_reminder(mail: OutgoingCall, flue: ModelFlue, due_on: Date) -> Bool {
+  to = flue.email else return false
   date = "{due_on.day} {month_names[due_on.month - 1]} {due_on.year}"
   mail.text.starts_with("MAIL {to}")
     and mail.body.contains("Dear {flue.customer},")
@@ -129,9 +177,9 @@ fn Run.check_against_spec(self, mails: [OutgoingCall]) {
     due_on = @firm.book.due_on(flue)
     if due_on > @firm.book.today {
       expect not mails.any(mail => mail.body.contains(flue.address))
-    } else if flue.email is some(email) {
+    } else if flue.email is not none and @relay is not :down {
       expect @letters.any(
-        sent => sent.flue_id == flue.id and sent.to == email and sent.day >= due_on
+        sent => sent.flue_id == flue.id and sent.to == flue.email and sent.day >= due_on
       )
     }
   }
@@ -151,7 +199,9 @@ test "each reminder goes when it's owed and at no other time, after any run of c
   set_time_limit(5m)
   with_server(() => {
     var run = begin_run(place)
-    for step in opening + steps {
+
+    // The last step lets out whatever an outage has held back.
+    for step in opening + steps + [:set_relay(:working)] {
       run.take_step(step)
       run.check_mail()
     }
