@@ -105,6 +105,31 @@ test "an address that's corrected while its mail is on the way gets the reminder
   })
 }
 
+test "a flue that's visited or removed while its mail is on the way holds up no later reminder" {
+  with_server(() => {
+    (office, since) = (owner(), checkpoint())
+    set_peer("smtp", :slow(5s))
+    visited = add_flue_visited_on(office, "2027-02-01")
+    removed = scenes.add_flue(office, TestFlue { fuel_id: 1, email: "dawes@example.com" })
+    wait(2s)
+    expect visit(office, visited, "2027-03-01").text_at("due_on") == "2027-04-01"
+    expect office.delete("/flues/{removed}").status() == 204
+    set_peer("smtp", :ok)
+    expect settles_at(since, 1) and settles_at(since, 1, "dawes@example.com")
+
+    move_clock(day * 31)
+    expect settles_at(since, 2) and settles_at(since, 1, "dawes@example.com")
+  })
+}
+
+test "a flue is reminded however long it has been due, as after a mistyped year" {
+  with_server(() => {
+    since = checkpoint()
+    _ = add_flue_visited_on(owner(), each("0001-01-01", "0202-01-31", "1969-11-30"))
+    expect settles_at(since, 1)
+  })
+}
+
 test "the office can see that the relay refused a reminder" {
   with_server(() => {
     office = owner()
