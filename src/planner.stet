@@ -10,7 +10,7 @@ pub data DueFlue is Row { id: Int, due_on: Date, area: Text, hours: WorkHours }
 // `route` is a position in the list of routes, or none for the overflow list.
 pub data Placement { flue: DueFlue, route: Size? }
 
-spec fn hours_on(route: Int, placements: [Placement]) -> Hours {
+pub spec fn hours_on(route: Int, placements: [Placement]) -> Hours {
   placements.sum(each => if each.route is some(at) and at == route { each.flue.hours } else { 0 })
 }
 
@@ -34,6 +34,15 @@ pub fn plan(due: [DueFlue], worked: [Hours], cap: WorkHours) -> List<Placement> 
     if each.route is none {
       every route in 0..worked.size {
         worked[route] + hours_on(route, result[..at]) + each.flue.hours > cap
+      }
+    }
+  }
+
+  // So none that's left over would fit on a finished route.
+  claim every each in result {
+    if each.route is none {
+      every route in 0..worked.size {
+        worked[route] + hours_on(route, result) + each.flue.hours > cap
       }
     }
   }

@@ -3,14 +3,14 @@
 
 import error
 import json { Json }
-import sql { Row }
 import time { Date }
 import server/db { Tx }
 import server/http { Staff }
 import server/verbs { Verbs }
 import ./access
 import ./calendar
-import ./fields { Hours, WorkHours }
+import ./day_plan { Stop }
+import ./fields { WorkHours }
 import ./limits
 import ./people { Person }
 import ./planner { DueFlue }
@@ -25,29 +25,28 @@ data Wanted is Json { cap_hours: WorkHours, sweeps_off: List<Text> = [] }
 // How many of the flues that are due went each way.
 data Planned is Json { day: Date, routed: Int, overflow: Int }
 
-data Stop is Row { day: Date, flue_id: Int, sweep_id: Text, hours: WorkHours }
-
 fn plan_today(staff: Staff<Text>, edit tx: Tx, wanted: Wanted) -> Planned {
+  // The stops that are saved are a sound plan for what was read, under the cap that was asked for.
+  claim if succeeds { save_stops returned _ }
+  claim before save_stops(_, _, saved) {
+    last calendar.today returned today
+      and last working_sweeps returned working
+      and last stops_on(_, _, today) returned visited
+      and last due_flues(_, _, today) returned waiting
+      and day_plan.is_sound(saved, today, waiting, working, visited, wanted.cap_hours)
+  }
+
   (day, cap) = (calendar.today(), wanted.cap_hours)
   sweep_ids = working_sweeps(staff, edit tx, wanted.sweeps_off)
   clear_unvisited(staff, edit tx, day)
-  worked = hours_worked(staff, edit tx, day)
-  if worked.any((_, hours) => hours > cap) {
-    fail error.conflict("a sweep has already worked more than that today", code: "cap_too_low")
-  }
+  kept = stops_on(staff, edit tx, day)
+  due = due_flues(staff, edit tx, day)
+  added = day_plan.new_stops(day, due, sweep_ids, kept, cap)
+    else fail error.conflict("a sweep has already worked more than that today", code: "cap_too_low")
 
   open_routes(staff, edit tx, day, sweep_ids, cap)
-
-  // None of these still has a stop, since a flue that was visited today isn't due.
-  due = tx.all<DueFlue>("select * from {access.flues(staff)} where due_on <= {day} order by id")
-  placements = planner.plan(due, sweep_ids.map(id => worked.get(id) else 0), cap)
-  stops = placements.filter_map(each => {
-    sweep_id = sweep_ids[try each.route]
-    some(Stop { day, flue_id: each.flue.id, sweep_id, hours: each.flue.hours })
-  })
-
-  _ = tx.insert_all(access.stops(staff), stops)
-  Planned { day, routed: stops.size, overflow: due.size - stops.size }
+  save_stops(staff, edit tx, added)
+  Planned { day, routed: added.size, overflow: due.size - added.size }
 }
 
 // If the day was planned before, the visits that have been made stay on their routes, so that
@@ -76,14 +75,13 @@ fn working_sweeps(staff: Staff<Text>, edit tx: Tx, sweeps_off: [Text]) -> List<T
     .map(sweep => copy sweep.id.value)
 }
 
-// By the sweep's id. The only stops that are left by now are those that have been visited.
-fn hours_worked(staff: Staff<Text>, edit tx: Tx, day: Date) -> Map<Text, Hours> {
-  var worked = Map<Text, Hours>()
-  for stop in tx.all<Stop>("select * from {access.stops(staff)} where day = {day}") {
-    worked.get_or_insert(stop.sweep_id, 0) += stop.hours
-  }
+fn stops_on(staff: Staff<Text>, edit tx: Tx, day: Date) -> List<Stop> {
+  tx.all<Stop>("select * from {access.stops(staff)} where day = {day}")
+}
 
-  worked
+// None of these has a stop that was kept, since a flue that was visited today isn't due.
+fn due_flues(staff: Staff<Text>, edit tx: Tx, day: Date) -> List<DueFlue> {
+  tx.all<DueFlue>("select * from {access.flues(staff)} where due_on <= {day} order by id")
 }
 
 // The cap goes on the routes that are left from an earlier plan too.
@@ -96,4 +94,8 @@ fn open_routes(staff: Staff<Text>, edit tx: Tx, day: Date, sweep_ids: [Text], ca
       on conflict (day, sweep_id) do nothing
       """)
   }
+}
+
+fn save_stops(staff: Staff<Text>, edit tx: Tx, added: [Stop]) {
+  _ = tx.insert_all(access.stops(staff), added)
 }

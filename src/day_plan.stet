@@ -1,0 +1,150 @@
+// Takes the rows that were read to the planner, and turns its answer into the rows to save.
+
+import sql { Row }
+import time { Date }
+import ./fields { Hours, WorkHours }
+import ./planner { DueFlue, Placement }
+
+pub data Stop is Row { day: Date, flue_id: Int, sweep_id: Text, hours: WorkHours }
+
+spec fn hours_of(sweep_id: Str, stops: [Stop]) -> Hours {
+  stops.sum(stop => if stop.sweep_id == sweep_id { stop.hours } else { 0 })
+}
+
+// What has to be true of the stops that a plan adds to those that were `kept` from an earlier one.
+pub spec fn is_sound(
+  added: [Stop],
+  day: Date,
+  due: [DueFlue],
+  sweep_ids: [Text],
+  kept: [Stop],
+  cap: Hours,
+) -> Bool {
+  are_all_wanted = every stop in added {
+    stop.day == day
+      and sweep_ids.has(stop.sweep_id)
+      and any flue in due { flue.id == stop.flue_id and flue.hours == stop.hours }
+  }
+
+  has_no_repeat = every id: Int {
+    added.count(stop => stop.flue_id == id) <= due.count(flue => flue.id == id)
+  }
+
+  is_under_cap = every id: Text { hours_of(id, kept) + hours_of(id, added) <= cap }
+  is_full = every flue in due {
+    (any stop in added { stop.flue_id == flue.id })
+      or every id in sweep_ids { hours_of(id, kept) + hours_of(id, added) + flue.hours > cap }
+  }
+
+  are_all_wanted and has_no_repeat and is_under_cap and is_full
+}
+
+// Returns none only if a sweep has already worked more than the cap, even one who's off now.
+pub fn new_stops(
+  day: Date,
+  due: [DueFlue],
+  sweep_ids: [Text],
+  kept: [Stop],
+  cap: WorkHours,
+) -> List<Stop>? {
+  require every at in 0..sweep_ids.size {
+    every before in 0..at { sweep_ids[before] != sweep_ids[at] }
+  }
+
+  claim match result {
+    some(added) => is_sound(added, day, due, sweep_ids, kept, cap)
+    none => any id: Text { hours_of(id, kept) > cap }
+  }
+
+  worked = hours_by_sweep(kept)
+  if worked.any((_, hours) => hours > cap) { return none }
+  placements = planner.plan(due, sweep_ids.map(id => worked.get(id) else 0), cap)
+  stops = to_stops(day, placements, sweep_ids)
+  prove every id: Int {
+    placements.count(each => each.flue.id == id) == due.count(flue => flue.id == id)
+  } by {
+    prove placements.count(each => each.flue.id == id)
+      == placements.map(each => each.flue).count(flue => flue.id == id)
+  }
+
+  prove every flue in due {
+    any each in placements { each.flue == flue }
+  }
+
+  prove every each in placements {
+    if each.route is none {
+      every id in sweep_ids {
+        hours_of(id, kept) + hours_of(id, stops) + each.flue.hours > cap
+      }
+    }
+  }
+
+  stops
+}
+
+fn hours_by_sweep(stops: [Stop]) -> Map<Text, Hours> {
+  claim every id: Text { (result.get(id) else 0) == hours_of(id, stops) }
+
+  var totals = Map<Text, Hours>()
+  for at, stop in stops {
+    invariant every id: Text { (totals.get(id) else 0) == hours_of(id, stops[..at]) }
+
+    totals.get_or_insert(stop.sweep_id, 0) += stop.hours
+  }
+
+  totals
+}
+
+fn to_stops(day: Date, placements: [Placement], sweep_ids: [Text]) -> List<Stop> {
+  proved require every at in 0..sweep_ids.size {
+    every before in 0..at { sweep_ids[before] != sweep_ids[at] }
+  }
+
+  claim every route, id in sweep_ids { hours_of(id, result) == planner.hours_on(route, placements) }
+  claim every id: Text { sweep_ids.has(id) or hours_of(id, result) == 0 }
+  claim every id: Int {
+    result.count(stop => stop.flue_id == id) <= placements.count(each => each.flue.id == id)
+  }
+
+  claim every stop in result {
+    stop.day == day and sweep_ids.has(stop.sweep_id) and any each in placements {
+      each.flue.id == stop.flue_id and each.flue.hours == stop.hours
+    }
+  }
+
+  claim every each in placements {
+    each.route is none or any stop in result { stop.flue_id == each.flue.id }
+  }
+
+  var stops = List<Stop>()
+  for at, each in placements {
+    invariant every route, id in sweep_ids {
+      hours_of(id, stops) == planner.hours_on(route, placements[..at])
+    }
+
+    invariant every id: Text { sweep_ids.has(id) or hours_of(id, stops) == 0 }
+    invariant every id: Int {
+      stops.count(stop => stop.flue_id == id) <= placements[..at].count(done => done.flue.id == id)
+    }
+
+    invariant every stop in stops {
+      stop.day == day and sweep_ids.has(stop.sweep_id) and any done in placements {
+        done.flue.id == stop.flue_id and done.flue.hours == stop.hours
+      }
+    }
+
+    invariant every done in placements[..at] {
+      done.route is none or any stop in stops { stop.flue_id == done.flue.id }
+    }
+
+    route = each.route else continue
+    stops.push(Stop {
+      day,
+      flue_id: each.flue.id,
+      sweep_id: sweep_ids[route],
+      hours: each.flue.hours,
+    })
+  }
+
+  stops
+}
