@@ -14,6 +14,29 @@ pub spec fn hours_on(route: Int, placements: [Placement]) -> Hours {
   placements.sum(each => if each.route is some(at) and at == route { each.flue.hours } else { 0 })
 }
 
+// The route that was last given a flue in this area, whatever its case. An empty area has none.
+spec fn last_given(area: Str, placements: [Placement]) -> Size? {
+  last = placements.last() else return none
+  if last.route is not none and not area.is_empty() and unicode.lower(last.flue.area) == area {
+    return last.route
+  }
+
+  last_given(area, placements[..placements.size - 1])
+}
+
+spec fn is_best_route(next: Placement, earlier: [Placement], worked: [Hours], cap: Hours) -> Bool {
+  chosen = next.route else return true
+  if last_given(unicode.lower(next.flue.area), earlier) is some(nearby)
+      and nearby < worked.size
+      and worked[nearby] + hours_on(nearby, earlier) + next.flue.hours <= cap {
+    return chosen == nearby
+  }
+
+  chosen < worked.size and every route in 0..worked.size {
+    worked[chosen] + hours_on(chosen, earlier) <= worked[route] + hours_on(route, earlier)
+  }
+}
+
 // There's a route for each item of `worked`, which is the hours that its sweep has done already.
 pub fn plan(due: [DueFlue], worked: [Hours], cap: WorkHours) -> List<Placement> {
   require every hours in worked { 0 <= hours <= cap }
@@ -47,12 +70,20 @@ pub fn plan(due: [DueFlue], worked: [Hours], cap: WorkHours) -> List<Placement> 
     }
   }
 
+  // A flue goes to the route that was last given its area if that has room, and else the emptiest.
+  claim every at, each in result { is_best_route(each, result[..at], worked, cap) }
+
   queue = due.sorted_by(flue => flue.due_on)
   var placements = List<Placement>(), booked = copy worked, route_of_area = Map<Text, Size>()
   for at, flue in queue {
     invariant placements.map(each => each.flue) == queue[..at] and booked.size == worked.size
     invariant every route in 0..worked.size {
       booked[route] == worked[route] + hours_on(route, placements) and booked[route] <= cap
+    }
+
+    invariant every area: Text { route_of_area.get(area) == last_given(area, placements) }
+    invariant every before, each in placements {
+      is_best_route(each, placements[..before], worked, cap)
     }
 
     area = unicode.lower(flue.area)

@@ -29,6 +29,20 @@ test "the flues that are due are shared among the sweeps who are working" {
   })
 }
 
+test "the flues of one area are saved on one route" {
+  with_server(() => {
+    office = owner()
+    for name in ["ann", "bert"] { _ = add_sweep(office, name) }
+    fuel_id = scenes.add_fuel(office, 12)
+    for area in ["Mühle", "MÜHLE", "Oak", "mühle"] {
+      _ = scenes.add_flue(office, TestFlue { fuel_id, area })
+    }
+
+    _ = plan(office, 8)
+    expect saved_stops() == ["ann 1", "ann 2", "ann 4", "bert 3"]
+  })
+}
+
 test "planning again counts the visits that have been made" {
   with_server(() => {
     office = owner()
