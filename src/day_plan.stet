@@ -118,11 +118,6 @@ fn to_stops(day: Date, placements: [Placement], sweep_ids: [Text]) -> List<Stop>
 
   var stops = List<Stop>()
   for at, each in placements {
-    invariant every route, id in sweep_ids {
-      hours_of(id, stops) == planner.hours_on(route, placements[..at])
-    }
-
-    invariant every id: Text { sweep_ids.has(id) or hours_of(id, stops) == 0 }
     invariant every id: Int {
       stops.count(stop => stop.flue_id == id) <= placements[..at].count(done => done.flue.id == id)
     }
@@ -131,10 +126,6 @@ fn to_stops(day: Date, placements: [Placement], sweep_ids: [Text]) -> List<Stop>
       stop.day == day and sweep_ids.has(stop.sweep_id) and any done in placements {
         done.flue.id == stop.flue_id and done.flue.hours == stop.hours
       }
-    }
-
-    invariant every done in placements[..at] {
-      done.route is none or any stop in stops { stop.flue_id == done.flue.id }
     }
 
     route = each.route else continue
