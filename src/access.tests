@@ -1,3 +1,4 @@
+import tasks
 import server/access_test { Customer }
 import server/scenarios { move_clock }
 import server/test_db
@@ -36,6 +37,48 @@ test "a sweep can sign off a stop that the office has entered already" {
     _ = plan(office, 8)
     expect visit(office, 1, "2027-03-01").body == visit(ann, 1, "2027-03-01").body
     expect office.get("/flues/1/visits").int_at("items.size") == 1
+  })
+}
+
+test "a stop that's signed off as the day is planned again stays with that sweep, or is refused" {
+  with_server(() => {
+    (office, ann) = (owner(), join("ann"))
+    _ = scenes.add_sweep(office, "bert")
+    _ = add_due_flues(office, [1])
+    _ = plan(office, 8)
+    (signed_off, planned) = simulate(
+      only: [],
+      () => tasks.all(
+        () => visit(ann.client, 1, "2027-03-01").status(),
+        () => plan(office, 8, off: [ann.id]).status(),
+      ),
+    )
+
+    route = office.get("/routes")
+    outcome =
+      (signed_off, route.text_at("routes.0.sweep"), route.json_at("routes.0.stops.0.is_visited"))
+    expect planned == 200 and (outcome == (200, "ann", "true") or outcome == (404, "bert", "false"))
+  })
+}
+
+// The flue's dates are moved to match, so that no other rule objects.
+fn refusal_of_visit(by: Str, day: Str) -> Text {
+  scenes.refusal_of("""
+    with added as (
+      insert into visit (flue_id, day, recorded_by) values (1, {day}::date, {by}) returning day)
+    update flue set last_visit_on = added.day, due_on = added.day + interval '12 months' from added
+    """)
+}
+
+test "the database refuses a sweep's visit to a flue that isn't on their route that day" {
+  with_server(() => {
+    office = owner()
+    (ann, bert) = (scenes.add_sweep(office, "ann"), scenes.add_sweep(office, "bert"))
+    _ = add_due_flues(office, [1])
+    _ = plan(office, 8)
+    expect refusal_of_visit(bert, "2027-03-01").contains("sweep_signs_off_own_stop")
+    expect refusal_of_visit(ann, "2027-02-28").contains("sweep_signs_off_own_stop")
+    expect refusal_of_visit(ann, "2027-03-01") == ""
   })
 }
 

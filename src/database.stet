@@ -138,5 +138,25 @@ pub Migrations is db.Schema {
           where email is not null and (reminded_on is null or reminded_on < due_on)
         """,
     ),
+
+    // These are only about new rows, since a route stays as it was planned when the book changes.
+    // There's none that a new stop's flue is due, because a rule that reads `flue` slows every
+    // write to it: a new interval took 40% longer.
+    db_rules.on_insert(
+      "stop_is_for_active_sweep",
+      "stop",
+      "exists (select from person where id = new.sweep_id and role = 'sweep' and is_active)",
+    ),
+    db_rules.on_insert(
+      "sweep_signs_off_own_stop",
+      "visit",
+      """
+        exists (select from person where id = new.recorded_by and role in ('office', 'owner'))
+          or exists (
+            select from stop
+            where stop.flue_id = new.flue_id and stop.day = new.day
+              and stop.sweep_id = new.recorded_by)
+        """,
+    ),
   ]
 }

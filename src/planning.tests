@@ -96,3 +96,42 @@ test "the database refuses a route over its cap, and a flue on two routes" {
       .contains("on_one_route")
   })
 }
+
+fn refusal_of_stop_for(sweep_id: Str) -> Text {
+  scenes.refusal_of(
+    "insert into stop (day, flue_id, sweep_id, hours) values ('2027-03-01', 1, {sweep_id}, 4)"
+  )
+}
+
+test "the database refuses a new stop for a sweep who's shut out" {
+  with_server(() => {
+    office = owner()
+    (ann, bert) = (add_sweep(office, "ann"), add_sweep(office, "bert"))
+    _ = plan(office, 8)
+    _ = scenes.set_active(office, bert, false)
+    _ = add_due_flues(office, [4])
+    expect refusal_of_stop_for(bert).contains("stop_is_for_active_sweep")
+    expect refusal_of_stop_for(ann) == ""
+  })
+}
+
+// The database's rule on new stops mustn't turn this race into a 500.
+test "a plan that races with a change to its flue or its sweep succeeds, and loses no flue" {
+  with_server(() => {
+    office = owner()
+    ids = ["ann", "bert"].map(name => add_sweep(office, name))
+    _ = add_due_flues(office, [2])
+    statuses = simulate(
+      only: [],
+      () => tasks.all(
+        () => plan(office, 8).status(),
+        () => office.patch("/flues/1", `{"hours":9}`).status(),
+        () => scenes.set_active(office, ids[0], false).status(),
+      ),
+    )
+    expect statuses == (200, 200, 200)
+    sheet = office.get("/routes")
+    expect saved_stops().size + sheet.int_at("overflow.size") == 1
+    expect test_db.rows("select 1 from stop where hours <> 2").is_empty()
+  })
+}
