@@ -27,7 +27,21 @@ import ./reminders
 import ./sign_in
 import ./visits
 
+// The only routes that someone outside the office may call.
+const open_routes: List<Text> = [
+  "POST /login",
+  "POST /forgot-password",
+  "POST /password",
+  "POST /logout",
+  "GET /my-route",
+  "POST /flues/:id/visits",
+]
+
 fn add_routes(edit router: http.Router<Text>, sender: smtp.Address) {
+  claim before http.Router.adds(_, route, _) {
+    route.entry is :staff or open_routes.has(route.text)
+  }
+
   sign_in.add_routes(edit router)
   people.add_routes(edit router)
   fuels.add_routes(edit router)
