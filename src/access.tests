@@ -1,8 +1,9 @@
 import tasks
 import server/access_test { Customer }
-import server/scenarios { move_clock }
+import server/scenarios { TestClient, anonymous, move_clock }
 import server/test_db
-import ./scenes { TestFlue, add_due_flues, join, owner, plan, visit, with_server }
+import server/two_worlds
+import ./scenes { Colleague, TestFlue, add_due_flues, join, owner, plan, visit, with_server }
 
 with scenarios
 
@@ -84,13 +85,20 @@ test "the database refuses a sweep's visit to a flue that isn't on their route t
 
 // Each sweep gets a flue that fills their day. Visiting it keeps it on their route in the next
 // plan.
-fn set_up_sweep(name: Str) -> Customer {
-  (office, sweep) = (owner(), join(name).client)
+fn sweep_with_route(office: TestClient, name: Str) -> Colleague {
+  sweep = join(name)
   fuel = json.object().put("name", "fuel {office.get("/fuels").int_at("items.size")}")
   fuel_id = office.post("/fuels", fuel.put("interval_months", 12).finish()).int_at("id")
-  id = scenes.add_flue(office, TestFlue { customer: "{name}'s customer", fuel_id, hours: 8 })
+  email = "customer.of.{name}@example.org"
+  id = scenes.add_flue(office, TestFlue { customer: "{name}'s customer", email, fuel_id, hours: 8 })
   _ = plan(office, 8)
-  expect sweep.post("/flues/{id}/visits", "\{}").status() == 200
+  expect sweep.client.post("/flues/{id}/visits", "\{}").status() == 200
+  sweep
+}
+
+fn set_up_sweep(name: Str) -> Customer {
+  office = owner()
+  Colleague { id, client: sweep } = sweep_with_route(office, name)
   Customer {
     people: [sweep],
     staff: [office],
@@ -104,6 +112,15 @@ fn set_up_sweep(name: Str) -> Customer {
       "GET /flues/:id/visits",
       "/flues/:id/visits/:day",
     ],
+    never_changes: [
+      ([sweep], "select * from person"),
+      ([sweep], "select * from fuel"),
+      ([sweep], "select id, customer, email, address, area, fuel_id, hours, added_on from flue"),
+      ([sweep], "select * from route"),
+      ([sweep], "select * from stop"),
+      ([sweep], "select * from visit where recorded_by <> {id}"),
+    ],
+    never_sees: [([sweep], "select email from flue where email is not null")],
   }
 }
 
@@ -111,4 +128,35 @@ fn set_up_sweep(name: Str) -> Customer {
 test "each route keeps sweeps apart, and out of the office's work" {
   set_time_limit(5m)
   access_test.run(with_server, set_up_sweep, read_rows: test_db.rows)
+}
+
+// Unlike the test above, these also notice a count, or a refusal that differs.
+test "a sweep can't tell that a flue is in the book, if it isn't on their route" {
+  set_time_limit(5m)
+  two_worlds.run(with_server, worlds => {
+    office = owner()
+    ann = sweep_with_route(office, "ann").client
+    _ = scenes.add_sweep(office, "bert")
+    _ = worlds.secretly(owner: office, outsiders: [ann, anonymous()], () => {
+      added = scenes.post_flue(office, TestFlue { customer: "Mr Dawes", fuel_id: 1, hours: 8 })
+      expect plan(office, 8).int_at("routed") == 1
+      added
+    })
+
+    for day in ["2027-02-28", "2027-03-01", "2027-03-02"] { _ = visit(ann, 2, day) }
+  })
+}
+
+test "a stranger can't tell who works here" {
+  set_time_limit(5m)
+  two_worlds.run(with_server, worlds => {
+    office = owner()
+    _ = worlds.secretly(
+      owner: office,
+      outsiders: [anonymous()],
+      () => scenes.invite(office, "bert"),
+    )
+    _ = scenes.try_login("bert@example.com", "a wrong password")
+    _ = anonymous().post("/forgot-password", `{"email":"bert@example.com"}`)
+  })
 }
