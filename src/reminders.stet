@@ -45,6 +45,21 @@ data Outcome { email: Text, was_refused: Bool }
 
 // Fails, and so is tried again, unless the relay takes the mail or refuses it for good.
 fn send(sender: smtp.Address, job: Job<Reminder>) -> Outcome {
+  claim if succeeds {
+    last mail.try_send returned answer
+      and if result.was_refused { answer is :give_up(_, _) } else { answer is :done(_) }
+  }
+
+  // A try sends one mail, and only to the flue's own address.
+  claim mail.try_send.calls.size <= 1
+  claim before mail.try_send(_, sent) {
+    job.value.email is some(own)
+      and sent.to.size == 1
+      and smtp.Address.parse_international(own) == some(sent.to[0].address)
+      and sent.cc.is_empty()
+      and sent.bcc.is_empty()
+  }
+
   reminder = job.value
   email = reminder.email else panic("only a flue with an email address is owed a reminder")
   to = smtp.Address.parse_international(email) else panic("it was checked as it came in")
