@@ -37,7 +37,7 @@
 - Routes stay as they were planned until the office plans again, even if a flue's hours change, it
   stops being due, or its sweep is shut out.
 - Planning again keeps the stops that were visited today, and counts their hours. A cap below what a
-  sweep has already worked is refused.
+  sweep has already worked is refused. A stop no longer counts once its visit or its flue is removed.
 - A day's overflow list is the flues that, as the book now stands, are due by that day and on none of
   its routes. So it has those that were added after planning, and for a future day it's a forecast.
   An old day's routes show each flue's present details and due date.

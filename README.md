@@ -64,18 +64,42 @@ NOTES.md has the finer rules, and the questions that the spec leaves open.
 
 ## What's proved, checked and tested
 
-**Proved,** for every input on which the calculation returns:
+**Proved,** for every call that returns. A proof can't see what a SQL statement finds or changes, so
+each stops there.
 - The due date that's worked out from a visit is exactly the interval's months later, on the same
   day or on the last day of a shorter month. It's always after the visit, and a later visit never
   gives an earlier due date.
 - The planner puts each flue that it's given on exactly one route or leaves it over, and takes no
   route over the cap, counting the hours that it's told were worked already.
 - It takes flues in order of their due dates, and leaves one over only if those before it left no
-  route with room for it.
+  route with room for it. A flue goes to the route that was last given its area if that has room,
+  and otherwise to one with the fewest hours.
+- The stops that a plan sends to be saved are for today, for the flues that were found to be due and
+  the sweeps who were found to be working. Each has its flue's hours, and no flue has two. With the
+  stops that were kept, no sweep is over the cap that was asked for, and no flue that's left out
+  would fit on a working sweep's route. Finding those flues, sweeps and stops is only tested.
+- A try at a reminder sends at most one mail, and only to the address that was read from the flue.
+  It's reported as sent only if the relay took it. Finding the reminders that are owed, and saving
+  the report, are only tested.
+- Every route needs a member of staff, apart from the six that the table above gives to anyone or to
+  those signed in. That staff means the office and the owner is only tested, and so is what a sweep
+  reaches by those six.
 
-**Checked by the database at every commit:** a flue's saved due date follows from its latest visit
-and its fuel's interval, no saved route is over its cap, and no flue is on two routes on one day.
+**Checked by the database at every commit:**
+- A flue's saved due date follows from its latest visit and its fuel's interval.
+- No saved route is over its cap, and no flue is on two routes on one day.
+- A new stop is for an active sweep, and a visit that a sweep records is to their own stop that day.
 
-**Only tested:** finding the flues that are due and the sweeps who are working, the overflow list
-that's shown, keeping an area together, the CSV, reminders, passwords, and who may see what. The
-tests include requests at the same time, crashes and outages, and a book of 10,000 overdue flues.
+**Only tested:**
+- Generated runs of the office's and the sweeps' work are compared with a plain model after each
+  action: the due dates, the routes, the overflow list, the CSV and each sweep's own route. A fresh
+  plan may add only flues that are due, and may leave one over only if it wouldn't fit in place of
+  those that have waited less.
+- Generated runs of visits, intervals, changed email addresses, outages and crashes, in three time
+  zones, have to send exactly the reminders that are owed.
+- A sweep's replies are the same whether or not another sweep's flue is in the book, and a
+  stranger's whether or not someone works here. How long they take isn't compared.
+- Examples cover passwords, roles, requests at the same time, crashes while a reminder is being sent,
+  and a book of 10,000 overdue flues.
+
+**Not tested:** a real mail relay, with TLS or `SMTP_LOGIN`, and several copies of the server at once.
