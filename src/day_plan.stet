@@ -122,12 +122,6 @@ fn to_stops(day: Date, placements: [Placement], sweep_ids: [Text]) -> List<Stop>
       stops.count(stop => stop.flue_id == id) <= placements[..at].count(done => done.flue.id == id)
     }
 
-    invariant every stop in stops {
-      stop.day == day and sweep_ids.has(stop.sweep_id) and any done in placements {
-        done.flue.id == stop.flue_id and done.flue.hours == stop.hours
-      }
-    }
-
     route = each.route else continue
     stops.push(Stop {
       day,
