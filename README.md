@@ -75,9 +75,10 @@ each stops there.
   route with room for it. A flue goes to the route that was last given its area if that has room,
   and otherwise to one with the fewest hours.
 - The stops that a plan sends to be saved are for today, for the flues that were found to be due and
-  the sweeps who were found to be working. Each has its flue's hours, and no flue has two. With the
-  stops that were kept, no sweep is over the cap that was asked for, and no flue that's left out
-  would fit on a working sweep's route. Finding those flues, sweeps and stops is only tested.
+  the sweeps who were found to be working. Each has its flue's hours, and a flue that's found once
+  gets at most one. With the stops that were kept, no sweep is over the cap that was asked for, and
+  no flue that's left out would fit on a working sweep's route. Finding those flues, sweeps and
+  stops is only tested.
 - A try at a reminder sends at most one mail, and only to the address that was read from the flue.
   It's reported as sent only if the relay took it. Finding the reminders that are owed, and saving
   the report, are only tested.
