@@ -61,6 +61,19 @@ test "planning again counts the visits that have been made" {
   })
 }
 
+test "removing a flue that was visited today doesn't give its sweep a second day's work" {
+  with_server(() => {
+    office = owner()
+    _ = add_sweep(office, "ann")
+    _ = add_due_flues(office, [8, 8])
+    _ = plan(office, 8)
+    _ = visit(office, 1, "2027-03-01")
+
+    _ = office.delete("/flues/1")
+    expect plan(office, 8).int_at("routed") == 0
+  })
+}
+
 test "two plans and a visit at once leave one plan, under its cap" {
   with_server(() => {
     office = owner()
