@@ -4,7 +4,7 @@
 import json
 import time { Date }
 import server/scenarios { TestClient, day, move_clock }
-import ./day_sheet { Sheet }
+import ./day_sheet { Line, Sheet }
 import ./fields { Hours }
 import ./model { Model, ModelFuel, ModelRoute, ModelStop, ModelSweep, days_after, printed_rows }
 import ./scenes { TestFlue, owner }
@@ -47,12 +47,16 @@ pub type Action =
   | next_day
   | next_month
 
+// A stop that a sheet has shown as visited. It's forgotten only if the office takes the visit back.
+pub data Work { day: Date, sweep_id: Text, flue_id: Int, hours: Hours }
+
 // The server's side, and the model that it has to agree with.
 pub data Firm {
   office: TestClient,
   sweeps: List<TestClient> = [],
   book: Model,
   flues_added: Int = 0,
+  work_done: List<Work> = [],
 }
 
 pub fn open_firm() -> Firm {
@@ -100,6 +104,7 @@ pub fn Firm.act(edit self, action: Action) {
       edit flue = @book.flues.get(at) else return
       last_entered = flue.visits.pop() else return
       expect @office.delete("/flues/{flue.id}/visits/{last_entered}").status() == 200
+      @work_done.retain(work => work.flue_id != flue.id or work.day != last_entered)
     }
     :set_interval(which, pick) => {
       edit fuel = @book.fuels[Int(which)]
@@ -266,6 +271,22 @@ pub fn Firm.check_book(self) {
     due_on = @book.due_on(flue)
     expect listed.text_at("items.{at}.due_on") == "{due_on}"
     expect flue.visits.all(visited => visited < due_on)
+  }
+}
+
+// Whatever has become of the book's rows, the work that a sweep has done today and the work that
+// they're still asked to do fit under the cap.
+pub fn Firm.check_working_hours(edit self) {
+  today = @book.today
+  for route in @sheet(today).routes {
+    for stop in route.stops.filter(stop => stop.is_visited) {
+      Line { flue_id, hours, .. } = stop
+      @work_done.push_unique(Work { day: today, sweep_id: route.sweep_id, flue_id, hours })
+    }
+
+    done = @work_done.filter(work => work.day == today and work.sweep_id == route.sweep_id)
+    to_do = route.stops.filter(stop => not stop.is_visited)
+    expect done.sum(work => work.hours) + to_do.sum(stop => stop.hours) <= route.cap_hours
   }
 }
 

@@ -26,6 +26,7 @@ fn check_run(actions: [Action]) {
     for action in actions {
       run.act(action)
       run.check_book()
+      run.check_working_hours()
       run.check_day(run.book.today)
     }
 
@@ -47,4 +48,24 @@ test "the rules hold after any run that begins with half of the day's work done"
   short_visits = List<Action>.filled(4, :add_flue(1, :coal, :unnamed, :august_31))
   morning: List<Action> = [:plan(8, none), :sign_off(:bert, 0, false), :sign_off(:bert, 1, false)]
   check_run(opening + short_visits + morning + actions + [:plan(cap, none)])
+}
+
+// Both sweeps are at the cap and a flue is waiting, so a forgotten hour is given out again.
+test "the rules hold when a finished day is planned again after each action" (actions: Actions) {
+  set_time_limit(5m)
+  flues = List<Action>.filled(5, :add_flue(4, :coal, :unnamed, none))
+  whole_day: List<Action> = [
+    :plan(8, none),
+    :sign_off(:ann, 0, false),
+    :sign_off(:ann, 1, false),
+    :sign_off(:bert, 0, false),
+    :sign_off(:bert, 1, false),
+  ]
+
+  var replanned = List<Action>()
+  for action in actions {
+    if action is not (:next_day | :next_month) { replanned.extend([action, :plan(8, none)]) }
+  }
+
+  check_run(flues + whole_day + replanned)
 }
