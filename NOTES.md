@@ -13,7 +13,7 @@
 1. A flue is due exactly its fuel's interval after its last visit: on the same day of the month, or
    on the month's last day if that month is shorter.
 2. A flue is never due before the visit that its due date follows.
-3. No sweep's route takes more hours than the cap.
+3. No sweep's route takes more hours than the cap, counting the stops that they've visited today.
 4. Every flue that is due is on exactly one route or on the overflow list.
 5. A customer is reminded when their flue falls due, and not before.
 6. Only the office keeps the book. A sweep sees and signs off only the flues on their own route.
@@ -22,7 +22,8 @@
 **Visits and flues**
 - A visit can't be dated in the future. A second visit on one day changes nothing.
 - The last visit is the one with the latest date, whenever it was entered.
-- Removing a flue removes its visits, and its stops from every day's routes.
+- Removing a flue removes its visits, and its stops from every day's routes. One whose stop was
+  visited today can't be removed until tomorrow, since it counts toward its sweep's hours.
 - Hours have two decimal places, and a visit or a cap is at most 24. An interval is 1 to 1,200 months.
 
 **Routes**
@@ -37,7 +38,7 @@
 - Routes stay as they were planned until the office plans again, even if a flue's hours change, it
   stops being due, or its sweep is shut out.
 - Planning again keeps the stops that were visited today, and counts their hours. A cap below what a
-  sweep has already worked is refused. A stop no longer counts once its visit or its flue is removed.
+  sweep has already worked is refused. A stop no longer counts once its visit is removed.
 - A day's overflow list is the flues that, as the book now stands, are due by that day and on none of
   its routes. So it has those that were added after planning, and for a future day it's a forecast.
   An old day's routes show each flue's present details and due date.

@@ -95,7 +95,8 @@ each stops there.
 - Generated runs of the office's and the sweeps' work are compared with a plain model after each
   action: the due dates, the routes, the overflow list, the CSV and each sweep's own route. A fresh
   plan may add only flues that are due, and may leave one over only if it wouldn't fit in place of
-  those that have waited less.
+  those that have waited less. No action makes a plan forget a visited stop's hours, except removing
+  the visit.
 - Generated runs of visits, intervals, changed email addresses, outages and crashes, in three time
   zones, have to send exactly the reminders that are owed.
 - A sweep's replies are the same whether or not another sweep's flue is in the book, and a

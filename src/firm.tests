@@ -84,10 +84,7 @@ fn Firm.date_of(self, when: When) -> Date { days_after(@book.today, -when.days_a
 pub fn Firm.act(edit self, action: Action) {
   match action {
     :add_flue(hours, fuel, area, last_visit) => @add_flue(hours, fuel, area, last_visit)
-    :remove_flue(at) => if @book.flues.get(at)?.id is some(id) {
-      expect @office.delete("/flues/{id}").status() == 204
-      @book.remove_flue(id)
-    }
+    :remove_flue(at) => if @book.flues.get(at)?.id is some(id) { @remove_flue(id) }
     :set_hours(at, hours) => if edit @book.flues.get(at) is some(flue) {
       flue.hours = whole_hours(hours)
       patch(@office, "/flues/{flue.id}", "hours", hours)
@@ -157,6 +154,16 @@ pub fn Firm.add_flue(
   }
 
   @book.add_flue(scenes.add_flue(@office, new), new)
+}
+
+fn Firm.remove_flue(edit self, id: Int) {
+  status = @office.delete("/flues/{id}").status()
+  if @book.sweeps.any(sweep => @book.done_today(sweep).any(stop => stop.flue_id == id)) {
+    expect status == 409
+  } else {
+    expect status == 204
+    @book.remove_flue(id)
+  }
 }
 
 fn Firm.pass_days(edit self, days: Int) {

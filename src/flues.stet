@@ -120,6 +120,18 @@ fn chosen_interval(edit tx: Tx, fuel_id: Int) -> Interval {
   error.check_field("fuel_id", fuels.interval_of(edit tx, fuel_id), "isn't a fuel's id")
 }
 
+// A flue's stops go with it, and today's visited stops are what count a sweep's hours of work.
 fn remove_flue(staff: Staff<Text>, edit tx: Tx, id: Int) {
+  visited_stop = tx.one<Int>("""
+    select flue_id from {access.stops(staff)} join {access.visits(staff)} using (flue_id, day)
+    where flue_id = {id} and day = {calendar.today()}
+    """)
+  if visited_stop is not none {
+    fail error.conflict(
+      "its visit counts toward a sweep's hours today, so remove it tomorrow",
+      code: "visited_today",
+    )
+  }
+
   tx.must_change("delete from {access.flues(staff)} where id = {id}")
 }

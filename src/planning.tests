@@ -69,8 +69,28 @@ test "removing a flue that was visited today doesn't give its sweep a second day
     _ = plan(office, 8)
     _ = visit(office, 1, "2027-03-01")
 
-    _ = office.delete("/flues/1")
+    expect office.delete("/flues/1").text_at("code") == "visited_today"
     expect plan(office, 8).int_at("routed") == 0
+
+    scenarios.move_clock(24h)
+    expect office.delete("/flues/1").status() == 204
+  })
+}
+
+test "a flue that's removed as its stop is visited is either kept or never visited" {
+  with_server(() => {
+    office = owner()
+    _ = add_sweep(office, "ann")
+    _ = add_due_flues(office, [8])
+    _ = plan(office, 8)
+    statuses = simulate(
+      only: [],
+      () => tasks.all(
+        () => visit(office, 1, "2027-03-01").status(),
+        () => office.delete("/flues/1").status(),
+      ),
+    )
+    expect statuses == (200, 409) or statuses == (404, 204)
   })
 }
 
