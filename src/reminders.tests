@@ -130,21 +130,37 @@ test "a flue is reminded however long it has been due, as after a mistyped year"
   })
 }
 
+fn shows_refusal(office: TestClient, flue_id: Int) -> Bool {
+  office.get("/flues/{flue_id}").json_at("was_reminder_refused") == "true"
+}
+
 test "the office can see that the relay refused a reminder" {
   with_server(() => {
     office = owner()
     set_peer("smtp", :status(550))
     id = add_flue_visited_on(office, "2027-02-01")
-    expect becomes_true(
-      30s,
-      () => office.get("/flues/{id}").json_at("was_reminder_refused") == "true",
-    )
+    expect becomes_true(30s, () => shows_refusal(office, id))
 
     set_peer("smtp", :ok)
     since = checkpoint()
     corrected = office.patch("/flues/{id}", `{"email":"winifred@example.com"}`)
     expect corrected.json_at("was_reminder_refused") == "false"
     expect settles_at(since, 1, "winifred@example.com")
+  })
+}
+
+// Relays answer 554 for an address that they've blocked, and also for a sending limit.
+test "the office can see a refusal that may not last, and the reminder goes if it's lifted" {
+  with_server(() => {
+    (office, since) = (owner(), checkpoint())
+    set_peer("smtp", :status(554))
+    id = add_flue_visited_on(office, "2027-02-01")
+    expect becomes_true(30s, () => shows_refusal(office, id))
+    expect office.get("/flues/{id}").json_at("reminded_on") == "null"
+
+    set_peer("smtp", :ok)
+    expect becomes_true(11m, () => not shows_refusal(office, id))
+    expect settles_at(since, 1)
   })
 }
 
