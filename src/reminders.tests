@@ -149,6 +149,21 @@ test "the office can see that the relay refused a reminder" {
   })
 }
 
+// These are RFC 5321's codes, apart from 421, with which a relay says that it's going down.
+test "the office can see a refusal whatever its code, and only on that flue" {
+  code = each(450, 451, 452, 455, 500, 501, 502, 503, 504, 550, 551, 552, 553, 554, 555)
+  with_server(() => {
+    (office, since) = (owner(), checkpoint())
+    reached = add_flue_visited_on(office, "2027-02-01")
+    expect settles_at(since, 1)
+
+    set_peer("smtp", :status(code))
+    refused = scenes.add_flue(office, TestFlue { fuel_id: 1, email })
+    expect becomes_true(30s, () => shows_refusal(office, refused))
+    expect not shows_refusal(office, reached)
+  })
+}
+
 // Relays answer 554 for an address that they've blocked, and also for a sending limit.
 test "the office can see a refusal that may not last, and the reminder goes if it's lifted" {
   with_server(() => {
