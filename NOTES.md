@@ -50,8 +50,10 @@
   A changed email address gets the reminder afresh.
 - While the relay is down, it's tried until it's sent or the flue is no longer due. After a crash it
   may arrive twice.
-- If the relay refuses it for good, the flue shows `was_reminder_refused`, and it isn't tried again
-  for that due date and address.
+- If the relay turns it away, the flue shows `was_reminder_refused` until one is sent or its email
+  address changes. If the relay's code says that the address or the mail is bad, as a plain 550 does,
+  it isn't tried again for that due date and address. After any other code it's still tried, every
+  five to ten minutes.
 
 **People**
 - The owner outranks the office, and the office outranks sweeps. People can add, shut out and let

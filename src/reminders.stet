@@ -74,8 +74,18 @@ fn send(sender: smtp.Address, job: Job<Reminder>) -> Outcome {
   // never saved leaves the job's key to the next due date.
   verdict = mail.try_send("{job.idempotency_key}-{reminder.due_on}", message)
   was_refused = verdict is :give_up(_, _)
+  if verdict is :retry(_) { show_refusal(reminder.id, email) }
   if not was_refused { jobs.require_sent(verdict) }
   Outcome { email, was_refused }
+}
+
+// A relay may use one code for both a sending limit and an address that it will never take. So the
+// reminder is still owed, but the office is told now, since a try that fails doesn't reach `save`.
+fn show_refusal(flue_id: Int, email: Str) {
+  _ = db.execute("""
+    update {access.flues_for_reminders()} set was_reminder_refused = true
+    where id = {flue_id} and email = {email} and not was_reminder_refused
+    """)
 }
 
 fn letter(reminder: Reminder) -> Text {
