@@ -6,62 +6,28 @@ customers have an email address.
 """
 import csv
 import io
-import json
 import os
-import subprocess
 import time
-import urllib.error
-import urllib.request
-from decimal import Decimal
+
+from served import running_server, sql, wait_until
 
 FLUES = int(os.environ.get("FLUES", 10_000))
 SWEEPS = 50
 REMINDERS = int(os.environ.get("REMINDERS", 200))
-LOGIN = {"email": "owner@example.com", "password": "soot and cinders"}
-headers = {"content-type": "application/json"}
-
-
-def call(method, path, body=None):
-    data = None if body is None else json.dumps(body).encode()
-    request = urllib.request.Request(os.environ["URL"] + path, data, headers, method=method)
-    with urllib.request.urlopen(request, timeout=150) as reply:
-        text = reply.read().decode("utf-8-sig")
-    return text if path.endswith(".csv") else json.loads(text, parse_float=Decimal)
 
 
 def timed(method, path, body=None):
     started = time.monotonic()
-    reply = call(method, path, body)
+    reply = office.call(method, path, body)
     print(f"{method} {path}: {time.monotonic() - started:.1f} s", flush=True)
     return reply
 
 
-def sql(statement):
-    command = ["psql", os.environ["DATABASE_URL"], "-XAt", "-v", "ON_ERROR_STOP=1", "-c", statement]
-    return subprocess.run(command, check=True, stdout=subprocess.PIPE, text=True).stdout.strip()
-
-
-def wait_until(what, is_true):
-    deadline = time.monotonic() + 120
-    while not is_true():
-        assert server.poll() is None, "the server stopped"
-        assert time.monotonic() < deadline, f"gave up waiting until {what}"
-        time.sleep(0.2)
-
-
-def sign_in():
-    try:
-        headers["authorization"] = "Bearer " + call("POST", "/login", LOGIN)["token"]
-    except urllib.error.URLError as error:
-        if not isinstance(error.reason, ConnectionRefusedError):
-            raise
-    return "authorization" in headers
-
-
 def fill_book():
-    call("POST", "/fuels", {"name": "w" * 100, "interval_months": 12})
+    office.call("POST", "/fuels", {"name": "w" * 100, "interval_months": 12})
     for n in range(SWEEPS):
-        call("POST", "/people", {"name": f"sweep {n}", "email": f"{n}@example.com", "role": "sweep"})
+        sweep = {"name": f"sweep {n}", "email": f"{n}@example.com", "role": "sweep"}
+        office.call("POST", "/people", sweep)
 
     # The last visits are spread over ten years, and the latest was over two years ago.
     sql(f"""
@@ -97,22 +63,6 @@ def check_morning():
     wait_until("each customer has had one reminder", lambda: sql(reminded) == f"{REMINDERS}|1")
 
 
-settings = {
-    "OWNER_EMAIL": LOGIN["email"],
-    "OWNER_PASSWORD": LOGIN["password"],
-    "MAIL_FROM": "office@example.com",
-    "SMTP": "log",
-}
-with open("server.log", "w") as log:
-    server = subprocess.Popen([os.environ["PROGRAM"]], env=os.environ | settings, stderr=log)
-try:
-    wait_until("the server is up", sign_in)
+with running_server() as office:
     fill_book()
     check_morning()
-except Exception:
-    with open("server.log") as log:
-        print("".join(log.readlines()[-20:]))
-    raise
-finally:
-    server.terminate()
-    server.wait(60)
