@@ -9,3 +9,8 @@ limits src/main.stet
   only src/access may use server/tables
   only src/reminders may use src/access.flues_for_reminders
   nobody may use db.unchecked
+
+  // A sweep changes the book only as a caller from src/access, which limits how often. Signing out
+  // and reading their route leave no rows behind.
+  only src/access may use http.MaybeStaff.admit
+  only src/sign_in, src/day_sheet may use http.SignedIn.admit
