@@ -60,4 +60,6 @@
   back only those below them.
 - An invitation lasts a week, and adding the person again sends a new one. A reset code lasts an
   hour, and a session 30 days.
+- A sweep can send 5,000 sign-offs in any 24 hours, counting retries, and then gets 429. Each copy of
+  the server keeps its own count. The office has no limit.
 - Someone who's shut out gets no reset code until they're let back.

@@ -102,6 +102,6 @@ each stops there.
 - A sweep's replies are the same whether or not another sweep's flue is in the book, and a
   stranger's whether or not someone works here. How long they take isn't compared.
 - Examples cover passwords, roles, requests at the same time, crashes while a reminder is being sent,
-  and a book of 10,000 overdue flues.
+  a book of 10,000 overdue flues, and a sweep who floods the server with sign-offs.
 
 **Not tested:** a real mail relay, with TLS or `SMTP_LOGIN`, and several copies of the server at once.

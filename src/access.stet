@@ -8,8 +8,10 @@ import time { Date }
 import server/http { MaybeStaff, SignedIn, Staff }
 import server/members
 import server/members_sql
+import server/rate
 import server/row_ids
 import server/tables
+import server/verbs
 
 // ## Callers
 
@@ -28,6 +30,25 @@ pub fn permission_to_add(staff: Staff<Text>, role: Role) -> members.Permission {
   }
 
   members.as_staff(staff)
+}
+
+// A sweep or a member of staff, on a route that changes the book.
+pub check Worker { pub readonly caller: SignedIn<Text>, pub readonly staff: Staff<Text>? }
+
+// A change with an idempotency key leaves a row for a day. The longest route has 2,400 stops, so
+// this lets a sweep send each of them twice.
+const sweep_changes = rate.Rate { name: "sweep_changes", n: 5_000, per: 24h }
+
+pub Worker is verbs.Caller<Text> {
+  checks = []
+
+  fn enter(by: MaybeStaff<Text>, _: http.Request) {
+    if by.staff is none { rate.enforce(sweep_changes, by.caller.id) }
+  }
+
+  fn admit(take by: MaybeStaff<Text>, _: (), edit _tx: verbs.NoDatabase) -> Worker {
+    Worker { caller: by.caller, staff: by.staff }
+  }
 }
 
 // ## Tables
@@ -119,7 +140,7 @@ pub fn own_route(caller: SignedIn<Text>, day: Date) -> RouteRows {
 }
 
 // The office can record a visit to any flue, and a sweep to those on their route for that day.
-pub fn flues_to_visit(user: MaybeStaff<Text>, day: Date) -> Writable<Flues, Everyone> {
+pub fn flues_to_visit(user: Worker, day: Date) -> Writable<Flues, Everyone> {
   if user.staff is some(staff) { flues(staff) } else { flues_at(own_stops(user.caller, day)) }
 }
 

@@ -5,10 +5,10 @@ import json { Json }
 import sql { Everyone, Row, Writable }
 import time { Date }
 import server/db { Page, Tx }
-import server/http { MaybeStaff, Staff }
+import server/http { Staff }
 import server/owned
 import server/verbs { Verbs }
-import ./access { Flues }
+import ./access { Flues, Worker }
 import ./calendar
 import ./due_dates
 import ./flues { Flue }
@@ -32,7 +32,7 @@ data NewVisit is Json { day: Date? = none }
 data Schedule is Json { last_visit_on: Date?, due_on: Date }
 
 // A second visit on one day changes nothing, and one that's entered late doesn't hide a later one.
-fn add_visit(user: MaybeStaff<Text>, edit tx: Tx, id: Int, new: NewVisit) -> Schedule {
+fn add_visit(user: Worker, edit tx: Tx, id: Int, new: NewVisit) -> Schedule {
   day = new.day else calendar.today()
   calendar.refuse_future("day", day)
   rows = access.flues_to_visit(user, day)
