@@ -103,5 +103,7 @@ each stops there.
   stranger's whether or not someone works here. How long they take isn't compared.
 - Examples cover passwords, roles, requests at the same time, crashes while a reminder is being sent,
   a book of 10,000 overdue flues, and a sweep who floods the server with sign-offs.
+- Two copies of the server share a database, and mail each customer once through a local relay that
+  needs STARTTLS and a login.
 
-**Not tested:** a real mail relay, with TLS or `SMTP_LOGIN`, and several copies of the server at once.
+**Not tested:** a hosted mail relay, or one on port 465.

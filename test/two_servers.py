@@ -1,0 +1,80 @@
+#!/usr/bin/env python3
+"""Runs two copies of the server on one database, with a relay that needs TLS and a login."""
+import os
+import threading
+import time
+from concurrent.futures import ThreadPoolExecutor
+
+from relay import Relay
+from served import PORT, log_of, running_server, sql, wait_until
+
+CUSTOMERS = [f"customer{n}@example.com" for n in range(60)]
+PORTS = [PORT, PORT + 1]
+RELAY_PORT = PORT + 2
+is_being_sent, was_corrected = threading.Event(), threading.Event()
+
+
+def answer(recipient):
+    if recipient == "mistyped@example.com":
+        is_being_sent.set()
+        was_corrected.wait(120)
+        return "554 5.7.1 rejected"
+    return "550 5.4.1 access denied" if recipient == "gone@example.com" else "250 ok"
+
+
+def add_flue(office, email):
+    flue = {"customer": "c", "email": email, "address": "a", "fuel_id": 1, "hours": 1}
+    return office.call("POST", "/flues", flue)["id"]
+
+
+# The scenes' relay can't delay a refusal.
+def check_refusal_of_corrected_address():
+    path = f"/flues/{add_flue(first, 'mistyped@example.com')}"
+    wait_until("the mail is on its way", is_being_sent.is_set)
+    second.call("PATCH", path, {"email": None})
+    was_corrected.set()
+    wait_until("the try has failed", lambda: any("554 5.7.1" in log_of(port) for port in PORTS))
+    assert not first.call("GET", path)["was_reminder_refused"]
+
+
+def check_refusal_is_shown():
+    path = f"/flues/{add_flue(first, 'gone@example.com')}"
+    wait_until("the office is told", lambda: second.call("GET", path)["was_reminder_refused"])
+
+
+def add_flue_and_plan(n):
+    office = [first, second][n % 2]
+    add_flue(office, CUSTOMERS[n])
+    office.call("POST", "/routes", {"cap_hours": 8})
+
+
+def check_work_at_once():
+    for name in ["ann", "bert"]:
+        first.call("POST", "/people", {"name": name, "email": f"{name}@example.org", "role": "sweep"})
+    with ThreadPoolExecutor(6) as pool:
+        list(pool.map(add_flue_and_plan, range(len(CUSTOMERS))))
+
+    day = sql("select max(day) from route")
+    sheet = second.call("GET", f"/routes?day={day}")
+    assert [route["total_hours"] for route in sheet["routes"]] == [8, 8]
+    lines = [stop for route in sheet["routes"] for stop in route["stops"]] + sheet["overflow"]
+    in_book = [int(id) for id in sql("select id from flue order by id").split()]
+    assert sorted(line["flue_id"] for line in lines) == in_book
+
+    expected = sorted(CUSTOMERS + ["ann@example.org", "bert@example.org"])
+    wait_until("the mail has gone", lambda: len(relay.delivered) >= len(expected))
+    time.sleep(2)  # Long enough for the other copy to send a second one.
+    assert sorted(relay.delivered) == expected
+
+
+relay = Relay(RELAY_PORT, "firm", "secret", answer)
+settings = {
+    "SMTP": f"localhost:{RELAY_PORT}",
+    "SMTP_LOGIN": "firm:secret@localhost",
+    "SSL_CERT_FILE": os.path.abspath("ca.pem"),
+}
+with running_server(PORTS[0], **settings) as first, running_server(PORTS[1], **settings) as second:
+    first.call("POST", "/fuels", {"name": "wood", "interval_months": 12})
+    check_refusal_of_corrected_address()
+    check_refusal_is_shown()
+    check_work_at_once()
