@@ -17,11 +17,12 @@ be installed. To ship it, build with `stet release`, and run what that writes to
 | Setting | |
 |-|-|
 | `DATABASE_URL` | The Postgres database. The server creates its tables |
-| `OWNER_EMAIL`, `OWNER_PASSWORD` | The first account, which is added once |
+| `OWNER_EMAIL`, `OWNER_PASSWORD` | The first account, which is added once. A new address adds another owner, and the old one stays |
 | `MAIL_FROM` | The address that mail comes from, and that customers reply to |
 | `SMTP`, `SMTP_LOGIN` | The relay's HOST:PORT, and user:password@HOST if it needs a login. `SMTP=log` prints mail instead |
 | `TIME_ZONE` | The firm's, such as Europe/London. It says when a day begins, and is UTC if it's unset |
 | `HOST`, `PORT`, `HOSTS` | Where it listens, and the names that it answers to. Put TLS in front of it |
+| `STET_BEHIND_PROXY` | `https`, once there's a proxy in front that sets X-Forwarded-For. Without it all callers count as one, so a stranger can use up everyone's password resets |
 
 In another shell, with curl and jq:
 
