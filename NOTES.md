@@ -8,6 +8,18 @@
 - **Does a new interval apply to flues that were already visited?** Taken as yes, since a due date
   is "exactly the interval's months after the last visit".
 - **"Adds sweeps by address"** is taken to mean their email address.
+- **How long may a sweep use an old route?** For as long as they're active. They see its flues'
+  present customers, and can sign off a stop that they missed months ago, which moves its due date.
+  The alternative is a limit, such as a week, after which only the office can.
+- **Should work that isn't signed off yet survive planning again?** It doesn't: the stop may go to
+  another sweep, and its hours are given out again. So sweeps who work from paper have to be entered
+  first. The alternative is to leave the routes as printed, and only add to them.
+- **Should a reminder that's refused as a bad address be tried again?** It isn't, though some relays
+  give the same plain 550 for a missing login or a sending limit. To send it again, clear the flue's
+  email address and put it back. The alternative is a try each day, which bounces for a dead address.
+- **Who can shut out an owner?** Nobody, even an owner who's added later. Nor can anyone change a
+  person's name, address or role once they've joined.
+- **Should an invitation end when its sender is shut out?** It doesn't, so check `GET /people` then.
 
 ## Rules that must always hold
 1. A flue is due exactly its fuel's interval after its last visit: on the same day of the month, or
