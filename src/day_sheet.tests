@@ -1,14 +1,9 @@
-import server/scenarios { TestClient, move_clock }
-import ./scenes { TestFlue, add_due_flues, add_sweep, date, owner, plan, visit, with_server }
+import server/scenarios { move_clock }
+import ./scenes {
+  TestFlue, add_due_flues, add_sweep, date, owner, plan, summary, visit, with_server,
+}
 
 with scenarios
-
-// Each route's sweep and flues, and then the overflow list.
-fn summary(office: TestClient, query: Str = "") -> Text {
-  sheet = json.decode<Sheet>(office.get("/routes{query}").body)
-  routes = sheet.routes.map(route => "{route.sweep} {route.stops.map(stop => stop.flue_id)}, ")
-  "{routes.join("")}overflow {sheet.overflow.map(line => line.flue_id)}"
-}
 
 test "a route lists its stops by area, with their total hours" {
   with_server(() => {

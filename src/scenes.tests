@@ -10,6 +10,7 @@ import server/scenarios { Reply, TestClient, anonymous, as_user }
 import server/test_db
 import ./access { Role }
 import ./database
+import ./day_sheet { Sheet }
 import ./fields { Hours }
 import ./main
 
@@ -110,6 +111,13 @@ data TestPlan is Json { cap_hours: Hours, sweeps_off: List<Text> }
 
 pub fn plan(office: TestClient, cap_hours: Hours, off: [Text] = []) -> Reply {
   office.post("/routes", json.encode(TestPlan { cap_hours, sweeps_off: off }))
+}
+
+// Each route's sweep and flues, and then the overflow list.
+pub fn summary(office: TestClient, query: Str = "") -> Text {
+  sheet = json.decode<Sheet>(office.get("/routes{query}").body)
+  routes = sheet.routes.map(route => "{route.sweep} {route.stops.map(stop => stop.flue_id)}, ")
+  "{routes.join("")}overflow {sheet.overflow.map(line => line.flue_id)}"
 }
 
 // Each row, with bars between its cells.
