@@ -1,7 +1,9 @@
 import tasks
-import server/scenarios
+import server/scenarios { TestClient }
 import server/test_db
-import ./scenes { TestFlue, add_due_flues, add_sweep, date, owner, plan, visit, with_server }
+import ./scenes {
+  TestFlue, add_due_flues, add_sweep, date, owner, plan, summary, visit, with_server,
+}
 
 with scenarios
 
@@ -166,5 +168,31 @@ test "a plan that races with a change to its flue or its sweep succeeds, and los
     sheet = office.get("/routes")
     expect saved_stops().size + sheet.int_at("overflow.size") == 1
     expect test_db.rows("select 1 from stop where hours <> 2").is_empty()
+  })
+}
+
+// ## Planning again
+
+// Plans six flues of four hours each under a cap of 8, and returns Bert's id.
+fn plan_morning(office: TestClient) -> Text {
+  _ = add_sweep(office, "ann")
+  bert = add_sweep(office, "bert")
+  _ = add_due_flues(office, [4, 4, 4, 4, 4, 4])
+  _ = plan(office, 8)
+  expect summary(office) == "ann [1, 3], bert [2, 4], overflow [5, 6]"
+  bert
+}
+
+// The reply's `routed` and `overflow`.
+fn counts(planned: scenarios.Reply) -> (Int, Int) {
+  (planned.int_at("routed"), planned.int_at("overflow"))
+}
+
+test "a sweep who works from paper keeps their route when another is taken off" {
+  with_server(() => {
+    office = owner()
+    bert = plan_morning(office)
+    expect counts(plan(office, 8, off: [bert])) == (2, 4)
+    expect summary(office) == "ann [1, 3], overflow [2, 4, 5, 6]"
   })
 }
