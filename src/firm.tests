@@ -198,41 +198,42 @@ fn Firm.sign_off(edit self, who: Sweep, flue_id: Int, visited: Date) {
 
 // ## A fresh plan
 
-// Many plans keep the rules, so the model doesn't make one. It judges the server's, and then holds
-// the server to it until the next.
+// Many plans keep the rules, so the model only says which stops stay. It judges those that the
+// server adds, and then holds the server to the plan until the next.
 fn Firm.plan(edit self, cap: Hours, off: List<Text>) {
   reply = scenes.plan(@office, cap, off)
-  if @book.sweeps.any(sweep => @book.done_today(sweep).sum(stop => stop.hours) > cap) {
+  kept = @book.sweeps.map(sweep => @book.still_theirs(sweep, off))
+  if kept.any(stops => stops.sum(stop => stop.hours) > cap) {
     expect reply.status() == 409
     return
   }
 
   (today, saved) = (@book.today, @sheet(@book.today))
   working = @book.sweeps.filter(sweep => sweep.is_active and not off.has(sweep.id))
-  var routes = @book.routes.filter(route => route.day != today), routed = 0
-  for sweep in @book.sweeps {
-    done = @book.done_today(sweep)
-    added = if working.has(sweep) { added_stops(@book, saved, sweep) } else { [] }
-    routed += added.size
-    if working.has(sweep) or not done.is_empty() {
-      routes.push(ModelRoute { day: today, sweep, cap, stops: done + added })
+  var routes = @book.routes.filter(route => route.day != today)
+  for at, sweep in @book.sweeps {
+    added = if working.has(sweep) { added_stops(@book, saved, sweep, kept[at]) } else { [] }
+    if working.has(sweep) or not kept[at].is_empty() {
+      routes.push(ModelRoute { day: today, sweep, cap, stops: kept[at] + added })
     }
   }
 
   @book.routes = routes
-  expect reply.int_at("routed") == routed
+  routed = @book.sweeps.flat_map(sweep => @book.stops_of(sweep, today))
+  expect reply.int_at("routed")
+    == routed.count(stop => @book.due_on(@book.flue(stop.flue_id)) <= today)
   expect reply.int_at("overflow") == @book.left_over(today).size
-  for route in @book.routes {
-    if route.day == today and working.has(route.sweep) { check_full(@book, route) }
+  for at, sweep in @book.sweeps {
+    if working.has(sweep) { check_full(@book, @book.stops_of(sweep, today), kept[at], cap) }
   }
 }
 
 // Each has to be for a flue that's due, and takes the hours that the flue has now.
-fn added_stops(book: Model, saved: Sheet, sweep: ModelSweep) -> List<ModelStop> {
-  done = book.done_today(sweep).map(stop => stop.flue_id)
+fn added_stops(book: Model, saved: Sheet, sweep: ModelSweep, kept: [ModelStop]) -> List<ModelStop> {
+  kept_ids = kept.map(stop => stop.flue_id)
   var added = List<ModelStop>()
   for route in saved.routes.filter(route => route.sweep_id == sweep.id) {
-    for stop in route.stops.filter(stop => not done.has(stop.flue_id)) {
+    for stop in route.stops.filter(stop => not kept_ids.has(stop.flue_id)) {
       flue = book.flue(stop.flue_id)
       expect book.due_on(flue) <= book.today
       added.push(ModelStop { flue_id: flue.id, hours: flue.hours })
@@ -242,15 +243,14 @@ fn added_stops(book: Model, saved: Sheet, sweep: ModelSweep) -> List<ModelStop> 
   added
 }
 
-// No flue that's left over fits on this route, even in place of those that have waited less.
-fn check_full(book: Model, route: ModelRoute) {
-  for waiting in book.left_over(route.day) {
-    ahead = route.stops.filter(stop => {
-      flue = book.flue(stop.flue_id)
-      flue.visits.has(route.day) or book.due_on(flue) <= book.due_on(waiting)
+// No flue that's left over fits on this route, even in place of new stops that have waited less.
+fn check_full(book: Model, route: [ModelStop], kept: [ModelStop], cap: Hours) {
+  for waiting in book.left_over(book.today) {
+    ahead = route.filter(stop => {
+      kept.has(stop) or book.due_on(book.flue(stop.flue_id)) <= book.due_on(waiting)
     })
 
-    expect ahead.sum(stop => stop.hours) + waiting.hours > route.cap
+    expect ahead.sum(stop => stop.hours) + waiting.hours > cap
   }
 }
 

@@ -34,6 +34,16 @@ fn check_run(actions: [Action]) {
   })
 }
 
+// Leaves out the actions that would end the day.
+fn each_followed_by(next: Action, actions: [Action]) -> List<Action> {
+  var paired = List<Action>()
+  for action in actions {
+    if action is not (:next_day | :next_month) { paired.extend([action, next]) }
+  }
+
+  paired
+}
+
 test "the rules hold after any run of office work" (actions: Actions) {
   set_time_limit(5m)
   check_run(opening + actions)
@@ -62,10 +72,13 @@ test "the rules hold when a finished day is planned again after each action" (ac
     :sign_off(:bert, 1, false),
   ]
 
-  var replanned = List<Action>()
-  for action in actions {
-    if action is not (:next_day | :next_month) { replanned.extend([action, :plan(8, none)]) }
-  }
+  check_run(flues + whole_day + each_followed_by(:plan(8, none), actions))
+}
 
-  check_run(flues + whole_day + replanned)
+// Any stop may have been done from paper, so the model leaves each with its sweep while it can.
+test "the rules hold when a day with no visits entered is planned again after each action" (
+  actions: Actions,
+) {
+  set_time_limit(5m)
+  check_run(opening + each_followed_by(:plan(8, none), actions))
 }

@@ -96,9 +96,23 @@ pub fn Model.stops_of(self, sweep: ModelSweep, day: Date) -> List<ModelStop> {
     .flat_map(route => copy route.stops)
 }
 
-// The stops that planning again has to keep on this sweep's route.
 pub fn Model.done_today(self, sweep: ModelSweep) -> List<ModelStop> {
   @stops_of(sweep, @today).filter(stop => @flue(stop.flue_id).visits.has(@today))
+}
+
+// The stops that planning again has to leave on this sweep's route.
+pub fn Model.still_theirs(self, sweep: ModelSweep, off: [Text]) -> List<ModelStop> {
+  var stops = @stops_of(sweep, @today)
+  stops.retain(stop => {
+    flue = @flue(stop.flue_id)
+    is_given_up = off.has(sweep.id)
+      or not sweep.is_active
+      or @due_on(flue) > @today
+      or flue.hours != stop.hours
+    flue.visits.has(@today) or not is_given_up
+  })
+
+  stops
 }
 
 // The flues that are due by that day, and on none of its routes.
