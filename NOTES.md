@@ -11,9 +11,6 @@
 - **How long may a sweep use an old route?** For as long as they're active. They see its flues'
   present customers, and can sign off a stop that they missed months ago, which moves its due date.
   The alternative is a limit, such as a week, after which only the office can.
-- **Should work that isn't signed off yet survive planning again?** It doesn't: the stop may go to
-  another sweep, and its hours are given out again. So sweeps who work from paper have to be entered
-  first. The alternative is to leave the routes as printed, and only add to them.
 - **Should a reminder that's refused as a bad address be tried again?** It isn't, though some relays
   give the same plain 550 for a missing login or a sending limit. To send it again, clear the flue's
   email address and put it back. The alternative is a try each day, which bounces for a dead address.
@@ -29,6 +26,8 @@
 4. Every flue that is due is on exactly one route or on the overflow list.
 5. A customer is reminded when their flue falls due, and not before.
 6. Only the office keeps the book. A sweep sees and signs off only the flues on their own route.
+7. Unless the office starts over, planning again never takes a stop from a working sweep while its
+   flue is still due and its hours are unchanged.
 
 ## Other rules
 **Visits and flues**
@@ -49,8 +48,14 @@
 - A flue whose visit is longer than the cap stays on the overflow list.
 - Routes stay as they were planned until the office plans again, even if a flue's hours change, it
   stops being due, or its sweep is shut out.
-- Planning again keeps the stops that were visited today, and counts their hours. A cap below what a
-  sweep has already worked is refused. A stop no longer counts once its visit is removed.
+- Planning again keeps each stop with its sweep, and counts its hours. A visited stop always stays.
+  Any other is given up only if its sweep is named as off or is shut out, its flue is no longer due,
+  or its flue's hours now differ from the stop's. With `start_over`, only the visited stops are kept.
+  A stop whose visit is removed is unvisited again.
+- A sweep who's invited again for the office, before they've joined, is treated as off.
+- The due flues that have no kept stop are placed in the room that's left. They never push one out,
+  however long they've waited, and a kept stop doesn't count as having been given its area.
+- A cap below any sweep's kept hours gets 409 `cap_too_low`, and changes nothing.
 - A day's overflow list is the flues that, as the book now stands, are due by that day and on none of
   its routes. So it has those that were added after planning, and for a future day it's a forecast.
   An old day's routes show each flue's present details and due date.

@@ -58,8 +58,12 @@ again with the same `Idempotency-Key` header is made once.
 | | `GET /flues?due_by=`, `GET`, `DELETE /flues/:id` | |
 | | `POST /flues`, `PATCH /flues/:id` | `customer`, `email?`, `address`, `area?`, `fuel_id`, `hours` for a visit, and when it's added, `last_visit_on?` |
 | | `GET /flues/:id/visits`, `DELETE /flues/:id/visits/:day` | |
-| | `POST /routes` | `cap_hours`, `sweeps_off?` (their ids). Plans today, or plans it again |
+| | `POST /routes` | `cap_hours`, `sweeps_off?` (their ids), `start_over?`. Plans today, or plans it again. Returns how many due flues are `routed`, whether kept or new, and how many `overflow` |
 | | `GET /routes?day=`, `GET /routes.csv?day=` | The routes and the overflow list |
+
+Planning again leaves each sweep the stops that they have, and fills the room that's left. With
+`"start_over": true` it keeps only the visited stops. That's for before the sweeps set out, or once
+their visits are entered, since it gives out again the hours of any work that's only on paper.
 
 NOTES.md has the finer rules, and the questions that the spec leaves open.
 

@@ -39,7 +39,7 @@ pub spec fn is_sound(
   are_all_wanted and has_no_repeat and is_under_cap and is_full
 }
 
-// Returns none only if a sweep has already worked more than the cap, even one who's off now.
+// Returns none only if a sweep's kept stops are over the cap, even if that sweep is off now.
 pub fn new_stops(
   day: Date,
   due: [DueFlue],
@@ -56,9 +56,9 @@ pub fn new_stops(
     none => any id: Text { hours_of(id, kept) > cap }
   }
 
-  worked = hours_by_sweep(kept)
-  if worked.any((_, hours) => hours > cap) { return none }
-  placements = planner.plan(due, sweep_ids.map(id => worked.get(id) else 0), cap)
+  booked = hours_by_sweep(kept)
+  if booked.any((_, hours) => hours > cap) { return none }
+  placements = planner.plan(due, sweep_ids.map(id => booked.get(id) else 0), cap)
   stops = to_stops(day, placements, sweep_ids)
   prove every id: Int {
     placements.count(each => each.flue.id == id) == due.count(flue => flue.id == id)

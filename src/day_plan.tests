@@ -4,10 +4,10 @@ type Name = ann | bert | cy
 test "any rows can be planned, unless the kept stops are over the cap" (
   day: Date,
   due: List<DueFlue>,
-  visited: List<(Name, WorkHours)>,
+  earlier: List<(Name, WorkHours)>,
   cap: WorkHours,
 ) {
-  kept = visited.map(((name, hours)) => Stop { day, flue_id: 0, sweep_id: name.name, hours })
+  kept = earlier.map(((name, hours)) => Stop { day, flue_id: 0, sweep_id: name.name, hours })
   is_over = Name.all.any(name => {
     kept.filter(stop => stop.sweep_id == name.name).sum(stop => Hours(stop.hours)) > cap
   })

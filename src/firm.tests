@@ -224,7 +224,9 @@ fn Firm.plan(edit self, cap: Hours, off: List<Text>) {
     == routed.count(stop => @book.due_on(@book.flue(stop.flue_id)) <= today)
   expect reply.int_at("overflow") == @book.left_over(today).size
   for at, sweep in @book.sweeps {
-    if working.has(sweep) { check_full(@book, @book.stops_of(sweep, today), kept[at], cap) }
+    if working.has(sweep) {
+      check_full(@book, @book.stops_of(sweep, today), kept[at], cap)
+    }
   }
 }
 

@@ -105,10 +105,8 @@ pub fn Model.still_theirs(self, sweep: ModelSweep, off: [Text]) -> List<ModelSto
   var stops = @stops_of(sweep, @today)
   stops.retain(stop => {
     flue = @flue(stop.flue_id)
-    is_given_up = off.has(sweep.id)
-      or not sweep.is_active
-      or @due_on(flue) > @today
-      or flue.hours != stop.hours
+    is_given_up =
+      off.has(sweep.id) or not sweep.is_active or @due_on(flue) > @today or flue.hours != stop.hours
     flue.visits.has(@today) or not is_given_up
   })
 

@@ -37,7 +37,7 @@ spec fn is_best_route(next: Placement, earlier: [Placement], worked: [Hours], ca
   }
 }
 
-// There's a route for each item of `worked`, which is the hours that its sweep has done already.
+// There's a route for each item of `worked`, which is the hours of the stops that it has already.
 pub fn plan(due: [DueFlue], worked: [Hours], cap: WorkHours) -> List<Placement> {
   require every hours in worked { 0 <= hours <= cap }
 

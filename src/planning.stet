@@ -9,6 +9,7 @@ import server/http { Staff }
 import server/verbs { Verbs }
 import ./access
 import ./calendar
+import ./carryover { Carryover, EarlierStop }
 import ./day_plan { Stop }
 import ./fields { WorkHours }
 import ./limits
@@ -19,8 +20,9 @@ pub fn add_routes(edit router: http.Router<Text>) {
   router.with(limits.whole_book, group => group.change("POST /routes", plan_today))
 }
 
-// Every active sweep gets a route, unless their id is in `sweeps_off`.
-data Wanted is Json { cap_hours: WorkHours, sweeps_off: List<Text> = [] }
+// Every active sweep gets a route, unless their id is in `sweeps_off`. To start over is to keep
+// only the stops that have been visited.
+data Wanted is Json { cap_hours: WorkHours, sweeps_off: List<Text> = [], start_over: Bool = false }
 
 // How many of the flues that are due went each way.
 data Planned is Json { day: Date, routed: Int, overflow: Int }
@@ -31,36 +33,26 @@ fn plan_today(staff: Staff<Text>, edit tx: Tx, wanted: Wanted) -> Planned {
   claim before save_stops(_, _, saved) {
     last calendar.today returned today
       and last working_sweeps returned working
-      and last stops_on(_, _, today) returned visited
-      and last due_flues(_, _, today) returned waiting
-      and day_plan.is_sound(saved, today, waiting, working, visited, wanted.cap_hours)
+      and last stops_on(_, _, today) returned found
+      and last due_flues(_, _, today) returned all_due
+      and last carryover.decide(found, all_due, working, wanted.start_over) returned left
+      and day_plan.is_sound(saved, today, left.waiting, working, left.kept, wanted.cap_hours)
   }
 
   (day, cap) = (calendar.today(), wanted.cap_hours)
   sweep_ids = working_sweeps(staff, edit tx, wanted.sweeps_off)
-  clear_unvisited(staff, edit tx, day)
-  kept = stops_on(staff, edit tx, day)
+  earlier = stops_on(staff, edit tx, day)
   due = due_flues(staff, edit tx, day)
-  added = day_plan.new_stops(day, due, sweep_ids, kept, cap)
-    else fail error.conflict("a sweep has already worked more than that today", code: "cap_too_low")
+  Carryover { kept, given_up, waiting } =
+    carryover.decide(earlier, due, sweep_ids, wanted.start_over)
+  added = day_plan.new_stops(day, waiting, sweep_ids, kept, cap)
+    else fail error.conflict("a sweep already has more hours than that today", code: "cap_too_low")
 
+  remove_stops(staff, edit tx, day, given_up)
   open_routes(staff, edit tx, day, sweep_ids, cap)
   save_stops(staff, edit tx, added)
-  Planned { day, routed: added.size, overflow: due.size - added.size }
-}
-
-// If the day was planned before, the visits that have been made stay on their routes, so that
-// planning again can't give a sweep a second day's work.
-fn clear_unvisited(staff: Staff<Text>, edit tx: Tx, day: Date) {
-  stops = access.stops(staff)
-  tx.execute("""
-    delete from {stops} where day = {day} and not exists (
-      select from {access.visits(staff)} where visit.flue_id = stop.flue_id and visit.day = stop.day)
-    """)
-  tx.execute("""
-    delete from {access.routes(staff)} where day = {day} and not exists (
-      select from {stops} where stop.day = route.day and stop.sweep_id = route.sweep_id)
-    """)
+  overflow = waiting.size - added.size
+  Planned { day, routed: due.size - overflow, overflow }
 }
 
 fn working_sweeps(staff: Staff<Text>, edit tx: Tx, sweeps_off: [Text]) -> List<Text> {
@@ -75,13 +67,26 @@ fn working_sweeps(staff: Staff<Text>, edit tx: Tx, sweeps_off: [Text]) -> List<T
     .map(sweep => copy sweep.id.value)
 }
 
-fn stops_on(staff: Staff<Text>, edit tx: Tx, day: Date) -> List<Stop> {
-  tx.all<Stop>("select * from {access.stops(staff)} where day = {day}")
+fn stops_on(staff: Staff<Text>, edit tx: Tx, day: Date) -> List<EarlierStop> {
+  tx.all<EarlierStop>("""
+    select stop.*, visit.day is not null as is_visited
+    from {access.stops(staff)} left join {access.visits(staff)} using (flue_id, day)
+    where stop.day = {day}
+    """)
 }
 
-// None of these has a stop that was kept, since a flue that was visited today isn't due.
 fn due_flues(staff: Staff<Text>, edit tx: Tx, day: Date) -> List<DueFlue> {
   tx.all<DueFlue>("select * from {access.flues(staff)} where due_on <= {day} order by id")
+}
+
+// A route that's left with no stops goes too.
+fn remove_stops(staff: Staff<Text>, edit tx: Tx, day: Date, given_up: [Stop]) {
+  (stops, flue_ids) = (access.stops(staff), given_up.map(stop => stop.flue_id))
+  tx.execute("delete from {stops} where day = {day} and flue_id = any({flue_ids})")
+  tx.execute("""
+    delete from {access.routes(staff)} where day = {day} and not exists (
+      select from {stops} where stop.day = route.day and stop.sweep_id = route.sweep_id)
+    """)
 }
 
 // The cap goes on the routes that are left from an earlier plan too.

@@ -2,7 +2,7 @@ import tasks
 import server/scenarios { TestClient }
 import server/test_db
 import ./scenes {
-  TestFlue, add_due_flues, add_sweep, date, owner, plan, summary, visit, with_server,
+  TestFlue, add_due_flues, add_sweep, date, owner, plan, start_over, summary, visit, with_server,
 }
 
 with scenarios
@@ -104,7 +104,7 @@ test "two plans and a visit at once leave one plan, under its cap" {
     statuses = simulate(
       only: [],
       () => tasks.all(
-        () => plan(office, 4).status(),
+        () => start_over(office, 4).status(),
         () => plan(office, 6).status(),
         () => visit(office, 1, "2027-03-01").status(),
       ),
@@ -194,5 +194,97 @@ test "a sweep who works from paper keeps their route when another is taken off" 
     bert = plan_morning(office)
     expect counts(plan(office, 8, off: [bert])) == (2, 4)
     expect summary(office) == "ann [1, 3], overflow [2, 4, 5, 6]"
+  })
+}
+
+test "a sweep who's taken off keeps only the stops that they've visited" {
+  with_server(() => {
+    office = owner()
+    bert = plan_morning(office)
+    _ = visit(office, 2, "2027-03-01")
+    expect counts(plan(office, 8, off: [bert])) == (2, 3)
+    expect summary(office) == "ann [1, 3], bert [2], overflow [4, 5, 6]"
+    expect office.get("/routes").json_at("routes.1.stops.0.is_visited") == "true"
+  })
+}
+
+test "a sweep who's shut out, or is invited again for the office, gives up their stops" {
+  with_server(() => {
+    office = owner()
+    bert = plan_morning(office)
+    is_shut_out = each(true, false)
+    reply = if is_shut_out {
+      scenes.set_active(office, bert, false)
+    } else {
+      scenes.invite(office, "bert", :office)
+    }
+
+    expect reply.text_at("id") == bert
+    expect counts(plan(office, 8)) == (2, 4)
+    expect summary(office) == "ann [1, 3], overflow [2, 4, 5, 6]"
+  })
+}
+
+test "a sweep who's added gets only what was left over" {
+  with_server(() => {
+    office = owner()
+    _ = plan_morning(office)
+    _ = add_sweep(office, "cara")
+    expect counts(plan(office, 8)) == (6, 0)
+    expect summary(office) == "ann [1, 3], bert [2, 4], cara [5, 6], overflow []"
+  })
+}
+
+test "a cap below the kept hours changes nothing, unless the office starts over" {
+  with_server(() => {
+    office = owner()
+    _ = plan_morning(office)
+    printed = office.get("/routes").body
+    refused = plan(office, 4)
+    expect refused.status() == 409 and refused.text_at("code") == "cap_too_low"
+    expect office.get("/routes").body == printed
+
+    expect counts(start_over(office, 4)) == (2, 4)
+    expect summary(office) == "ann [1], bert [2], overflow [3, 4, 5, 6]"
+  })
+}
+
+test "a stop is given up if its flue's hours have changed, or it's no longer due" {
+  with_server(() => {
+    office = owner()
+    _ = plan_morning(office)
+    _ = office.patch("/flues/1", `{"hours":5}`)
+    _ = visit(office, 2, "2027-02-28")
+    expect counts(plan(office, 8)) == (4, 1)
+    expect summary(office) == "ann [3, 5], bert [4, 6], overflow [1]"
+  })
+}
+
+test "a flue that has waited longer doesn't push out a kept stop" {
+  with_server(() => {
+    office = owner()
+    _ = plan_morning(office)
+    _ = scenes.add_flue(office, TestFlue {
+      fuel_id: 1,
+      hours: 4,
+      last_visit_on: date("2020-01-01"),
+    })
+
+    expect counts(plan(office, 8)) == (4, 3)
+    expect summary(office) == "ann [1, 3], bert [2, 4], overflow [7, 5, 6]"
+  })
+}
+
+test "a kept stop doesn't draw its area's other flues to its sweep" {
+  with_server(() => {
+    office = owner()
+    for name in ["ann", "bert"] { _ = add_sweep(office, name) }
+    fuel_id = scenes.add_fuel(office, 12)
+    for _ in 0..2 {
+      _ = scenes.add_flue(office, TestFlue { fuel_id, area: "Elm" })
+      _ = plan(office, 8)
+    }
+
+    expect summary(office) == "ann [1], bert [2], overflow []"
   })
 }

@@ -107,10 +107,14 @@ pub fn add_due_flues(office: TestClient, visit_hours: [Hours]) -> Int {
   fuel_id
 }
 
-data TestPlan is Json { cap_hours: Hours, sweeps_off: List<Text> }
+data TestPlan is Json { cap_hours: Hours, sweeps_off: List<Text>, start_over: Bool? = none }
 
 pub fn plan(office: TestClient, cap_hours: Hours, off: [Text] = []) -> Reply {
   office.post("/routes", json.encode(TestPlan { cap_hours, sweeps_off: off }))
+}
+
+pub fn start_over(office: TestClient, cap_hours: Hours, off: [Text] = []) -> Reply {
+  office.post("/routes", json.encode(TestPlan { cap_hours, sweeps_off: off, start_over: true }))
 }
 
 // Each route's sweep and flues, and then the overflow list.

@@ -1,0 +1,34 @@
+// Decides what's left of the day's earlier plan when the office plans again.
+
+import sql { Row }
+import ./day_plan { Stop }
+import ./planner { DueFlue }
+
+pub data EarlierStop is Row { stop: Stop, is_visited: Bool }
+
+// `waiting` is the due flues that have no stop among those that are kept.
+pub data Carryover { kept: List<Stop>, given_up: List<Stop>, waiting: List<DueFlue> }
+
+// A sweep who works from paper may have done a stop that isn't yet visited in the book. So it stays
+// theirs, and its hours count, for as long as it's still the job that they were given.
+pub fn decide(
+  earlier: [EarlierStop],
+  due: [DueFlue],
+  sweep_ids: [Text],
+  start_over: Bool,
+) -> Carryover {
+  (working, jobs) = (Set.of(sweep_ids), Set.of(due.map(flue => (flue.id, flue.hours))))
+  var kept = List<Stop>(), given_up = List<Stop>()
+  for each in earlier {
+    stop = each.stop
+    is_unchanged = working.has(stop.sweep_id) and jobs.has((stop.flue_id, stop.hours))
+    if each.is_visited or (is_unchanged and not start_over) {
+      kept.push(stop)
+    } else {
+      given_up.push(stop)
+    }
+  }
+
+  routed = Set.of(kept.map(stop => stop.flue_id))
+  Carryover { kept, given_up, waiting: due.filter(flue => not routed.has(flue.id)) }
+}
