@@ -55,7 +55,8 @@
 - A sweep who's invited again for the office, before they've joined, is treated as off.
 - The due flues that have no kept stop are placed in the room that's left. They never push one out,
   however long they've waited, and a kept stop doesn't count as having been given its area.
-- A cap below any sweep's kept hours gets 409 `cap_too_low`, and changes nothing.
+- A cap below any sweep's kept hours gets 409 `cap_too_low`, and changes nothing. The message
+  mentions `start_over` only if every sweep's visited stops fit under that cap.
 - A day's overflow list is the flues that, as the book now stands, are due by that day and on none of
   its routes. So it has those that were added after planning, and for a future day it's a forecast.
   An old day's routes show each flue's present details and due date.

@@ -82,7 +82,7 @@ pub fn new_stops(
   stops
 }
 
-fn hours_by_sweep(stops: [Stop]) -> Map<Text, Hours> {
+pub fn hours_by_sweep(stops: [Stop]) -> Map<Text, Hours> {
   claim every id: Text { (result.get(id) else 0) == hours_of(id, stops) }
 
   var totals = Map<Text, Hours>()

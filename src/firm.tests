@@ -41,6 +41,7 @@ pub type Action =
   | remove_visit(Pick)
   | set_interval(Fuel, Pick)
   | plan(cap: SomeHours, off: Sweep?)
+  | start_over(cap: SomeHours, off: Sweep?)
   | sign_off(Sweep, stop: Pick, is_yesterdays: Bool)
   | try_to_sign_off(Sweep, flue: Pick, When)
   | shut_out_or_let_back(Sweep)
@@ -108,9 +109,8 @@ pub fn Firm.act(edit self, action: Action) {
       fuel.months = pick + 1
       patch(@office, "/fuels/{fuel.id}", "interval_months", fuel.months)
     }
-    :plan(cap, off) => {
-      @plan(whole_hours(cap), if off is some(who) { [@book.sweeps[Int(who)].id] } else { [] })
-    }
+    :plan(cap, off) => @plan(whole_hours(cap), off, starts_over: false)
+    :start_over(cap, off) => @plan(whole_hours(cap), off, starts_over: true)
     :sign_off(who, at, is_yesterdays) => {
       planned = @date_of(if is_yesterdays { :yesterday } else { :today })
       stops = @book.stops_of(@book.sweeps[Int(who)], planned)
@@ -200,11 +200,24 @@ fn Firm.sign_off(edit self, who: Sweep, flue_id: Int, visited: Date) {
 
 // Many plans keep the rules, so the model only says which stops stay. It judges those that the
 // server adds, and then holds the server to the plan until the next.
-fn Firm.plan(edit self, cap: Hours, off: List<Text>) {
-  reply = scenes.plan(@office, cap, off)
-  kept = @book.sweeps.map(sweep => @book.still_theirs(sweep, off))
-  if kept.any(stops => stops.sum(stop => stop.hours) > cap) {
+fn Firm.plan(edit self, cap: Hours, away: Sweep?, starts_over: Bool) {
+  off: List<Text> = if away is some(who) { [@book.sweeps[Int(who)].id] } else { [] }
+  reply = if starts_over {
+    scenes.start_over(@office, cap, off)
+  } else {
+    scenes.plan(@office, cap, off)
+  }
+
+  done = @book.sweeps.map(sweep => @book.done_today(sweep))
+  kept = if starts_over {
+    copy done
+  } else {
+    @book.sweeps.map(sweep => @book.still_theirs(sweep, off))
+  }
+
+  if not all_fit(kept, cap) {
     expect reply.status() == 409
+    expect reply.contains("start_over") == all_fit(done, cap)
     return
   }
 
@@ -228,6 +241,10 @@ fn Firm.plan(edit self, cap: Hours, off: List<Text>) {
       check_full(@book, @book.stops_of(sweep, today), kept[at], cap)
     }
   }
+}
+
+fn all_fit(routes: [List<ModelStop>], cap: Hours) -> Bool {
+  routes.all(stops => stops.sum(stop => stop.hours) <= cap)
 }
 
 // Each has to be for a flue that's due, and takes the hours that the flue has now.

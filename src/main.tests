@@ -57,11 +57,11 @@ test "the rules hold after any run that begins with half of the day's work done"
   set_time_limit(5m)
   short_visits = List<Action>.filled(4, :add_flue(1, :coal, :unnamed, :august_31))
   morning: List<Action> = [:plan(8, none), :sign_off(:bert, 0, false), :sign_off(:bert, 1, false)]
-  check_run(opening + short_visits + morning + actions + [:plan(cap, none)])
+  check_run(opening + short_visits + morning + actions + [:plan(cap, none), :start_over(cap, none)])
 }
 
 // Both sweeps are at the cap and a flue is waiting, so a forgotten hour is given out again.
-test "the rules hold when a finished day is planned again after each action" (actions: Actions) {
+test "the rules hold when a finished day is started over after each action" (actions: Actions) {
   set_time_limit(5m)
   flues = List<Action>.filled(5, :add_flue(4, :coal, :unnamed, none))
   whole_day: List<Action> = [
@@ -72,7 +72,7 @@ test "the rules hold when a finished day is planned again after each action" (ac
     :sign_off(:bert, 1, false),
   ]
 
-  check_run(flues + whole_day + each_followed_by(:plan(8, none), actions))
+  check_run(flues + whole_day + each_followed_by(:start_over(8, none), actions))
 }
 
 // Any stop may have been done from paper, so the model leaves each with its sweep while it can.

@@ -45,14 +45,26 @@ fn plan_today(staff: Staff<Text>, edit tx: Tx, wanted: Wanted) -> Planned {
   due = due_flues(staff, edit tx, day)
   Carryover { kept, given_up, waiting } =
     carryover.decide(earlier, due, sweep_ids, wanted.start_over)
-  added = day_plan.new_stops(day, waiting, sweep_ids, kept, cap)
-    else fail error.conflict("a sweep already has more hours than that today", code: "cap_too_low")
+  added = day_plan.new_stops(day, waiting, sweep_ids, kept, cap) else fail cap_too_low(earlier, cap)
 
   remove_stops(staff, edit tx, day, given_up)
   open_routes(staff, edit tx, day, sweep_ids, cap)
   save_stops(staff, edit tx, added)
   overflow = waiting.size - added.size
   Planned { day, routed: due.size - overflow, overflow }
+}
+
+// Starting over only helps if the visited stops fit.
+fn cap_too_low(earlier: [EarlierStop], cap: WorkHours) -> error.Error {
+  visited = earlier.filter(each => each.is_visited).map(each => copy each.stop)
+  if day_plan.hours_by_sweep(visited).any((_, hours) => hours > cap) {
+    return error.conflict("a sweep has already worked more than that today", code: "cap_too_low")
+  }
+
+  error.conflict(
+    "a sweep's route is already longer than that; start_over would keep only the visited stops",
+    code: "cap_too_low",
+  )
 }
 
 fn working_sweeps(staff: Staff<Text>, edit tx: Tx, sweeps_off: [Text]) -> List<Text> {

@@ -249,6 +249,22 @@ test "a cap below the kept hours changes nothing, unless the office starts over"
   })
 }
 
+test "a refused cap suggests starting over only if that would work" {
+  with_server(() => {
+    office = owner()
+    bert = plan_morning(office)
+    _ = visit(office, 2, "2027-03-01")
+    off: List<Text> = if each(true, false) { [bert] } else { [] }
+    for refused in [plan(office, 3.99, off), start_over(office, 3.99, off)] {
+      expect refused.text_at("code") == "cap_too_low" and not refused.contains("start_over")
+    }
+
+    expect plan(office, 4, off).contains("start_over")
+    expect start_over(office, 4, off).status() == 200
+    expect summary(office) == "ann [1], bert [2], overflow [3, 4, 5, 6]"
+  })
+}
+
 test "a stop is given up if its flue's hours have changed, or it's no longer due" {
   with_server(() => {
     office = owner()
