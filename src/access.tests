@@ -41,6 +41,23 @@ test "a sweep can sign off a stop that the office has entered already" {
   })
 }
 
+test "after seven days only the office can read a route, or record a visit to its stops" {
+  with_server(() => {
+    _ = join("ann")
+    _ = add_due_flues(owner(), [4])
+    _ = plan(owner(), 8)
+    move_clock(24h * each(8, 100))
+
+    (office, ann) = (owner(), scenes.signed_in("ann"))
+    expect visit(ann, 1, "2027-03-01").status() == 404
+    expect ann.get("/my-route?day=2027-03-01").status() == 404
+    expect office.get("/flues/1").text_at("due_on") == "2027-03-01"
+
+    expect scenes.summary(office, "?day=2027-03-01") == "ann [1], overflow []"
+    expect visit(office, 1, "2027-03-01").text_at("due_on") == "2028-03-01"
+  })
+}
+
 test "a stop that's signed off as the day is planned again stays with that sweep, or is refused" {
   with_server(() => {
     (office, ann) = (owner(), join("ann"))
