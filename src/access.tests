@@ -164,6 +164,25 @@ test "a sweep can't tell that a flue is in the book, if it isn't on their route"
   })
 }
 
+test "a sweep can't tell what has become of a flue on a route that's over seven days old" {
+  set_time_limit(5m)
+  two_worlds.run(with_server, worlds => {
+    (office, ann) = (owner(), join("ann").client)
+    _ = add_due_flues(office, [8])
+    _ = plan(office, 8)
+    move_clock(24h * 8)
+    _ = worlds.secretly_either(
+      owner: office,
+      outsiders: [ann],
+      () => office.patch("/flues/1", `{"customer":"Mr Dawes"}`),
+      () => office.delete("/flues/1"),
+    )
+
+    _ = ann.get("/my-route?day=2027-03-01")
+    _ = visit(ann, 1, "2027-03-01")
+  })
+}
+
 test "a stranger can't tell who works here" {
   set_time_limit(5m)
   two_worlds.run(with_server, worlds => {

@@ -43,9 +43,11 @@ pub type Action =
   | plan(cap: SomeHours, off: Sweep?)
   | start_over(cap: SomeHours, off: Sweep?)
   | sign_off(Sweep, stop: Pick, is_yesterdays: Bool)
+  | sign_off_oldest(Sweep, stop: Pick)
   | try_to_sign_off(Sweep, flue: Pick, When)
   | shut_out_or_let_back(Sweep)
   | next_day
+  | next_week
   | next_month
 
 // A stop that a sheet has shown as visited. It's forgotten only if the office takes the visit back.
@@ -112,9 +114,10 @@ pub fn Firm.act(edit self, action: Action) {
     :plan(cap, off) => @plan(whole_hours(cap), off, starts_over: false)
     :start_over(cap, off) => @plan(whole_hours(cap), off, starts_over: true)
     :sign_off(who, at, is_yesterdays) => {
-      planned = @date_of(if is_yesterdays { :yesterday } else { :today })
-      stops = @book.stops_of(@book.sweeps[Int(who)], planned)
-      if not stops.is_empty() { @sign_off(who, stops[at % stops.size].flue_id, planned) }
+      @sign_off_stop(who, at, @date_of(if is_yesterdays { :yesterday } else { :today }))
+    }
+    :sign_off_oldest(who, at) => if @book.routes.first()?.day is some(planned) {
+      @sign_off_stop(who, at, planned)
     }
     :try_to_sign_off(who, at, when) => if @book.flues.get(at)?.id is some(id) {
       @sign_off(who, id, @date_of(when))
@@ -126,6 +129,7 @@ pub fn Firm.act(edit self, action: Action) {
       if sweep.is_active { @sweeps[Int(who)] = scenes.signed_in(sweep.name) }
     }
     :next_day => @pass_days(1)
+    :next_week => @pass_days(7)
     :next_month => @pass_days(30)
   }
 }
@@ -182,13 +186,19 @@ pub fn Firm.begin_day(edit self, today: Date) {
   }
 }
 
-// Only a flue that's on their own route for that day can be signed off.
+fn Firm.sign_off_stop(edit self, who: Sweep, at: Pick, planned: Date) {
+  stops = @book.stops_of(@book.sweeps[Int(who)], planned)
+  if not stops.is_empty() { @sign_off(who, stops[at % stops.size].flue_id, planned) }
+}
+
+// Only a flue that's on their own route for that day can be signed off, and only for a week.
 fn Firm.sign_off(edit self, who: Sweep, flue_id: Int, visited: Date) {
   sweep = @book.sweeps[Int(who)]
   reply = scenes.visit(@sweeps[Int(who)], flue_id, "{visited}")
   if not sweep.is_active {
     expect reply.status() == 401
-  } else if @book.stops_of(sweep, visited).any(stop => stop.flue_id == flue_id) {
+  } else if @book.is_in_last_week(visited)
+      and @book.stops_of(sweep, visited).any(stop => stop.flue_id == flue_id) {
     @book.add_visit(flue_id, visited)
     expect reply.text_at("due_on") == "{@book.due_on(@book.flue(flue_id))}"
   } else {
@@ -329,7 +339,8 @@ fn Firm.check_own_routes(self, sheet: Sheet) {
     reply = @sweeps[at].get("/my-route{@query_for(sheet.day)}")
     if not sweep.is_active {
       expect reply.status() == 401
-    } else if sheet.routes.first_where(route => route.sweep_id == sweep.id) is some(route) {
+    } else if sheet.routes.first_where(route => route.sweep_id == sweep.id) is some(route)
+        and @book.is_in_last_week(sheet.day) {
       expect reply.body == json.encode(route)
     } else {
       expect reply.status() == 404

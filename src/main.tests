@@ -2,7 +2,7 @@
 // Rule 5, on reminders, has runs of its own.
 
 import server/scenarios
-import ./firm { Action, SomeHours, open_firm }
+import ./firm { Action, Pick, SomeHours, open_firm }
 import ./scenes { with_server }
 
 with scenarios
@@ -38,7 +38,7 @@ fn check_run(actions: [Action]) {
 fn each_followed_by(next: Action, actions: [Action]) -> List<Action> {
   var paired = List<Action>()
   for action in actions {
-    if action is not (:next_day | :next_month) { paired.extend([action, next]) }
+    if action is not (:next_day | :next_week | :next_month) { paired.extend([action, next]) }
   }
 
   paired
@@ -81,4 +81,14 @@ test "the rules hold when a day with no visits entered is planned again after ea
 ) {
   set_time_limit(5m)
   check_run(opening + each_followed_by(:plan(8, none), actions))
+}
+
+// The first routes are in their last day as the actions begin, and are too old by the end.
+test "the rules hold after any run that begins a week after the first plan" (
+  actions: Actions,
+  stop: Pick,
+) {
+  set_time_limit(5m)
+  last_day: List<Action> = [:next_week, :sign_off_oldest(:ann, stop)]
+  check_run(opening + last_day + actions + [:next_day, :sign_off_oldest(:bert, stop)])
 }

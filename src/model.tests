@@ -96,6 +96,9 @@ pub fn Model.stops_of(self, sweep: ModelSweep, day: Date) -> List<ModelStop> {
     .flat_map(route => copy route.stops)
 }
 
+// Whether sweeps can still use that day's routes.
+pub fn Model.is_in_last_week(self, day: Date) -> Bool { @today <= days_after(day, 7) }
+
 pub fn Model.done_today(self, sweep: ModelSweep) -> List<ModelStop> {
   @stops_of(sweep, @today).filter(stop => @flue(stop.flue_id).visits.has(@today))
 }
