@@ -8,9 +8,6 @@
 - **Does a new interval apply to flues that were already visited?** Taken as yes, since a due date
   is "exactly the interval's months after the last visit".
 - **"Adds sweeps by address"** is taken to mean their email address.
-- **How long may a sweep use an old route?** For as long as they're active. They see its flues'
-  present customers, and can sign off a stop that they missed months ago, which moves its due date.
-  The alternative is a limit, such as a week, after which only the office can.
 - **Should a reminder that's refused as a bad address be tried again?** It isn't, though some relays
   give the same plain 550 for a missing login or a sending limit. To send it again, clear the flue's
   email address and put it back. The alternative is a try each day, which bounces for a dead address.
@@ -28,6 +25,7 @@
 6. Only the office keeps the book. A sweep sees and signs off only the flues on their own route.
 7. Unless the office starts over, planning again never takes a stop from a working sweep while its
    flue is still due and its hours are unchanged.
+8. A sweep can neither see nor sign off anything through a route that's more than seven days old.
 
 ## Other rules
 **Visits and flues**
@@ -60,6 +58,11 @@
 - A day's overflow list is the flues that, as the book now stands, are due by that day and on none of
   its routes. So it has those that were added after planning, and for a future day it's a forecast.
   An old day's routes show each flue's present details and due date.
+- A sweep can read a route, and sign off its stops, on its day and for the seven days after, by the
+  firm's calendar. Later they get the same 404 as if it had never been theirs. The office can read
+  any day, and record a visit for any past day.
+- A sign-off that was made in time, and is repeated within a day under its `Idempotency-Key`, gets its
+  first reply even if the route has closed since. It changes nothing, and shows nothing new.
 
 **Reminders**
 - One is mailed as the due date begins, or at once for a flue that's added when it's already due. A

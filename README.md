@@ -50,8 +50,8 @@ again with the same `Idempotency-Key` header is made once.
 | | `POST /forgot-password` | `email`. Mails a code |
 | | `POST /password` | `code`, `password`. For an invitation too |
 | Signed in | `POST /logout` | |
-| | `GET /my-route?day=` | The caller's own route |
-| | `POST /flues/:id/visits` | `day?`. Returns the new due date. A sweep needs the flue on their route for that day |
+| | `GET /my-route?day=` | The caller's own route, if it's at most seven days old |
+| | `POST /flues/:id/visits` | `day?`. Returns the new due date. A sweep needs the flue on their route for that day, and has seven days more to send it |
 | Office | `GET`, `POST /people` | `name`, `email`, `role` (`sweep`, or `office` if the owner adds them). Mails an invitation |
 | | `PATCH /people/:id` | `is_active`. Shuts someone out, as between seasons, or lets them back |
 | | `GET`, `POST /fuels`, `PATCH /fuels/:id` | `name`, `interval_months` |

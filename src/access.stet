@@ -12,6 +12,7 @@ import server/rate
 import server/row_ids
 import server/tables
 import server/verbs
+import ./calendar
 
 // ## Callers
 
@@ -129,9 +130,10 @@ pub fn every_route(staff: Staff<Text>) -> RouteRows {
 }
 
 pub fn own_route(caller: SignedIn<Text>, day: Date) -> RouteRows {
-  stops = own_stops(caller, day)
+  routes = route_if_recent(caller, day)
+  stops = stops_on(routes)
   RouteRows {
-    routes: Routes.rows().where("sweep_id = {caller.id} and day = {day}").read_only(),
+    routes,
     flues: flues_at(stops).read_only(),
     visits: Visits.rows().where("flue_id in (select stop.flue_id from {stops})").read_only(),
     people: own_person(caller.id).read_only(),
@@ -141,15 +143,28 @@ pub fn own_route(caller: SignedIn<Text>, day: Date) -> RouteRows {
 
 // The office can record a visit to any flue, and a sweep to those on their route for that day.
 pub fn flues_to_visit(user: Worker, day: Date) -> Writable<Flues, Everyone> {
-  if user.staff is some(staff) { flues(staff) } else { flues_at(own_stops(user.caller, day)) }
+  if user.staff is some(staff) { return flues(staff) }
+  flues_at(stops_on(route_if_recent(user.caller, day)))
 }
 
 pub fn own_visits(caller: SignedIn<Text>) -> Writable<Visits, Everyone> {
   Visits.rows().restrict_to("recorded_by = {caller.id}")
 }
 
-fn own_stops(caller: SignedIn<Text>, day: Date) -> Rows<Stops> {
-  Stops.rows().where("sweep_id = {caller.id} and day = {day}").read_only()
+// How long after its day a sweep can still use a route.
+const days_of_grace = 7
+
+// A sweep reaches stops and flues only through this, so an older route is as if it had never been
+// theirs.
+fn route_if_recent(caller: SignedIn<Text>, day: Date) -> Rows<Routes> {
+  oldest = calendar.today().plus_days(-days_of_grace) else panic("the clock is past the year 1")
+  Routes.rows().where("sweep_id = {caller.id} and day = {day} and day >= {oldest}").read_only()
+}
+
+fn stops_on(routes: Rows<Routes>) -> Rows<Stops> {
+  Stops.rows()
+    .where("(day, sweep_id) in (select route.day, route.sweep_id from {routes})")
+    .read_only()
 }
 
 fn flues_at(stops: Rows<Stops>) -> Writable<Flues, Everyone> {

@@ -41,6 +41,50 @@ test "a sweep can sign off a stop that the office has entered already" {
   })
 }
 
+// A scene begins just after 09:00 UTC. Each of these has a day that begins at another hour.
+table Place | zone: Str            | first_day: Str | hours_to_midnight: Int {
+  greenwich | "UTC"                | "2027-03-01"   | 15
+  far_east  | "Pacific/Kiritimati" | "2027-03-01"   | 1
+  far_west  | "Pacific/Pago_Pago"  | "2027-02-28"   | 2
+}
+
+test "a sweep can use a route until the firm's seventh day after it ends" {
+  with_server(() => {
+    place = each(Place.all)
+    scenarios.start(["TIME_ZONE={place.zone}"])
+    (office, ann, day) = (owner(), join("ann").client, place.first_day)
+    _ = add_due_flues(office, [4, 4])
+    _ = plan(office, 8)
+    _ = scenes.add_flue(office, TestFlue { fuel_id: 1 })
+
+    move_clock(1h * place.hours_to_midnight + 24h * 7 - 10m)
+    expect ann.get("/my-route?day={day}").int_at("stops.size") == 2
+    expect visit(ann, 1, day).text_at("due_on") == day.replace("2027", "2028")
+
+    // Flue 3 was never hers, and nor was a route on 2027-02-01.
+    move_clock(10m)
+    for id in [1, 2] { expect visit(ann, id, day).body == visit(ann, 3, day).body }
+    expect ann.get("/my-route?day={day}").body == ann.get("/my-route?day=2027-02-01").body
+    expect office.get("/flues/2").text_at("due_on") == day
+  })
+}
+
+test "a sign-off that's repeated once its route is too old gets its first reply, and does nothing" {
+  with_server(() => {
+    (office, ann) = (owner(), join("ann").client.with_header("idempotency-key", "flue-1"))
+    _ = add_due_flues(office, [4])
+    _ = plan(office, 8)
+    move_clock(24h * 7)
+    first = visit(ann, 1, "2027-03-01")
+    expect first.text_at("due_on") == "2028-03-01"
+
+    move_clock(16h)
+    _ = office.delete("/flues/1/visits/2027-03-01")
+    expect visit(ann, 1, "2027-03-01").body == first.body
+    expect office.get("/flues/1").text_at("due_on") == "2027-03-01"
+  })
+}
+
 test "after seven days only the office can read a route, or record a visit to its stops" {
   with_server(() => {
     _ = join("ann")
