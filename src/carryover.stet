@@ -11,12 +11,27 @@ pub data Carryover { kept: List<Stop>, given_up: List<Stop>, waiting: List<DueFl
 
 // A sweep who works from paper may have done a stop that isn't yet visited in the book. So it stays
 // theirs, and its hours count, for as long as it's still the job that they were given.
+spec fn stays(each: EarlierStop, due: [DueFlue], sweep_ids: [Text], start_over: Bool) -> Bool {
+  if each.is_visited { return true }
+  not start_over and sweep_ids.has(each.stop.sweep_id) and any flue in due {
+    flue.id == each.stop.flue_id and flue.hours == each.stop.hours
+  }
+}
+
 pub fn decide(
   earlier: [EarlierStop],
   due: [DueFlue],
   sweep_ids: [Text],
   start_over: Bool,
 ) -> Carryover {
+  claim result.kept
+    == earlier.filter(each => stays(each, due, sweep_ids, start_over)).map(each => each.stop)
+  claim result.given_up
+    == earlier.filter(each => not stays(each, due, sweep_ids, start_over)).map(each => each.stop)
+
+  // No due flue is forgotten, and none that has a stop can be given a second.
+  claim result.waiting == due.filter(flue => every stop in result.kept { stop.flue_id != flue.id })
+
   (working, jobs) = (Set.of(sweep_ids), Set.of(due.map(flue => (flue.id, flue.hours))))
   var kept = List<Stop>(), given_up = List<Stop>()
   for each in earlier {

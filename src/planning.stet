@@ -28,8 +28,16 @@ data Wanted is Json { cap_hours: WorkHours, sweeps_off: List<Text> = [], start_o
 data Planned is Json { day: Date, routed: Int, overflow: Int }
 
 fn plan_today(staff: Staff<Text>, edit tx: Tx, wanted: Wanted) -> Planned {
-  // The stops that are saved are a sound plan for what was read, under the cap that was asked for.
-  claim if succeeds { save_stops returned _ }
+  // The stops that are removed are those that were given up. Those that are saved are a sound plan
+  // for the rest of what was read, under the cap that was asked for.
+  claim if succeeds { remove_stops returned _ and save_stops returned _ }
+  claim before remove_stops(_, _, cleared_day, removed) {
+    last calendar.today returned today
+      and last carryover.decide returned left
+      and cleared_day == today
+      and removed == left.given_up
+  }
+
   claim before save_stops(_, _, saved) {
     last calendar.today returned today
       and last working_sweeps returned working
