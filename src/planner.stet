@@ -24,39 +24,39 @@ spec fn last_given(area: Str, placements: [Placement]) -> Size? {
   last_given(area, placements[..placements.size - 1])
 }
 
-spec fn is_best_route(next: Placement, earlier: [Placement], worked: [Hours], cap: Hours) -> Bool {
+spec fn is_best_route(next: Placement, earlier: [Placement], kept: [Hours], cap: Hours) -> Bool {
   chosen = next.route else return true
   if last_given(unicode.lower(next.flue.area), earlier) is some(nearby)
-      and nearby < worked.size
-      and worked[nearby] + hours_on(nearby, earlier) + next.flue.hours <= cap {
+      and nearby < kept.size
+      and kept[nearby] + hours_on(nearby, earlier) + next.flue.hours <= cap {
     return chosen == nearby
   }
 
-  chosen < worked.size and every route in 0..worked.size {
-    worked[chosen] + hours_on(chosen, earlier) <= worked[route] + hours_on(route, earlier)
+  chosen < kept.size and every route in 0..kept.size {
+    kept[chosen] + hours_on(chosen, earlier) <= kept[route] + hours_on(route, earlier)
   }
 }
 
-// There's a route for each item of `worked`, which is the hours of the stops that it has already.
-pub fn plan(due: [DueFlue], worked: [Hours], cap: WorkHours) -> List<Placement> {
-  require every hours in worked { 0 <= hours <= cap }
+// There's a route for each item of `kept`, which is the hours of the stops that it has already.
+pub fn plan(due: [DueFlue], kept: [Hours], cap: WorkHours) -> List<Placement> {
+  require every hours in kept { 0 <= hours <= cap }
 
   // Each flue is placed exactly once, on a route that exists or on the overflow list.
   claim is_permutation(result.map(each => each.flue), due)
   claim every each in result {
-    if each.route is some(route) { route < worked.size }
+    if each.route is some(route) { route < kept.size }
   }
 
   // No route goes over the cap.
-  claim every route in 0..worked.size { worked[route] + hours_on(route, result) <= cap }
+  claim every route in 0..kept.size { kept[route] + hours_on(route, result) <= cap }
 
   // Those that have waited longest go first, and a flue is left over only if the ones before it
   // left no route with room for it.
   claim every at in 1..result.size { result[at - 1].flue.due_on <= result[at].flue.due_on }
   claim every at, each in result {
     if each.route is none {
-      every route in 0..worked.size {
-        worked[route] + hours_on(route, result[..at]) + each.flue.hours > cap
+      every route in 0..kept.size {
+        kept[route] + hours_on(route, result[..at]) + each.flue.hours > cap
       }
     }
   }
@@ -64,26 +64,26 @@ pub fn plan(due: [DueFlue], worked: [Hours], cap: WorkHours) -> List<Placement> 
   // So none that's left over would fit on a finished route.
   claim every each in result {
     if each.route is none {
-      every route in 0..worked.size {
-        worked[route] + hours_on(route, result) + each.flue.hours > cap
+      every route in 0..kept.size {
+        kept[route] + hours_on(route, result) + each.flue.hours > cap
       }
     }
   }
 
   // A flue goes to the route that was last given its area if that has room, and else the emptiest.
-  claim every at, each in result { is_best_route(each, result[..at], worked, cap) }
+  claim every at, each in result { is_best_route(each, result[..at], kept, cap) }
 
   queue = due.sorted_by(flue => flue.due_on)
-  var placements = List<Placement>(), booked = copy worked, route_of_area = Map<Text, Size>()
+  var placements = List<Placement>(), booked = copy kept, route_of_area = Map<Text, Size>()
   for at, flue in queue {
-    invariant placements.map(each => each.flue) == queue[..at] and booked.size == worked.size
-    invariant every route in 0..worked.size {
-      booked[route] == worked[route] + hours_on(route, placements) and booked[route] <= cap
+    invariant placements.map(each => each.flue) == queue[..at] and booked.size == kept.size
+    invariant every route in 0..kept.size {
+      booked[route] == kept[route] + hours_on(route, placements) and booked[route] <= cap
     }
 
     invariant every area: Text { route_of_area.get(area) == last_given(area, placements) }
     invariant every before, each in placements {
-      is_best_route(each, placements[..before], worked, cap)
+      is_best_route(each, placements[..before], kept, cap)
     }
 
     area = unicode.lower(flue.area)

@@ -3,9 +3,9 @@ fn flue(id: Int, hours: WorkHours, day: Int = 1, area: Str = "") -> DueFlue {
 }
 
 // The ids on each route, and then those on the overflow list.
-fn planned(due: [DueFlue], worked: [Hours], cap: WorkHours = 8) -> Text {
-  var lists = List.filled(worked.size + 1, List<Int>())
-  for each in plan(due, worked, cap) { lists[each.route else worked.size].push(each.flue.id) }
+fn planned(due: [DueFlue], kept: [Hours], cap: WorkHours = 8) -> Text {
+  var lists = List.filled(kept.size + 1, List<Int>())
+  for each in plan(due, kept, cap) { lists[each.route else kept.size].push(each.flue.id) }
   "{lists}"
 }
 
@@ -18,7 +18,7 @@ test "the most overdue go first, and a shorter visit can fill the gap that's lef
   expect planned(due, [0]) == "[[2, 3], [1]]"
 }
 
-test "sweeps share the work, counting what they've done already" {
+test "sweeps share the work, counting the stops that they have already" {
   due = [flue(1, 2), flue(2, 2), flue(3, 2)]
   expect planned(due, [0, 0]) == "[[1, 3], [2], []]"
   expect planned(due, [7, 3]) == "[[], [1, 2], [3]]"
@@ -41,7 +41,7 @@ test "with no sweeps, or a visit that's longer than the cap, a flue is left over
 }
 
 // The claims only cover calls that return.
-test "any day can be planned" (due: List<DueFlue>, worked: List<WorkHours>, cap: WorkHours) {
-  within_cap: List<Hours> = worked.map(hours => Hours(min(hours, cap)))
+test "any day can be planned" (due: List<DueFlue>, kept: List<WorkHours>, cap: WorkHours) {
+  within_cap: List<Hours> = kept.map(hours => Hours(min(hours, cap)))
   expect plan(due, within_cap, cap).size == due.size
 }
