@@ -63,6 +63,23 @@ def check_morning():
     wait_until("each customer has had one reminder", lambda: sql(reminded) == f"{REMINDERS}|1")
 
 
+def check_planning_again():
+    def stops_by_sweep():
+        routes = office.call("GET", "/routes")["routes"]
+        return {route["sweep_id"]: {stop["flue_id"] for stop in route["stops"]} for route in routes}
+
+    printed = stops_by_sweep()
+    sick = next(iter(printed))
+    timed("POST", "/routes", {"cap_hours": 24, "sweeps_off": [sick]})
+    replanned = stops_by_sweep()
+    assert replanned.keys() == printed.keys() - {sick}
+    assert all(printed[sweep] <= stops for sweep, stops in replanned.items())
+
+    timed("POST", "/routes", {"cap_hours": 24, "start_over": True})
+    assert stops_by_sweep() == printed
+
+
 with running_server() as office:
     fill_book()
     check_morning()
+    check_planning_again()
