@@ -1,20 +1,5 @@
 # Notes
 
-## Open questions about the spec
-- **Is the cap the same for every sweep?** Taken as yes: the office gives one cap when it plans the day.
-- **Does travel count as working hours?** The spec has no distances. Each flue has the hours that a
-  visit takes, and the office is meant to include travel in them.
-- **When is a flue due that has never been visited?** Taken as the day that it's added to the book.
-- **Does a new interval apply to flues that were already visited?** Taken as yes, since a due date
-  is "exactly the interval's months after the last visit".
-- **"Adds sweeps by address"** is taken to mean their email address.
-- **Should a reminder that's refused as a bad address be tried again?** It isn't, though some relays
-  give the same plain 550 for a missing login or a sending limit. To send it again, clear the flue's
-  email address and put it back. The alternative is a try each day, which bounces for a dead address.
-- **Who can shut out an owner?** Nobody, even an owner who's added later. Nor can anyone change a
-  person's name, address or role once they've joined.
-- **Should an invitation end when its sender is shut out?** It doesn't, so check `GET /people` then.
-
 ## Rules that must always hold
 1. A flue is due exactly its fuel's interval after its last visit: on the same day of the month, or
    on the month's last day if that month is shorter.
@@ -31,6 +16,9 @@
 **Visits and flues**
 - A visit can't be dated in the future. A second visit on one day changes nothing.
 - The last visit is the one with the latest date, whenever it was entered.
+- A flue that has never been visited is due on the day that it's added to the book.
+- A fuel's new interval also applies to the flues that were already visited.
+- A flue's hours are all that a visit takes. There are no distances, so the office includes travel.
 - Removing a flue removes its visits, and its stops from every day's routes. One whose stop was
   visited today can't be removed until tomorrow, since it counts toward its sweep's hours.
 - Hours have two decimal places, and a visit or a cap is at most 24. An interval is 1 to 1,200 months.
@@ -39,7 +27,7 @@
 - A flue is due on its due date and every day after, until it's visited. So a missed stop is planned
   again the next day.
 - Only today can be planned. Every active sweep who isn't named as off gets a route, even if they
-  haven't chosen a password yet.
+  haven't chosen a password yet. The day has one cap, which is the same for every sweep.
 - A flue goes to the sweep who was last given its area, if they have room, and otherwise to the one
   with the fewest hours. No search is made for the tightest packing. A route is listed by area and
   address.
@@ -75,12 +63,15 @@
   address changes. If the relay's code says that the address or the mail is bad, as a plain 550 does,
   it isn't tried again for that due date and address. After any other code it's still tried, every
   five to ten minutes.
+- To send a refused reminder again, the office clears the flue's email address and puts it back.
 
 **People**
 - The owner outranks the office, and the office outranks sweeps. People can add, shut out and let
-  back only those below them.
-- An invitation lasts a week, and adding the person again sends a new one. A reset code lasts an
-  hour, and a session 30 days.
+  back only those below them. So nobody can shut out an owner, even an owner who's added later.
+- People are added by their email address. Nobody can change a person's name, address or role once
+  they've joined.
+- An invitation is the firm's, so it still works after its sender is shut out. It lasts a week, and
+  adding the person again sends a new one. A reset code lasts an hour, and a session 30 days.
 - A sweep can send 5,000 sign-offs in any 24 hours, counting retries, and then gets 429. Each copy of
   the server keeps its own count. The office has no limit.
 - Someone who's shut out gets no reset code until they're let back.

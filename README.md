@@ -24,6 +24,9 @@ be installed. To ship it, build with `stet release`, and run what that writes to
 | `HOST`, `PORT`, `HOSTS` | Where it listens, and the names that it answers to. Put TLS in front of it |
 | `STET_BEHIND_PROXY` | `https`, once there's a proxy in front that sets X-Forwarded-For. Without it all callers count as one, so a stranger can use up everyone's password resets |
 
+Give the owner's account a mailbox that belongs to the firm, and not to one person. Nobody can shut
+an owner out or change their address, and whoever reads that mailbox can reset the password.
+
 In another shell, with curl and jq:
 
     url=http://127.0.0.1:8080
@@ -65,7 +68,7 @@ Planning again leaves each sweep the stops that they have, and fills the room th
 `"start_over": true` it keeps only the visited stops. That's for before the sweeps set out, or once
 their visits are entered, since it gives out again the hours of any work that's only on paper.
 
-NOTES.md has the finer rules, and the questions that the spec leaves open.
+NOTES.md has the finer rules.
 
 ## What's proved, checked and tested
 

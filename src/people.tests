@@ -60,3 +60,20 @@ test "people can only shut out those below their own role" {
     expect clerk.client.get("/people").status() == 401
   })
 }
+
+test "an owner who's added later can't shut out the first" {
+  with_server(() => {
+    first_id = try_login(scenes.owner_email).text_at("id")
+    scenarios.start(["OWNER_EMAIL=otto@example.com"])
+    expect scenes.set_active(scenes.signed_in("otto"), first_id, false).status() == 403
+  })
+}
+
+test "an invitation outlasts its sender" {
+  with_server(() => {
+    clerk = join("clara", :office)
+    code = scenes.code_mailed_to("bert@example.com", () => { _ = invite(clerk.client, "bert") })
+    expect scenes.set_active(owner(), clerk.id, false).status() == 200
+    expect scenes.set_password(code).status() == 204
+  })
+}

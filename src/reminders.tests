@@ -149,6 +149,24 @@ test "the office can see that the relay refused a reminder" {
   })
 }
 
+test "a plain 550 ends a reminder, until the office clears the address and puts it back" {
+  with_server(() => {
+    office = owner()
+    set_peer("smtp", :status(550))
+    id = add_flue_visited_on(office, "2027-02-01")
+    expect becomes_true(30s, () => shows_refusal(office, id))
+
+    set_peer("smtp", :ok)
+    since = checkpoint()
+    move_clock(day)
+    expect settles_at(since, 0)
+
+    _ = office.patch("/flues/{id}", `{"email":null}`)
+    _ = office.patch("/flues/{id}", `{"email":"banks@example.com"}`)
+    expect settles_at(since, 1)
+  })
+}
+
 // These are RFC 5321's codes, apart from 421, with which a relay says that it's going down.
 test "the office can see a refusal whatever its code, and only on that flue" {
   code = each(450, 451, 452, 455, 500, 501, 502, 503, 504, 550, 551, 552, 553, 554, 555)
