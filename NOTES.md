@@ -4,7 +4,8 @@
 1. A flue is due exactly its fuel's interval after its last visit: on the same day of the month, or
    on the month's last day if that month is shorter.
 2. A flue is never due before the visit that its due date follows.
-3. No sweep's route takes more hours than the cap, counting the stops that they've visited today.
+3. No sweep's route takes more hours than the cap, counting the stops that they've visited today and
+   any others that are kept from an earlier plan.
 4. Every flue that is due is on exactly one route or on the overflow list.
 5. A customer is reminded when their flue falls due, and not before.
 6. Only the office keeps the book. A sweep sees and signs off only the flues on their own route.

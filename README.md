@@ -78,15 +78,18 @@ each stops there.
   day or on the last day of a shorter month. It's always after the visit, and a later visit never
   gives an earlier due date.
 - The planner puts each flue that it's given on exactly one route or leaves it over, and takes no
-  route over the cap, counting the hours that it's told were worked already.
+  route over the cap, counting the hours that it's told each route has already.
 - It takes flues in order of their due dates, and leaves one over only if those before it left no
   route with room for it. A flue goes to the route that was last given its area if that has room,
   and otherwise to one with the fewest hours.
-- The stops that a plan sends to be saved are for today, for the flues that were found to be due and
-  the sweeps who were found to be working. Each has its flue's hours, and a flue that's found once
-  gets at most one. With the stops that were kept, no sweep is over the cap that was asked for, and
-  no flue that's left out would fit on a working sweep's route. Finding those flues, sweeps and
-  stops is only tested.
+- Of the stops that it finds for today, a plan keeps those that are visited. Unless it starts over,
+  it also keeps each whose sweep was found to be working, and whose flue was found to be due with the
+  same hours. It sends all the others to be removed, and only those.
+- The stops that a plan sends to be saved are for today, for the sweeps who were found to be working,
+  and for the flues that were found to be due and have no kept stop. Each has its flue's hours, and a
+  flue that's found once gets at most one. With the stops that were kept, no sweep is over the cap
+  that was asked for, and no flue that's left out would fit on a working sweep's route. Finding those
+  flues, sweeps and stops is only tested, and so are removing and saving them, and the reply.
 - A try at a reminder sends at most one mail, and only to the address that was read from the flue.
   It's reported as sent only if the relay took it. Finding the reminders that are owed, and saving
   the report, are only tested.
@@ -102,13 +105,16 @@ each stops there.
 **Only tested:**
 - Generated runs of the office's and the sweeps' work are compared with a plain model after each
   action: the due dates, the routes, the overflow list, the CSV and each sweep's own route. A fresh
-  plan may add only flues that are due, and may leave one over only if it wouldn't fit in place of
-  those that have waited less. No action makes a plan forget a visited stop's hours, except removing
-  the visit.
+  plan has to leave each kept stop with its sweep, may add only flues that are due, and may leave one
+  over only if it wouldn't fit in place of new stops that have waited less. No action makes a plan
+  forget a visited stop's hours, except removing the visit.
+- A route closes to its sweep after seven days. That's in the generated runs, and is tried on each
+  side of the firm's midnight in three time zones.
 - Generated runs of visits, intervals, changed email addresses, outages and crashes, in three time
   zones, have to send exactly the reminders that are owed.
-- A sweep's replies are the same whether or not another sweep's flue is in the book, and a
-  stranger's whether or not someone works here. How long they take isn't compared.
+- A sweep's replies are the same whether or not another sweep's flue is in the book, and
+  whatever has become of a flue on a route that has closed. A stranger's are the same whether or not
+  someone works here. How long they take isn't compared.
 - Examples cover passwords, roles, requests at the same time, crashes while a reminder is being sent,
   a book of 10,000 overdue flues, and a sweep who floods the server with sign-offs.
 - Two copies of the server share a database, and mail each customer once through a local relay that
