@@ -1,17 +1,29 @@
 # Notes
 
+## Open questions
+- Should a return call that's booked from the doorstep keep today's stop? If the visit is still only
+  on paper, planning again gives the stop up, as the ticket asks. Its hours are then given out again,
+  and only the office can enter the visit. Entering the visit first avoids that.
+- Should a note be kept from a sweep who only had the flue on an earlier day? Every stop shows its
+  flue's present booking, as the ticket asks, so for seven days they can read where the key will be.
+
 ## Rules that must always hold
 1. A flue is due exactly its fuel's interval after its last visit: on the same day of the month, or
    on the month's last day if that month is shorter.
 2. A flue is never due before the visit that its due date follows.
 3. No sweep's route takes more hours than the cap, counting the stops that they've visited today and
    any others that are kept from an earlier plan.
-4. Every flue that is due is on exactly one route or on the overflow list.
+4. Every flue that is due, or is treated as due, is on exactly one route or on the overflow list.
 5. A customer is reminded when their flue falls due, and not before.
-6. Only the office keeps the book. A sweep sees and signs off only the flues on their own route.
+6. Only the office keeps the book, which includes booking, cancelling and reading the diary. A sweep
+   sees and signs off only the flues on their own route.
 7. Unless the office starts over, planning again never takes a stop from a working sweep while its
-   flue is still due and its hours are unchanged.
+   flue is still due or treated as due, isn't booked for a later day, and has the same hours.
 8. A sweep can neither see nor sign off anything through a route that's more than seven days old.
+9. A plan never sends a sweep to a booked flue before its day.
+10. On its day, a booked flue is left over only if kept stops and other bookings leave no route with
+    room for it.
+11. A booking never moves a due date.
 
 ## Other rules
 **Visits and flues**
@@ -24,28 +36,46 @@
   visited today can't be removed until tomorrow, since it counts toward its sweep's hours.
 - Hours have two decimal places, and a visit or a cap is at most 24. An interval is 1 to 1,200 months.
 
+**Bookings**
+- A flue has at most one, and a new one replaces the old, note and all. The flue needn't be due, and
+  no day is refused for being full.
+- The day has to be given, and is from today to 730 days ahead by the firm's calendar. A note has at
+  most 200 characters, none of them NUL. Anything else gets 400 naming its field.
+- A visit never cancels a booking. It lapses when its day ends, and is then as if it had never been
+  made: it can't be cancelled, and isn't shown even for its own day, on a sheet or in the diary.
+- Every flue, stop and overflow line shows the flue's present booking, whichever day is being read.
+  `booked_on` and `booking_note` are null if there's none, and the note is empty if none was given.
+- On its day a booked flue is *treated as due*, unless it has been visited that day. Before its day
+  it gets no new stop, and stays on the overflow list if it's due.
+- The diary covers 28 days, and lists those that have bookings, each with its flues by number and
+  their present hours. A flue that has been visited on its day still counts, and shows `is_visited`.
+
 **Routes**
 - A flue is due on its due date and every day after, until it's visited. So a missed stop is planned
   again the next day.
 - Only today can be planned. Every active sweep who isn't named as off gets a route, even if they
   haven't chosen a password yet. The day has one cap, which is the same for every sweep.
+- The day's booked flues are placed first, and then the others. Each lot goes by due date and then
+  number.
 - A flue goes to the sweep who was last given its area, if they have room, and otherwise to the one
-  with the fewest hours. No search is made for the tightest packing. A route is listed by area and
-  address.
+  with the fewest hours. A booked flue counts as having been given its area. No search is made for
+  the tightest packing. A route is listed by area and address.
 - A flue whose visit is longer than the cap stays on the overflow list.
 - Routes stay as they were planned until the office plans again, even if a flue's hours change, it
-  stops being due, or its sweep is shut out.
+  stops being due, its booking changes, or its sweep is shut out.
 - Planning again keeps each stop with its sweep, and counts its hours. A visited stop always stays.
-  Any other is given up only if its sweep is named as off or is shut out, its flue is no longer due,
-  or its flue's hours now differ from the stop's. With `start_over`, only the visited stops are kept.
-  A stop whose visit is removed is unvisited again.
+  Any other is given up only if its sweep is named as off or is shut out, its flue is neither due nor
+  treated as due, its flue is booked for a later day, or its flue's hours now differ from the stop's.
+  With `start_over`, only the visited stops are kept. A stop whose visit is removed is unvisited again.
 - A sweep who's invited again for the office, before they've joined, is treated as off.
 - The due flues that have no kept stop are placed in the room that's left. They never push one out,
-  however long they've waited, and a kept stop doesn't count as having been given its area.
+  however long they've waited and even if they're booked, and a kept stop doesn't count as having
+  been given its area.
 - A cap below any sweep's kept hours gets 409 `cap_too_low`, and changes nothing. The message
   mentions `start_over` only if every sweep's visited stops fit under that cap.
-- A day's overflow list is the flues that, as the book now stands, are due by that day and on none of
-  its routes. So it has those that were added after planning, and for a future day it's a forecast.
+- A day's overflow list is the flues that, as the book now stands, are due or treated as due on that
+  day and on none of its routes. So it has those that were added after planning, and for a future day
+  it's a forecast. It's in the order of placing, so it begins with those that are booked for that day.
   An old day's routes show each flue's present details and due date.
 - A sweep can read a route, and sign off its stops, on its day and for the seven days after, by the
   firm's calendar. Later they get the same 404 as if it had never been theirs. The office can read
@@ -56,6 +86,8 @@
 **Reminders**
 - One is mailed as the due date begins, or at once for a flue that's added when it's already due. A
   flue with no email address gets none.
+- Booking sends no mail, and moves no reminder. If the flue is booked when its reminder is sent, the
+  mail says which day the sweep will call. It never gives the note.
 - If a due date moves, another is mailed only if the new date is after the day of the last reminder.
   A changed email address gets the reminder afresh.
 - While the relay is down, it's tried until it's sent or the flue is no longer due. After a crash it
