@@ -3,7 +3,7 @@ import server/access_test { Customer }
 import server/scenarios { TestClient, anonymous, move_clock }
 import server/test_db
 import server/two_worlds
-import ./scenes { Colleague, TestFlue, add_due_flues, join, owner, plan, visit, with_server }
+import ./scenes { Colleague, Place, TestFlue, add_due_flues, join, owner, plan, visit, with_server }
 
 with scenarios
 
@@ -39,13 +39,6 @@ test "a sweep can sign off a stop that the office has entered already" {
     expect visit(office, 1, "2027-03-01").body == visit(ann, 1, "2027-03-01").body
     expect office.get("/flues/1/visits").int_at("items.size") == 1
   })
-}
-
-// A scene begins just after 09:00 UTC. Each of these has a day that begins at another hour.
-table Place | zone: Str            | first_day: Str | hours_to_midnight: Int {
-  greenwich | "UTC"                | "2027-03-01"   | 15
-  far_east  | "Pacific/Kiritimati" | "2027-03-01"   | 1
-  far_west  | "Pacific/Pago_Pago"  | "2027-02-28"   | 2
 }
 
 test "a sweep can use a route until the firm's seventh day after it ends" {
@@ -154,6 +147,7 @@ fn sweep_with_route(office: TestClient, name: Str) -> Colleague {
   id = scenes.add_flue(office, TestFlue { customer: "{name}'s customer", email, fuel_id, hours: 8 })
   _ = plan(office, 8)
   expect sweep.client.post("/flues/{id}/visits", "\{}").status() == 200
+  expect scenes.book(office, id, "2027-03-05", "Key at {name}'s").status() == 200
   sweep
 }
 
@@ -170,6 +164,7 @@ fn set_up_sweep(name: Str) -> Customer {
       "/routes.csv",
       "/flues",
       "/flues/:id",
+      "/flues/:id/booking",
       "GET /flues/:id/visits",
       "/flues/:id/visits/:day",
     ],
@@ -177,6 +172,7 @@ fn set_up_sweep(name: Str) -> Customer {
       ([sweep], "select * from person"),
       ([sweep], "select * from fuel"),
       ([sweep], "select id, customer, email, address, area, fuel_id, hours, added_on from flue"),
+      ([sweep], "select id, booked_on, booking_note from flue"),
       ([sweep], "select * from route"),
       ([sweep], "select * from stop"),
       ([sweep], "select * from visit where recorded_by <> {id}"),

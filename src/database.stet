@@ -158,5 +158,15 @@ pub Migrations is db.Schema {
               and stop.sweep_id = new.recorded_by)
         """,
     ),
+    db.step(
+      "add_bookings",
+      """
+        alter table flue
+          add booked_on date,
+          add booking_note text,
+          add constraint booking_is_whole check ((booked_on is null) = (booking_note is null));
+        create index flue_by_booking on flue (booked_on) where booked_on is not null
+        """,
+    ),
   ]
 }

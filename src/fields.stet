@@ -10,6 +10,12 @@ pub type Address = Text
 // The office's name for a neighborhood, such as a village or a postcode. It may be empty.
 pub type Area = Text where it.char_count() <= 100, "can have at most 100 characters"
 
+// What the office tells the sweep about a booking. Postgres can't keep a NUL, and its own refusal
+// wouldn't name the field.
+pub type Note = Text
+  where it.char_count() <= 200 and not it.contains("\u{0}"),
+    "can have at most 200 characters, and no NUL"
+
 pub type Email = Text
   where smtp.Address.parse_international(it) is not none, "isn't an email address"
 

@@ -6,7 +6,9 @@ import time { Date }
 import server/scenarios { TestClient, day, move_clock }
 import ./day_sheet { Line, Sheet }
 import ./fields { Hours }
-import ./model { Model, ModelFuel, ModelRoute, ModelStop, ModelSweep, days_after, printed_rows }
+import ./model {
+  Model, ModelBooking, ModelFuel, ModelRoute, ModelStop, ModelSweep, days_after, printed_rows,
+}
 import ./scenes { TestFlue, owner }
 
 pub type Pick = Int where 0 <= it <= 5
@@ -32,6 +34,14 @@ pub table When | days_ago: Int {
   august_31    | 182
 }
 
+pub table Ahead | days: Int {
+  same_day      | 0
+  tomorrow      | 1
+  in_a_week     | 7
+  in_27_days    | 27
+  in_28_days    | 28
+}
+
 pub type Action =
   | add_flue(hours: SomeHours, Fuel, Area, last_visit: When?)
   | remove_flue(Pick)
@@ -40,6 +50,8 @@ pub type Action =
   | visit(Pick, When)
   | remove_visit(Pick)
   | set_interval(Fuel, Pick)
+  | book(Pick, Ahead, has_note: Bool)
+  | cancel(Pick)
   | plan(cap: SomeHours, off: Sweep?)
   | start_over(cap: SomeHours, off: Sweep?)
   | sign_off(Sweep, stop: Pick, is_yesterdays: Bool)
@@ -111,6 +123,17 @@ pub fn Firm.act(edit self, action: Action) {
       fuel.months = pick + 1
       patch(@office, "/fuels/{fuel.id}", "interval_months", fuel.months)
     }
+    :book(at, ahead, has_note) => if edit @book.flues.get(at) is some(flue) {
+      booked_on = days_after(@book.today, ahead.days)
+      note: Text? = if has_note { "Key, for {booked_on}" } else { none }
+      expect scenes.book(@office, flue.id, "{booked_on}", note).status() == 200
+      flue.booking = ModelBooking { day: booked_on, note: note else "" }
+    }
+    :cancel(at) => if edit @book.flues.get(at) is some(flue) {
+      expect scenes.cancel(@office, flue.id).status()
+        == if flue.booking is none { 404 } else { 204 }
+      flue.booking = none
+    }
     :plan(cap, off) => @plan(whole_hours(cap), off, starts_over: false)
     :start_over(cap, off) => @plan(whole_hours(cap), off, starts_over: true)
     :sign_off(who, at, is_yesterdays) => {
@@ -177,7 +200,7 @@ fn Firm.pass_days(edit self, days: Int) {
 
 // Call this once the clock has been moved.
 pub fn Firm.begin_day(edit self, today: Date) {
-  @book.today = today
+  @book.begin_day(today)
 
   // A session lasts 30 days.
   @office = owner()
@@ -306,6 +329,8 @@ pub fn Firm.check_book(self) {
   for at, flue in @book.flues {
     due_on = @book.due_on(flue)
     expect listed.text_at("items.{at}.due_on") == "{due_on}"
+    expect listed.json_at("items.{at}.booked_on") == json.encode(flue.booking?.day)
+    expect listed.json_at("items.{at}.booking_note") == json.encode(flue.booking?.note)
     expect flue.visits.all(visited => visited < due_on)
   }
 }

@@ -37,20 +37,30 @@ pub data Flue is Row {
   due_on: Date,
   reminded_on: Date?,
   was_reminder_refused: Bool,
+  booked_on: Date?,
+  booking_note: Text?,
 }
 
 pub Flue is Json { writes_null = true }
+
+// A booking that has lapsed is still in the row, but isn't shown.
+fn Flue.as_of(take self, today: Date) -> Flue {
+  has_lapsed = @booked_on is some(day) and day < today
+  if has_lapsed { Flue { ..self, booked_on: none, booking_note: none } } else { self }
+}
 
 data Filter is http.Query { due_by: Date? = none }
 
 fn list_flues(staff: Staff<Text>, filter: Filter, paging: owned.Wanted<100>) -> Page<Flue> {
   var rows = access.flues(staff)
   if filter.due_by is some(day) { rows = rows.where("due_on <= {day}") }
-  db.page<Flue>(rows, "id", paging.page())
+  Page { items, next } = db.page<Flue>(rows, "id", paging.page())
+  today = calendar.today()
+  Page { items: items.map(flue => flue.as_of(today)), next }
 }
 
 fn show_flue(staff: Staff<Text>, id: Int) -> Flue {
-  error.found(db.find<Flue>(access.flues(staff), id))
+  error.found(db.find<Flue>(access.flues(staff), id)).as_of(calendar.today())
 }
 
 data NewFlue is Json {
@@ -108,12 +118,13 @@ fn change_flue(staff: Staff<Text>, edit tx: Tx, id: Int, patch: http.Patch<Detai
     tx.execute("update {rows} set reminded_on = null, was_reminder_refused = false where id = {id}")
   }
 
-  row.required(tx.execute_one<Flue>("""
+  changed = row.required(tx.execute_one<Flue>("""
     update {rows}
     set customer = {new.customer}, email = {new.email}, address = {new.address}, area = {new.area},
       fuel_id = {new.fuel_id}, hours = {new.hours}, due_on = {due_on}
     where id = {id} returning *
     """))
+  changed.as_of(calendar.today())
 }
 
 fn chosen_interval(edit tx: Tx, fuel_id: Int) -> Interval {

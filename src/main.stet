@@ -14,6 +14,7 @@ import server/members_sql
 import server/session
 import server/session_sql
 import ./access { Role }
+import ./bookings
 import ./calendar
 import ./database
 import ./day_sheet
@@ -47,6 +48,7 @@ fn add_routes(edit router: http.Router<Text>, sender: smtp.Address) {
   fuels.add_routes(edit router)
   flues.add_routes(edit router)
   visits.add_routes(edit router)
+  bookings.add_routes(edit router)
   planning.add_routes(edit router)
   day_sheet.add_routes(edit router)
   printout.add_routes(edit router)

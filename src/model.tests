@@ -8,6 +8,8 @@ import ./scenes { TestFlue }
 
 pub data ModelFuel { id: Int, name: Text, months: Int }
 
+pub data ModelBooking { day: Date, note: Text }
+
 pub data ModelFlue {
   id: Int,
   customer: Text,
@@ -20,6 +22,7 @@ pub data ModelFlue {
   visits: List<Date> = [],
   reminded_on: Date? = none,
   was_reminder_refused: Bool = false,
+  booking: ModelBooking? = none,
 }
 
 pub data ModelSweep { id: Text, name: Text, is_active: Bool = true }
@@ -86,6 +89,14 @@ pub fn Model.add_visit(edit self, id: Int, day: Date) {
 pub fn Model.remove_flue(edit self, id: Int) {
   @flues.retain(flue => flue.id != id)
   for edit route in @routes { route.stops.retain(stop => stop.flue_id != id) }
+}
+
+// Unlike the server, the model forgets a booking when its day ends.
+pub fn Model.begin_day(edit self, today: Date) {
+  @today = today
+  for edit flue in @flues {
+    if flue.booking is some(booking) and booking.day < today { flue.booking = none }
+  }
 }
 
 // ## Routes

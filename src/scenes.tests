@@ -27,6 +27,13 @@ pub fn with_server(scene: fn()) {
   test_db.run(main.main, database.Migrations.steps, settings: settings, scene)
 }
 
+// A scene begins just after 09:00 UTC. Each of these has a day that begins at another hour.
+pub table Place | zone: Str            | first_day: Str | hours_to_midnight: Int {
+  greenwich     | "UTC"                | "2027-03-01"   | 15
+  far_east      | "Pacific/Kiritimati" | "2027-03-01"   | 1
+  far_west      | "Pacific/Pago_Pago"  | "2027-02-28"   | 2
+}
+
 pub fn try_login(email: Str, typed: Str = password) -> Reply {
   anonymous().post("/login", json.object().put("email", email).put("password", typed).finish())
 }
@@ -97,6 +104,16 @@ pub fn visit(client: TestClient, flue_id: Int, day: Str) -> Reply {
   client.post("/flues/{flue_id}/visits", json.object().put("day", day).finish())
 }
 
+data TestBooking is Json { day: Text, note: Text? }
+
+pub fn book(client: TestClient, flue_id: Int, day: Str, note: Text? = none) -> Reply {
+  client.post("/flues/{flue_id}/booking", json.encode(TestBooking { day, note }))
+}
+
+pub fn cancel(client: TestClient, flue_id: Int) -> Reply {
+  client.delete("/flues/{flue_id}/booking")
+}
+
 // Adds a sweep who hasn't chosen a password, and returns their id.
 pub fn add_sweep(office: TestClient, name: Str) -> Text { invite(office, name).text_at("id") }
 
@@ -105,6 +122,12 @@ pub fn add_due_flues(office: TestClient, visit_hours: [Hours]) -> Int {
   fuel_id = add_fuel(office, 12)
   for hours in visit_hours { _ = add_flue(office, TestFlue { fuel_id, hours }) }
   fuel_id
+}
+
+// Adds seven flues of four hours each. The first six are due today, and the last on 2027-06-01.
+pub fn add_seven_flues(office: TestClient) {
+  fuel_id = add_due_flues(office, [4, 4, 4, 4, 4, 4])
+  _ = add_flue(office, TestFlue { fuel_id, hours: 4, last_visit_on: date("2026-06-01") })
 }
 
 data TestPlan is Json { cap_hours: Hours, sweeps_off: List<Text>, start_over: Bool? = none }

@@ -1,0 +1,43 @@
+// The days that the office has promised to customers. A booking is two columns of its flue's row.
+// Nothing clears them when its day ends, so whatever reads them has to compare the day with today.
+
+import error
+import json { Json }
+import time { Date }
+import server/db { Tx }
+import server/http { Staff }
+import server/verbs { Verbs }
+import ./access
+import ./calendar
+import ./fields { Note }
+import ./flues { Flue }
+
+pub fn add_routes(edit router: http.Router<Text>) {
+  router.change("POST /flues/:id/booking", book)
+  router.change("DELETE /flues/:id/booking", cancel)
+}
+
+const most_days_ahead = 730
+
+data NewBooking is Json { day: Date, note: Note = "" }
+
+fn book(staff: Staff<Text>, edit tx: Tx, id: Int, new: NewBooking) -> Flue {
+  days_ahead = new.day.day_number() - calendar.today().day_number()
+  day = error.check_field(
+    "day",
+    if 0 <= days_ahead <= most_days_ahead { some(new.day) } else { none },
+    "has to be from today to 730 days ahead",
+  )
+
+  error.found(tx.execute_one<Flue>("""
+    update {access.flues(staff)} set booked_on = {day}, booking_note = {new.note}
+    where id = {id} returning *
+    """))
+}
+
+fn cancel(staff: Staff<Text>, edit tx: Tx, id: Int) {
+  tx.must_change("""
+    update {access.flues(staff)} set booked_on = null, booking_note = null
+    where id = {id} and booked_on >= {calendar.today()}
+    """)
+}
