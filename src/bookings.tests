@@ -1,6 +1,6 @@
 import tasks
 import server/scenarios { Reply, TestClient, move_clock }
-import ./scenes { Place, add_seven_flues, owner, visit, with_server }
+import ./scenes { Place, add_seven_flues, owner, plan, visit, with_server }
 
 with scenarios
 
@@ -76,6 +76,23 @@ test "a booking outlasts a visit, and lapses at the firm's midnight" {
     expect bookings_shown(office).all(booking => booking == "null null")
     expect scenes.cancel(office, 1).status() == 404
     expect scenes.book(office, 1, day).text_at("field") == "day"
+  })
+}
+
+test "a stop and an overflow line show their flue's present booking, whichever day is read" {
+  with_server(() => {
+    (office, ann) = (owner(), scenes.join("ann").client)
+    add_seven_flues(office)
+    _ = plan(office, 8)
+    _ = scenes.book(office, 1, "2027-03-01", "Key next door")
+    _ = scenes.book(office, 3, "2027-03-02")
+    expect booking_in(ann.get("/my-route"), "stops.0.") == `"2027-03-01" "Key next door"`
+    expect booking_in(ann.get("/my-route"), "stops.1.") == "null null"
+    expect booking_in(office.get("/routes"), "overflow.1.") == "null null"
+
+    move_clock(24h)
+    expect booking_in(ann.get("/my-route?day=2027-03-01"), "stops.0.") == "null null"
+    expect booking_in(office.get("/routes?day=2027-03-01"), "overflow.0.") == `"2027-03-02" ""`
   })
 }
 

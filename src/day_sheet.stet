@@ -2,7 +2,7 @@
 
 import error
 import json { Json }
-import sql { Row }
+import sql { Fragment, Row }
 import time { Date }
 import server/db { Tx }
 import server/http { SignedIn, Staff }
@@ -17,7 +17,7 @@ pub fn add_routes(edit router: http.Router<Text>) {
   router.query("GET /my-route", show_own_route)
 }
 
-pub data Line is Json, Row {
+pub data Line is Row {
   flue_id: Int,
   customer: Text,
   address: Text,
@@ -26,6 +26,18 @@ pub data Line is Json, Row {
   due_on: Date,
   hours: Hours,
   is_visited: Bool,
+  booked_on: Date?,
+  booking_note: Text?,
+}
+
+pub Line is Json { writes_null = true }
+
+// A line's last two columns. They're null once the booking has lapsed, even on its own day's sheet.
+fn present_booking(today: Date) -> Fragment<Line> {
+  """
+    case when booked_on >= {today} then booked_on end as booked_on,
+    case when booked_on >= {today} then booking_note end as booking_note
+    """
 }
 
 pub data Route is Json {
@@ -77,7 +89,7 @@ fn routes_on(rows: RouteRows, edit tx: Tx, day: Date) -> List<Route> {
 fn stops_on(rows: RouteRows, edit tx: Tx, day: Date, sweep_id: Str) -> List<Line> {
   tx.all<Line>("""
     select stop.flue_id, customer, address, area, fuel.name as fuel, due_on, stop.hours,
-      visit.day is not null as is_visited
+      visit.day is not null as is_visited, {present_booking(calendar.today())}
     from {rows.stops}
       join {rows.flues} on flue.id = stop.flue_id
       join {access.readable_fuels()} on fuel.id = flue.fuel_id
@@ -92,7 +104,7 @@ fn stops_on(rows: RouteRows, edit tx: Tx, day: Date, sweep_id: Str) -> List<Line
 fn overflow_on(staff: Staff<Text>, edit tx: Tx, day: Date) -> List<Line> {
   tx.all<Line>("""
     select flue.id as flue_id, customer, address, area, fuel.name as fuel, due_on, hours,
-      false as is_visited
+      false as is_visited, {present_booking(calendar.today())}
     from {access.flues(staff)} join {access.readable_fuels()} on fuel.id = flue.fuel_id
     where due_on <= {day} and not exists (
       select from {access.stops(staff)} where stop.flue_id = flue.id and stop.day = {day})

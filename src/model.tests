@@ -195,6 +195,8 @@ fn Model.line(self, flue: ModelFlue, hours: Hours, day: Date) -> Line {
     due_on: @due_on(flue),
     hours,
     is_visited: flue.visits.has(day),
+    booked_on: flue.booking?.day,
+    booking_note: flue.booking?.note,
   }
 }
 
@@ -204,7 +206,7 @@ pub fn printed_rows(sheet: Sheet) -> List<Text> {
   for route in sheet.routes {
     for stop in route.stops { rows.push("{sheet.day}|{route.sweep}|{printed(stop)}") }
     total = "Total, of at most {route.cap_hours} hours|||||{route.total_hours}"
-    rows.push("{sheet.day}|{route.sweep}||{total}|")
+    rows.push("{sheet.day}|{route.sweep}||{total}|||")
   }
 
   rows + sheet.overflow.map(line => "{sheet.day}|Overflow|{printed(line)}")
@@ -212,5 +214,6 @@ pub fn printed_rows(sheet: Sheet) -> List<Text> {
 
 fn printed(line: Line) -> Text {
   flue = "{line.flue_id}|{line.customer}|{line.address}|{line.area}|{line.fuel}"
-  "{flue}|{line.due_on}|{line.hours}|{if line.is_visited { "yes" } else { "" }}"
+  booking = "{line.booked_on.map(day => "{day}") else ""}|{line.booking_note else ""}"
+  "{flue}|{line.due_on}|{line.hours}|{if line.is_visited { "yes" } else { "" }}|{booking}"
 }

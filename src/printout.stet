@@ -19,17 +19,33 @@ fn download(staff: Staff<Text>, edit tx: Tx, which: WhichDay) -> http.Response {
 
 const headings: List<Text> = [
   "Day", "Route", "Flue", "Customer", "Address", "Area", "Fuel", "Due", "Hours", "Visited",
+  "Booked", "Note",
+]
+
+const formats: List<csv.ColumnFormat> = [
+  :general,
+  :words,
+  :general,
+  :words,
+  :words,
+  :words,
+  :words,
+  :general,
+  :general,
+  :general,
+  :general,
+  :words,
 ]
 
 // Each route ends with its total, and the overflow list comes last.
 fn to_csv(sheet: Sheet) -> csv.Writer {
-  var out = csv.Writer.for_people(',', [:general, :words, :general, :words, :words, :words, :words])
+  var out = csv.Writer.for_people(',', formats)
   out.write_row(headings)
   day = "{sheet.day}"
   for route in sheet.routes {
     for stop in route.stops { out.write_row(cells(day, route.sweep, stop)) }
     total = "Total, of at most {route.cap_hours} hours"
-    out.write_row([day, route.sweep, "", total, "", "", "", "", "{route.total_hours}", ""])
+    out.write_row([day, route.sweep, "", total, "", "", "", "", "{route.total_hours}", "", "", ""])
   }
 
   for line in sheet.overflow { out.write_row(cells(day, "Overflow", line)) }
@@ -48,5 +64,7 @@ fn cells(day: Str, route: Str, line: Line) -> List<Text> {
     "{line.due_on}",
     "{line.hours}",
     if line.is_visited { "yes" } else { "" },
+    if line.booked_on is some(booked_on) { "{booked_on}" } else { "" },
+    line.booking_note else "",
   ]
 }
