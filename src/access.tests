@@ -160,6 +160,7 @@ fn set_up_sweep(name: Str) -> Customer {
     staff_only: [
       "/people/*",
       "/fuels/*",
+      "/diary",
       "/routes",
       "/routes.csv",
       "/flues",

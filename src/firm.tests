@@ -5,6 +5,7 @@ import json
 import time { Date }
 import server/scenarios { TestClient, day, move_clock }
 import ./day_sheet { Line, Sheet }
+import ./diary { Diary }
 import ./fields { Hours }
 import ./model {
   Model, ModelBooking, ModelFuel, ModelRoute, ModelStop, ModelSweep, days_after, printed_rows,
@@ -355,6 +356,7 @@ pub fn Firm.check_day(self, shown: Date) {
   sheet = @sheet(shown)
   expect sheet == @book.sheet(shown)
   expect scenes.csv_rows(@office.get("/routes.csv{@query_for(shown)}"))[1..] == printed_rows(sheet)
+  expect json.decode<Diary>(@office.get("/diary?from={shown}").body) == @book.diary(shown)
   @check_own_routes(sheet)
   @check_against_spec(sheet)
 }

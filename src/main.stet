@@ -18,6 +18,7 @@ import ./bookings
 import ./calendar
 import ./database
 import ./day_sheet
+import ./diary
 import ./flues
 import ./fuels
 import ./outgoing_mail
@@ -49,6 +50,7 @@ fn add_routes(edit router: http.Router<Text>, sender: smtp.Address) {
   flues.add_routes(edit router)
   visits.add_routes(edit router)
   bookings.add_routes(edit router)
+  diary.add_routes(edit router)
   planning.add_routes(edit router)
   day_sheet.add_routes(edit router)
   printout.add_routes(edit router)

@@ -3,6 +3,7 @@
 
 import time { Date }
 import ./day_sheet { Line, Route, Sheet }
+import ./diary { BookedDay, Diary }
 import ./fields { Hours }
 import ./scenes { TestFlue }
 
@@ -91,6 +92,8 @@ pub fn Model.remove_flue(edit self, id: Int) {
   for edit route in @routes { route.stops.retain(stop => stop.flue_id != id) }
 }
 
+pub fn ModelFlue.is_booked_for(self, day: Date) -> Bool { @booking?.day == some(day) }
+
 // Unlike the server, the model forgets a booking when its day ends.
 pub fn Model.begin_day(edit self, today: Date) {
   @today = today
@@ -172,6 +175,18 @@ pub fn Model.sheet(self, day: Date) -> Sheet {
     routes: routes.sorted_by(route => route.sweep[..]),
     overflow: overflow.sorted_by(line => (line.due_on, line.flue_id)),
   }
+}
+
+pub fn Model.diary(self, from: Date) -> Diary {
+  var days = List<BookedDay>()
+  for day in from.through(days_after(from, 27)) {
+    flues = @flues.filter(flue => flue.is_booked_for(day)).map(flue => @line(flue, flue.hours, day))
+    if not flues.is_empty() {
+      days.push(BookedDay { day, total_hours: flues.sum(line => line.hours), flues })
+    }
+  }
+
+  Diary { days }
 }
 
 fn Model.shown(self, route: ModelRoute) -> Route {

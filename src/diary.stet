@@ -1,0 +1,49 @@
+// The days that have bookings, so that the office can see how full they are.
+
+import json { Json }
+import time { Date }
+import server/db { Tx }
+import server/http { Staff }
+import server/verbs { Verbs }
+import ./access
+import ./calendar
+import ./day_sheet { Line }
+import ./fields { Hours }
+import ./limits
+
+// No day is refused for being full, so the whole book may be in the diary.
+pub fn add_routes(edit router: http.Router<Text>) {
+  router.with(limits.whole_book, group => group.query("GET /diary", show_diary))
+}
+
+pub data BookedDay is Json { day: Date, total_hours: Hours, flues: List<Line> }
+pub data Diary is Json { days: List<BookedDay> }
+
+// It begins today if `from` is left out.
+data WhichDays is http.Query { from: Date? = none }
+
+const days_shown = 28
+
+fn show_diary(staff: Staff<Text>, edit tx: Tx, which: WhichDays) -> Diary {
+  today = calendar.today()
+  from = which.from else today
+
+  // The days before today count toward the 28, but their bookings have lapsed.
+  first = max(from, today)
+  days_left = days_shown - (first.day_number() - from.day_number())
+  lines = tx.all<Line>("""
+    select flue.id as flue_id, customer, address, area, fuel.name as fuel, due_on, hours,
+      last_visit_on is not distinct from booked_on as is_visited, booked_on, booking_note
+    from {access.flues(staff)} join {access.readable_fuels()} on fuel.id = flue.fuel_id
+    where booked_on >= {first} and booked_on < {first}::date + {days_left}::int
+    order by booked_on, flue.id
+    """)
+
+  var days = List<BookedDay>()
+  for flues in lines.chunks_by(line => line.booked_on) {
+    day = flues[0].booked_on else panic("only booked flues were read")
+    days.push(BookedDay { day, total_hours: flues.sum(line => line.hours), flues })
+  }
+
+  Diary { days }
+}
