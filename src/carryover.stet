@@ -1,6 +1,7 @@
 // Decides what's left of the day's earlier plan when the office plans again.
 
 import sql { Row }
+import time { Date }
 import ./day_plan { Stop }
 import ./planner { DueFlue }
 
@@ -11,28 +12,39 @@ pub data Carryover { kept: List<Stop>, given_up: List<Stop>, waiting: List<DueFl
 
 // A sweep who works from paper may have done a stop that isn't yet visited in the book. So it stays
 // theirs, and its hours count, for as long as it's still the job that they were given.
-spec fn stays(each: EarlierStop, due: [DueFlue], sweep_ids: [Text], start_over: Bool) -> Bool {
+spec fn stays(
+  each: EarlierStop,
+  day: Date,
+  due: [DueFlue],
+  sweep_ids: [Text],
+  start_over: Bool,
+) -> Bool {
   if each.is_visited { return true }
   not start_over and sweep_ids.has(each.stop.sweep_id) and any flue in due {
-    flue.id == each.stop.flue_id and flue.hours == each.stop.hours
+    flue.id == each.stop.flue_id and flue.hours == each.stop.hours and planner.may_call(flue, day)
   }
 }
 
 pub fn decide(
+  day: Date,
   earlier: [EarlierStop],
   due: [DueFlue],
   sweep_ids: [Text],
   start_over: Bool,
 ) -> Carryover {
   claim result.kept
-    == earlier.filter(each => stays(each, due, sweep_ids, start_over)).map(each => each.stop)
+    == earlier.filter(each => stays(each, day, due, sweep_ids, start_over)).map(each => each.stop)
   claim result.given_up
-    == earlier.filter(each => not stays(each, due, sweep_ids, start_over)).map(each => each.stop)
+    == earlier
+      .filter(each => not stays(each, day, due, sweep_ids, start_over))
+      .map(each => each.stop)
 
   // No due flue is forgotten, and none that has a stop can be given a second.
   claim result.waiting == due.filter(flue => every stop in result.kept { stop.flue_id != flue.id })
 
-  (working, jobs) = (Set.of(sweep_ids), Set.of(due.map(flue => (flue.id, flue.hours))))
+  working = Set.of(sweep_ids)
+  jobs =
+    Set.of(due.filter(flue => not flue.is_booked_after(day)).map(flue => (flue.id, flue.hours)))
   var kept = List<Stop>(), given_up = List<Stop>()
   for each in earlier {
     stop = each.stop

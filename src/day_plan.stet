@@ -21,9 +21,9 @@ pub spec fn is_sound(
   cap: Hours,
 ) -> Bool {
   are_all_wanted = every stop in added {
-    stop.day == day
-      and sweep_ids.has(stop.sweep_id)
-      and any flue in due { flue.id == stop.flue_id and flue.hours == stop.hours }
+    stop.day == day and sweep_ids.has(stop.sweep_id) and any flue in due {
+      flue.id == stop.flue_id and flue.hours == stop.hours and planner.may_call(flue, day)
+    }
   }
 
   has_no_repeat = every id: Int {
@@ -32,7 +32,8 @@ pub spec fn is_sound(
 
   is_under_cap = every id: Text { hours_of(id, kept) + hours_of(id, added) <= cap }
   is_full = every flue in due {
-    (any stop in added { stop.flue_id == flue.id })
+    not planner.may_call(flue, day)
+      or (any stop in added { stop.flue_id == flue.id })
       or every id in sweep_ids { hours_of(id, kept) + hours_of(id, added) + flue.hours > cap }
   }
 
@@ -58,16 +59,17 @@ pub fn new_stops(
 
   booked = hours_by_sweep(kept)
   if booked.any((_, hours) => hours > cap) { return none }
-  placements = planner.plan(due, sweep_ids.map(id => booked.get(id) else 0), cap)
+  ready = due.filter(flue => not flue.is_booked_after(day))
+  placements = planner.plan(ready, sweep_ids.map(id => booked.get(id) else 0), cap)
   stops = to_stops(day, placements, sweep_ids)
   prove every id: Int {
-    placements.count(each => each.flue.id == id) == due.count(flue => flue.id == id)
+    placements.count(each => each.flue.id == id) == ready.count(flue => flue.id == id)
   } by {
     prove placements.count(each => each.flue.id == id)
       == placements.map(each => each.flue).count(flue => flue.id == id)
   }
 
-  prove every flue in due {
+  prove every flue in ready {
     any each in placements { each.flue == flue }
   }
 

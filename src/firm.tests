@@ -281,14 +281,15 @@ fn all_fit(routes: [List<ModelStop>], cap: Hours) -> Bool {
   routes.all(stops => stops.sum(stop => stop.hours) <= cap)
 }
 
-// Each has to be for a flue that's due, and takes the hours that the flue has now.
+// Each has to be for a flue that's due and isn't booked for later. It takes the flue's present
+// hours.
 fn added_stops(book: Model, saved: Sheet, sweep: ModelSweep, kept: [ModelStop]) -> List<ModelStop> {
   kept_ids = kept.map(stop => stop.flue_id)
   var added = List<ModelStop>()
   for route in saved.routes.filter(route => route.sweep_id == sweep.id) {
     for stop in route.stops.filter(stop => not kept_ids.has(stop.flue_id)) {
       flue = book.flue(stop.flue_id)
-      expect book.due_on(flue) <= book.today
+      expect book.due_on(flue) <= book.today and not flue.is_booked_after(book.today)
       added.push(ModelStop { flue_id: flue.id, hours: flue.hours })
     }
   }
@@ -299,6 +300,7 @@ fn added_stops(book: Model, saved: Sheet, sweep: ModelSweep, kept: [ModelStop]) 
 // No flue that's left over fits on this route, even in place of new stops that have waited less.
 fn check_full(book: Model, route: [ModelStop], kept: [ModelStop], cap: Hours) {
   for waiting in book.left_over(book.today) {
+    if waiting.is_booked_after(book.today) { continue }
     ahead = route.filter(stop => {
       kept.has(stop) or book.due_on(book.flue(stop.flue_id)) <= book.due_on(waiting)
     })

@@ -94,6 +94,10 @@ pub fn Model.remove_flue(edit self, id: Int) {
 
 pub fn ModelFlue.is_booked_for(self, day: Date) -> Bool { @booking?.day == some(day) }
 
+pub fn ModelFlue.is_booked_after(self, day: Date) -> Bool {
+  @booking is some(booking) and booking.day > day
+}
+
 // Unlike the server, the model forgets a booking when its day ends.
 pub fn Model.begin_day(edit self, today: Date) {
   @today = today
@@ -122,8 +126,11 @@ pub fn Model.still_theirs(self, sweep: ModelSweep, off: [Text]) -> List<ModelSto
   var stops = @stops_of(sweep, @today)
   stops.retain(stop => {
     flue = @flue(stop.flue_id)
-    is_given_up =
-      off.has(sweep.id) or not sweep.is_active or @due_on(flue) > @today or flue.hours != stop.hours
+    is_given_up = off.has(sweep.id)
+      or not sweep.is_active
+      or @due_on(flue) > @today
+      or flue.is_booked_after(@today)
+      or flue.hours != stop.hours
     flue.visits.has(@today) or not is_given_up
   })
 

@@ -5,7 +5,17 @@ import time { Date }
 import unicode
 import ./fields { Hours, WorkHours }
 
-pub data DueFlue is Row { id: Int, due_on: Date, area: Text, hours: WorkHours }
+// `booked_on` may be a day that has passed, which counts for nothing.
+pub data DueFlue is Row { id: Int, due_on: Date, area: Text, hours: WorkHours, booked_on: Date? }
+
+pub fn DueFlue.is_booked_after(self, day: Date) -> Bool {
+  claim result == not may_call(self, day)
+
+  @booked_on is some(booked_on) and booked_on > day
+}
+
+// A customer who has been promised a day isn't called on before it.
+pub spec fn may_call(flue: DueFlue, day: Date) -> Bool { (flue.booked_on else day) <= day }
 
 // `route` is a position in the list of routes, or none for the overflow list.
 pub data Placement { flue: DueFlue, route: Size? }

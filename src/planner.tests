@@ -1,5 +1,7 @@
+fn march(day: Int) -> Date { Date.of(2027, 3, day) else panic("not a day in March") }
+
 fn flue(id: Int, hours: WorkHours, day: Int = 1, area: Str = "") -> DueFlue {
-  DueFlue { id, due_on: Date.of(2027, 3, day) else panic("not a day in March"), area, hours }
+  DueFlue { id, due_on: march(day), area, hours, booked_on: none }
 }
 
 // The ids on each route, and then those on the overflow list.

@@ -43,7 +43,7 @@ fn plan_today(staff: Staff<Text>, edit tx: Tx, wanted: Wanted) -> Planned {
       and last working_sweeps returned working
       and last stops_on(_, _, today) returned found
       and last due_flues(_, _, today) returned all_due
-      and last carryover.decide(found, all_due, working, wanted.start_over) returned left
+      and last carryover.decide(today, found, all_due, working, wanted.start_over) returned left
       and day_plan.is_sound(saved, today, left.waiting, working, left.kept, wanted.cap_hours)
   }
 
@@ -52,7 +52,7 @@ fn plan_today(staff: Staff<Text>, edit tx: Tx, wanted: Wanted) -> Planned {
   earlier = stops_on(staff, edit tx, day)
   due = due_flues(staff, edit tx, day)
   Carryover { kept, given_up, waiting } =
-    carryover.decide(earlier, due, sweep_ids, wanted.start_over)
+    carryover.decide(day, earlier, due, sweep_ids, wanted.start_over)
   added = day_plan.new_stops(day, waiting, sweep_ids, kept, cap) else fail cap_too_low(earlier, cap)
 
   remove_stops(staff, edit tx, day, given_up)

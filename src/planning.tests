@@ -2,7 +2,8 @@ import tasks
 import server/scenarios { TestClient }
 import server/test_db
 import ./scenes {
-  TestFlue, add_due_flues, add_sweep, date, owner, plan, start_over, summary, visit, with_server,
+  TestFlue, add_due_flues, add_sweep, book, date, owner, plan, start_over, summary, visit,
+  with_server,
 }
 
 with scenarios
@@ -302,5 +303,58 @@ test "a kept stop doesn't draw its area's other flues to its sweep" {
     }
 
     expect summary(office) == "ann [1], bert [2], overflow []"
+  })
+}
+
+// ## Bookings
+
+// Ann and Bert are the sweeps, and each has room for two of the seven flues.
+fn open_book(office: TestClient) {
+  for name in ["ann", "bert"] { _ = add_sweep(office, name) }
+  scenes.add_seven_flues(office)
+}
+
+test "a flue that's booked for later stays on the overflow list, even if a route has room" {
+  with_server(() => {
+    office = owner()
+    open_book(office)
+    for id in [1, 7] { _ = book(office, id, "2027-03-02") }
+    expect counts(plan(office, 24)) == (5, 1)
+    expect summary(office) == "ann [2, 4, 6], bert [3, 5], overflow [1]"
+  })
+}
+
+test "planning again gives up a stop whose flue is booked for later, unless it's visited" {
+  with_server(() => {
+    office = owner()
+    open_book(office)
+    _ = plan(office, 8)
+    for id in [1, 2] { _ = book(office, id, "2027-03-05") }
+    _ = visit(office, 2, "2027-03-01")
+    expect summary(office) == "ann [1, 3], bert [2, 4], overflow [5, 6]"
+
+    expect counts(plan(office, 8)) == (3, 2)
+    expect summary(office) == "ann [3, 5], bert [2, 4], overflow [1, 6]"
+    expect office.get("/routes").json_at("routes.1.stops.0.is_visited") == "true"
+    visited = office.get("/flues/2")
+    expect visited.text_at("due_on") == "2028-03-01"
+      and visited.text_at("booked_on") == "2027-03-05"
+  })
+}
+
+test "a booking that races with a plan comes wholly before it or wholly after" {
+  with_server(() => {
+    office = owner()
+    _ = add_sweep(office, "ann")
+    _ = add_due_flues(office, [4])
+    (booked, planned) = simulate(
+      only: [],
+      () => tasks.all(() => book(office, 1, "2027-03-05").status(), () => counts(plan(office, 8))),
+    )
+
+    outcome = (planned, summary(office))
+    expect outcome == ((0, 1), "ann [], overflow [1]")
+      or outcome == ((1, 0), "ann [1], overflow []")
+    expect booked == 200 and counts(plan(office, 8)) == (0, 1)
   })
 }
