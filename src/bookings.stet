@@ -3,11 +3,12 @@
 
 import error
 import json { Json }
+import sql { Rows }
 import time { Date }
 import server/db { Tx }
 import server/http { Staff }
 import server/verbs { Verbs }
-import ./access
+import ./access { Flues }
 import ./calendar
 import ./fields { Note }
 import ./flues { Flue }
@@ -15,6 +16,15 @@ import ./flues { Flue }
 pub fn add_routes(edit router: http.Router<Text>) {
   router.change("POST /flues/:id/booking", book)
   router.change("DELETE /flues/:id/booking", cancel)
+}
+
+// The flues that are due by that day, or are treated as due because they're booked for it and
+// haven't been visited on it.
+pub fn flues_due(staff: Staff<Text>, day: Date, today: Date) -> Rows<Flues> {
+  access.flues(staff).read_only().where("""
+    due_on <= {day}
+      or (booked_on = {day} and booked_on >= {today} and last_visit_on is distinct from {day})
+    """)
 }
 
 const most_days_ahead = 730

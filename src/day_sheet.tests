@@ -55,3 +55,21 @@ test "a stop that was missed is planned again the next day, and the old routes a
     expect summary(office, "?day=2027-03-01") == "ann [1, 2], overflow [3]"
   })
 }
+
+test "a day's overflow list begins with its bookings, due or not, until they're visited or lapse" {
+  with_server(() => {
+    office = owner()
+    scenes.add_seven_flues(office)
+    _ = visit(office, 1, "2027-02-28")
+    for id in [1, 7, 5] { _ = scenes.book(office, id, "2027-03-01") }
+    _ = scenes.book(office, 4, "2027-03-02")
+    expect summary(office) == "overflow [5, 7, 1, 2, 3, 4, 6]"
+    expect summary(office, "?day=2027-03-02") == "overflow [4, 2, 3, 5, 6]"
+
+    _ = visit(office, 1, "2027-03-01")
+    expect summary(office) == "overflow [5, 7, 2, 3, 4, 6]"
+
+    move_clock(24h)
+    expect summary(office, "?day=2027-03-01") == "overflow [2, 3, 4, 5, 6]"
+  })
+}

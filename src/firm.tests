@@ -268,7 +268,7 @@ fn Firm.plan(edit self, cap: Hours, away: Sweep?, starts_over: Bool) {
   @book.routes = routes
   routed = @book.sweeps.flat_map(sweep => @book.stops_of(sweep, today))
   expect reply.int_at("routed")
-    == routed.count(stop => @book.due_on(@book.flue(stop.flue_id)) <= today)
+    == routed.count(stop => @book.counts_as_due(@book.flue(stop.flue_id), today))
   expect reply.int_at("overflow") == @book.left_over(today).size
   for at, sweep in @book.sweeps {
     if working.has(sweep) {
@@ -289,7 +289,7 @@ fn added_stops(book: Model, saved: Sheet, sweep: ModelSweep, kept: [ModelStop]) 
   for route in saved.routes.filter(route => route.sweep_id == sweep.id) {
     for stop in route.stops.filter(stop => not kept_ids.has(stop.flue_id)) {
       flue = book.flue(stop.flue_id)
-      expect book.due_on(flue) <= book.today and not flue.is_booked_after(book.today)
+      expect book.counts_as_due(flue, book.today) and not flue.is_booked_after(book.today)
       added.push(ModelStop { flue_id: flue.id, hours: flue.hours })
     }
   }
@@ -386,7 +386,8 @@ fn Firm.check_against_spec(self, sheet: Sheet) {
   for flue in @book.flues {
     routed = sheet.routes.sum(route => route.stops.count(stop => stop.flue_id == flue.id))
     left_over = sheet.overflow.count(line => line.flue_id == flue.id)
-    if @book.due_on(flue) <= sheet.day {
+    is_expected = flue.is_booked_for(sheet.day) and not flue.visits.has(sheet.day)
+    if @book.due_on(flue) <= sheet.day or is_expected {
       expect routed + left_over == 1
     } else {
       expect routed <= 1 and left_over == 0

@@ -98,6 +98,11 @@ pub fn ModelFlue.is_booked_after(self, day: Date) -> Bool {
   @booking is some(booking) and booking.day > day
 }
 
+// Whether planning and the overflow list take the flue to be due on that day.
+pub fn Model.counts_as_due(self, flue: ModelFlue, day: Date) -> Bool {
+  if flue.is_booked_for(day) { not flue.visits.has(day) } else { @due_on(flue) <= day }
+}
+
 // Unlike the server, the model forgets a booking when its day ends.
 pub fn Model.begin_day(edit self, today: Date) {
   @today = today
@@ -128,7 +133,7 @@ pub fn Model.still_theirs(self, sweep: ModelSweep, off: [Text]) -> List<ModelSto
     flue = @flue(stop.flue_id)
     is_given_up = off.has(sweep.id)
       or not sweep.is_active
-      or @due_on(flue) > @today
+      or not @counts_as_due(flue, @today)
       or flue.is_booked_after(@today)
       or flue.hours != stop.hours
     flue.visits.has(@today) or not is_given_up
@@ -137,12 +142,12 @@ pub fn Model.still_theirs(self, sweep: ModelSweep, off: [Text]) -> List<ModelSto
   stops
 }
 
-// The flues that are due by that day, and on none of its routes.
+// The flues that count as due on that day, and are on none of its routes.
 pub fn Model.left_over(self, day: Date) -> List<ModelFlue> {
   routed = @routes
     .filter(route => route.day == day)
     .flat_map(route => route.stops.map(stop => stop.flue_id))
-  @flues.filter(flue => @due_on(flue) <= day and not routed.has(flue.id))
+  @flues.filter(flue => @counts_as_due(flue, day) and not routed.has(flue.id))
 }
 
 // ## Reminders
@@ -180,7 +185,7 @@ pub fn Model.sheet(self, day: Date) -> Sheet {
   Sheet {
     day,
     routes: routes.sorted_by(route => route.sweep[..]),
-    overflow: overflow.sorted_by(line => (line.due_on, line.flue_id)),
+    overflow: overflow.sorted_by(line => (line.booked_on != some(day), line.due_on, line.flue_id)),
   }
 }
 

@@ -8,6 +8,7 @@ import server/db { Tx }
 import server/http { Staff }
 import server/verbs { Verbs }
 import ./access
+import ./bookings
 import ./calendar
 import ./carryover { Carryover, EarlierStop }
 import ./day_plan { Stop }
@@ -24,7 +25,7 @@ pub fn add_routes(edit router: http.Router<Text>) {
 // only the stops that have been visited.
 data Wanted is Json { cap_hours: WorkHours, sweeps_off: List<Text> = [], start_over: Bool = false }
 
-// How many of the flues that are due went each way.
+// How many of the flues that are due, or are treated as due, went each way.
 data Planned is Json { day: Date, routed: Int, overflow: Int }
 
 fn plan_today(staff: Staff<Text>, edit tx: Tx, wanted: Wanted) -> Planned {
@@ -95,8 +96,8 @@ fn stops_on(staff: Staff<Text>, edit tx: Tx, day: Date) -> List<EarlierStop> {
     """)
 }
 
-fn due_flues(staff: Staff<Text>, edit tx: Tx, day: Date) -> List<DueFlue> {
-  tx.all<DueFlue>("select * from {access.flues(staff)} where due_on <= {day} order by id")
+fn due_flues(staff: Staff<Text>, edit tx: Tx, today: Date) -> List<DueFlue> {
+  tx.all<DueFlue>("select * from {bookings.flues_due(staff, today, today)} order by id")
 }
 
 // A route that's left with no stops goes too.

@@ -342,6 +342,21 @@ test "planning again gives up a stop whose flue is booked for later, unless it's
   })
 }
 
+test "a flue that isn't due gets a stop on its booked day, and keeps it until that's cancelled" {
+  with_server(() => {
+    office = owner()
+    open_book(office)
+    _ = book(office, 7, "2027-03-01")
+    expect counts(plan(office, 16)) == (7, 0)
+    printed = office.get("/routes").body
+    expect counts(plan(office, 16)) == (7, 0) and office.get("/routes").body == printed
+
+    _ = scenes.cancel(office, 7)
+    expect summary(office).contains("7")
+    expect counts(plan(office, 16)) == (6, 0) and not summary(office).contains("7")
+  })
+}
+
 test "a booking that races with a plan comes wholly before it or wholly after" {
   with_server(() => {
     office = owner()
