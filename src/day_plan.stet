@@ -60,7 +60,7 @@ pub fn new_stops(
   booked = hours_by_sweep(kept)
   if booked.any((_, hours) => hours > cap) { return none }
   ready = due.filter(flue => not flue.is_booked_after(day))
-  placements = planner.plan(ready, sweep_ids.map(id => booked.get(id) else 0), cap)
+  placements = planner.plan(day, ready, sweep_ids.map(id => booked.get(id) else 0), cap)
   stops = to_stops(day, placements, sweep_ids)
   prove every id: Int {
     placements.count(each => each.flue.id == id) == ready.count(flue => flue.id == id)

@@ -270,6 +270,8 @@ fn Firm.plan(edit self, cap: Hours, away: Sweep?, starts_over: Bool) {
   expect reply.int_at("routed")
     == routed.count(stop => @book.counts_as_due(@book.flue(stop.flue_id), today))
   expect reply.int_at("overflow") == @book.left_over(today).size
+  unplaced = @book.left_over(today).filter(flue => flue.is_booked_for(today))
+  expect reply.json_at("unplaced_bookings") == json.encode(unplaced.map(flue => flue.id))
   for at, sweep in @book.sweeps {
     if working.has(sweep) {
       check_full(@book, @book.stops_of(sweep, today), kept[at], cap)
@@ -297,12 +299,13 @@ fn added_stops(book: Model, saved: Sheet, sweep: ModelSweep, kept: [ModelStop]) 
   added
 }
 
-// No flue that's left over fits on this route, even in place of new stops that have waited less.
+// No flue that's left over fits on this route, even in place of new stops whose turn is later.
 fn check_full(book: Model, route: [ModelStop], kept: [ModelStop], cap: Hours) {
   for waiting in book.left_over(book.today) {
     if waiting.is_booked_after(book.today) { continue }
     ahead = route.filter(stop => {
-      kept.has(stop) or book.due_on(book.flue(stop.flue_id)) <= book.due_on(waiting)
+      kept.has(stop)
+        or book.turn(book.flue(stop.flue_id), book.today) < book.turn(waiting, book.today)
     })
 
     expect ahead.sum(stop => stop.hours) + waiting.hours > cap

@@ -83,6 +83,25 @@ test "the rules hold when a day with no visits entered is planned again after ea
   check_run(opening + each_followed_by(:plan(8, none), actions))
 }
 
+// More is booked for today than fits, including a flue that isn't due. Another is booked for
+// tomorrow.
+test "the rules hold when a day with bookings is planned after each action" (
+  actions: Actions,
+  starts_over: Bool,
+) {
+  set_time_limit(5m)
+  booked: List<Action> = [
+    :add_flue(7, :coal, :oak, :yesterday),
+    :book(5, :same_day, true),
+    :book(2, :same_day, false),
+    :book(1, :same_day, false),
+    :book(3, :tomorrow, true),
+  ]
+
+  plan: Action = if starts_over { :start_over(8, none) } else { :plan(8, none) }
+  check_run(opening + booked + [plan] + each_followed_by(plan, actions) + [:next_day, plan])
+}
+
 // The first routes are in their last day as the actions begin, and are too old by the end.
 test "the rules hold after any run that begins a week after the first plan" (
   actions: Actions,

@@ -142,12 +142,19 @@ pub fn Model.still_theirs(self, sweep: ModelSweep, off: [Text]) -> List<ModelSto
   stops
 }
 
-// The flues that count as due on that day, and are on none of its routes.
+// The flues that count as due on that day, and are on none of its routes, in their turn.
 pub fn Model.left_over(self, day: Date) -> List<ModelFlue> {
   routed = @routes
     .filter(route => route.day == day)
     .flat_map(route => route.stops.map(stop => stop.flue_id))
-  @flues.filter(flue => @counts_as_due(flue, day) and not routed.has(flue.id))
+  @flues
+    .filter(flue => @counts_as_due(flue, day) and not routed.has(flue.id))
+    .sorted_by(flue => @turn(flue, day))
+}
+
+// A flue with a lower turn is placed sooner.
+pub fn Model.turn(self, flue: ModelFlue, day: Date) -> (Int, Date, Int) {
+  (if flue.is_booked_for(day) { 1 } else { 2 }, @due_on(flue), flue.id)
 }
 
 // ## Reminders
@@ -182,11 +189,7 @@ pub fn Model.note_reminder(edit self, id: Int, was_refused: Bool) {
 pub fn Model.sheet(self, day: Date) -> Sheet {
   routes = @routes.filter(route => route.day == day).map(route => @shown(route))
   overflow = @left_over(day).map(flue => @line(flue, flue.hours, day))
-  Sheet {
-    day,
-    routes: routes.sorted_by(route => route.sweep[..]),
-    overflow: overflow.sorted_by(line => (line.booked_on != some(day), line.due_on, line.flue_id)),
-  }
+  Sheet { day, routes: routes.sorted_by(route => route.sweep[..]), overflow }
 }
 
 pub fn Model.diary(self, from: Date) -> Diary {

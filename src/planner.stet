@@ -24,6 +24,13 @@ pub spec fn hours_on(route: Int, placements: [Placement]) -> Hours {
   placements.sum(each => if each.route is some(at) and at == route { each.flue.hours } else { 0 })
 }
 
+pub spec fn is_promised(flue: DueFlue, day: Date) -> Bool { flue.booked_on == some(day) }
+
+spec fn may_precede(first: DueFlue, second: DueFlue, day: Date) -> Bool {
+  if is_promised(first, day) == is_promised(second, day) { return first.due_on <= second.due_on }
+  is_promised(first, day)
+}
+
 // The route that was last given a flue in this area, whatever its case. An empty area has none.
 spec fn last_given(area: Str, placements: [Placement]) -> Size? {
   last = placements.last() else return none
@@ -48,7 +55,7 @@ spec fn is_best_route(next: Placement, earlier: [Placement], kept: [Hours], cap:
 }
 
 // There's a route for each item of `kept`, which is the hours of the stops that it has already.
-pub fn plan(due: [DueFlue], kept: [Hours], cap: WorkHours) -> List<Placement> {
+pub fn plan(day: Date, due: [DueFlue], kept: [Hours], cap: WorkHours) -> List<Placement> {
   require every hours in kept { 0 <= hours <= cap }
 
   // Each flue is placed exactly once, on a route that exists or on the overflow list.
@@ -60,9 +67,9 @@ pub fn plan(due: [DueFlue], kept: [Hours], cap: WorkHours) -> List<Placement> {
   // No route goes over the cap.
   claim every route in 0..kept.size { kept[route] + hours_on(route, result) <= cap }
 
-  // Those that have waited longest go first, and a flue is left over only if the ones before it
-  // left no route with room for it.
-  claim every at in 1..result.size { result[at - 1].flue.due_on <= result[at].flue.due_on }
+  // The day's bookings go first, and then those that have waited longest. A flue is left over only
+  // if the ones before it left no route with room for it.
+  claim every at in 1..result.size { may_precede(result[at - 1].flue, result[at].flue, day) }
   claim every at, each in result {
     if each.route is none {
       every route in 0..kept.size {
@@ -83,7 +90,7 @@ pub fn plan(due: [DueFlue], kept: [Hours], cap: WorkHours) -> List<Placement> {
   // A flue goes to the route that was last given its area if that has room, and else the emptiest.
   claim every at, each in result { is_best_route(each, result[..at], kept, cap) }
 
-  queue = due.sorted_by(flue => flue.due_on)
+  queue = due.sorted_by(flue => (flue.booked_on != some(day), flue.due_on))
   var placements = List<Placement>(), booked = copy kept, route_of_area = Map<Text, Size>()
   for at, flue in queue {
     invariant placements.map(each => each.flue) == queue[..at] and booked.size == kept.size

@@ -25,8 +25,9 @@ pub fn add_routes(edit router: http.Router<Text>) {
 // only the stops that have been visited.
 data Wanted is Json { cap_hours: WorkHours, sweeps_off: List<Text> = [], start_over: Bool = false }
 
-// How many of the flues that are due, or are treated as due, went each way.
-data Planned is Json { day: Date, routed: Int, overflow: Int }
+// How many of the flues that are due, or are treated as due, went each way. The office has to
+// ring the customers in `unplaced_bookings`.
+data Planned is Json { day: Date, routed: Int, overflow: Int, unplaced_bookings: List<Int> }
 
 fn plan_today(staff: Staff<Text>, edit tx: Tx, wanted: Wanted) -> Planned {
   // The stops that are removed are those that were given up. Those that are saved are a sound plan
@@ -60,7 +61,21 @@ fn plan_today(staff: Staff<Text>, edit tx: Tx, wanted: Wanted) -> Planned {
   open_routes(staff, edit tx, day, sweep_ids, cap)
   save_stops(staff, edit tx, added)
   overflow = waiting.size - added.size
-  Planned { day, routed: due.size - overflow, overflow }
+  Planned {
+    day,
+    routed: due.size - overflow,
+    overflow,
+    unplaced_bookings: unplaced_bookings(day, waiting, added),
+  }
+}
+
+// The ids of the day's booked flues that were left over, in the overflow list's order.
+fn unplaced_bookings(day: Date, waiting: [DueFlue], added: [Stop]) -> List<Int> {
+  placed = Set.of(added.map(stop => stop.flue_id))
+  waiting
+    .filter(flue => flue.booked_on == some(day) and not placed.has(flue.id))
+    .sorted_by(flue => (flue.due_on, flue.id))
+    .map(flue => flue.id)
 }
 
 // Starting over only helps if the visited stops fit.

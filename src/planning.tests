@@ -23,7 +23,8 @@ test "the flues that are due are shared among the sweeps who are working" {
     fuel_id = add_due_flues(office, [5, 5, 5, 3])
     _ = scenes.add_flue(office, TestFlue { fuel_id, last_visit_on: date("2026-03-02") })
 
-    expect plan(office, 8, off: [ids[1]]).body == `{"day":"2027-03-01","routed":3,"overflow":1}`
+    expect plan(office, 8, off: [ids[1]]).body
+      == `{"day":"2027-03-01","routed":3,"overflow":1,"unplaced_bookings":[]}`
     expect saved_stops() == ["ann 1", "ann 4", "cy 2"]
 
     expect plan(office, 8, off: ["nobody"]).text_at("field") == "sweeps_off"
@@ -354,6 +355,94 @@ test "a flue that isn't due gets a stop on its booked day, and keeps it until th
     _ = scenes.cancel(office, 7)
     expect summary(office).contains("7")
     expect counts(plan(office, 16)) == (6, 0) and not summary(office).contains("7")
+  })
+}
+
+test "the day's bookings are placed first, due or not, and one for later is passed over" {
+  with_server(() => {
+    office = owner()
+    open_book(office)
+    for id in [6, 7] { _ = book(office, id, "2027-03-01") }
+    _ = book(office, 1, "2027-03-05")
+    planned = plan(office, 8)
+    expect counts(planned) == (4, 3) and planned.json_at("unplaced_bookings") == "[]"
+    expect summary(office) == "ann [2, 6], bert [3, 7], overflow [1, 4, 5]"
+    expect office.get("/routes").text_at("overflow.0.booked_on") == "2027-03-05"
+    expect office.get("/flues/7").text_at("due_on") == "2027-06-01"
+  })
+}
+
+test "when more are booked than fit, the plan names those that are left over" {
+  with_server(() => {
+    office = owner()
+    open_book(office)
+    for id in [7, 6, 5, 4, 3] { _ = book(office, id, "2027-03-01") }
+    planned = plan(office, 8)
+    expect counts(planned) == (4, 3) and planned.json_at("unplaced_bookings") == "[7]"
+    expect summary(office) == "ann [3, 5], bert [4, 6], overflow [7, 1, 2]"
+
+    // Flue 3 is now due after flue 7.
+    _ = visit(office, 3, "2027-02-28")
+    expect start_over(office, 3).json_at("unplaced_bookings") == "[4,5,6,7,3]"
+  })
+}
+
+test "a booking doesn't push out a kept stop, unless the office starts over" {
+  with_server(() => {
+    office = owner()
+    open_book(office)
+    _ = plan(office, 8)
+    _ = book(office, 6, "2027-03-01")
+    expect plan(office, 8).json_at("unplaced_bookings") == "[6]"
+    expect summary(office) == "ann [1, 3], bert [2, 4], overflow [6, 5]"
+
+    expect start_over(office, 8).json_at("unplaced_bookings") == "[]"
+    expect summary(office) == "ann [2, 6], bert [1, 3], overflow [4, 5]"
+  })
+}
+
+test "a sweep reads a booking's note, but only the office can cancel it or read the diary" {
+  with_server(() => {
+    (office, ann) = (owner(), scenes.join("ann").client)
+    _ = add_sweep(office, "bert")
+    scenes.add_seven_flues(office)
+    _ = book(office, 7, "2027-03-01", "Key next door")
+    _ = plan(office, 8)
+    expect summary(office) == "ann [2, 7], bert [1, 3], overflow [4, 5, 6]"
+    expect ann.get("/my-route").text_at("stops.1.booking_note") == "Key next door"
+    expect office.get("/routes.csv").body.lines().any(row => {
+      row.starts_with("2027-03-01,ann,7,") and row.ends_with(",2027-03-01,Key next door")
+    })
+
+    for refused in [book(ann, 7, "2027-03-02"), scenes.cancel(ann, 7), ann.get("/diary")] {
+      expect refused.status() == 403
+    }
+
+    expect scenes.cancel(office, 7).status() == 204
+    _ = plan(office, 8)
+    expect summary(office) == "ann [2, 4], bert [1, 3], overflow [5, 6]"
+    expect scenes.cancel(office, 7).status() == 404
+  })
+}
+
+test "once a booking has lapsed, its flue is planned like any other" {
+  with_server(() => {
+    (office, bert) = (owner(), scenes.join("bert").client)
+    _ = add_sweep(office, "ann")
+    scenes.add_seven_flues(office)
+    for id in [6, 7] { _ = book(office, id, "2027-03-02") }
+    scenarios.move_clock(24h)
+    _ = plan(office, 8)
+    expect summary(office) == "ann [1, 6], bert [2, 7], overflow [3, 4, 5]"
+    expect visit(bert, 7, "2027-03-02").text_at("due_on") == "2028-03-02"
+
+    scenarios.move_clock(24h)
+    for id in [6, 7] {
+      expect office.get("/flues/{id}").json_at("booked_on") == "null"
+    }
+
+    _ = plan(office, 8)
+    expect summary(office) == "ann [1, 3], bert [2, 4], overflow [5, 6]"
   })
 }
 
