@@ -7,7 +7,7 @@ import server/scenarios {
   Checkpoint, OutgoingCall, PeerResponse, checkpoint, kill, move_clock, set_peer, start, wait,
   wait_for,
 }
-import ./firm { Firm, Fuel, Pick, When, open_firm }
+import ./firm { Ahead, Firm, Fuel, Pick, When, open_firm }
 import ./model { ModelFlue, days_after }
 import ./scenes { with_server }
 
@@ -40,6 +40,8 @@ type Step =
   | set_fuel(Pick, Fuel)
   | set_hours(Pick)
   | set_email(Pick, Mailbox?)
+  | book(Pick, Ahead)
+  | cancel(Pick)
   | go_to_tomorrow(Hour)
   | go_to_eve_of_due_date(Pick)
   | go_to_due_date(Pick)
@@ -90,6 +92,8 @@ fn Run.take_step(edit self, step: Step) {
 
       expect @firm.office.patch("/flues/{flue.id}", body).status() == 200
     }
+    :book(at, ahead) => @firm.act(:book(at, ahead, has_note: true))
+    :cancel(at) => @firm.act(:cancel(at))
     :go_to_tomorrow(hour) => @go_to(days_after(@firm.book.today, 1), hour)
     :go_to_eve_of_due_date(at) => if @coming_due_date(at) is some(due) {
       @go_to(days_after(due, -1), :late)
@@ -162,12 +166,21 @@ const month_names: List<Text> = [
   "November", "December",
 ]
 
+fn spelled(day: Date) -> Text { "{day.day} {month_names[day.month - 1]} {day.year}" }
+
 fn is_reminder(mail: OutgoingCall, flue: ModelFlue, due_on: Date) -> Bool {
   to = flue.email else return false
-  date = "{due_on.day} {month_names[due_on.month - 1]} {due_on.year}"
+  call = if flue.booking is some(booking) {
+    "will call on {spelled(booking.day)}."
+  } else {
+    "will call."
+  }
+
   mail.text.starts_with("MAIL {to}")
     and mail.body.contains("Dear {flue.customer},")
-    and mail.body.contains("{flue.address} fell due for inspection on {date}.")
+    and mail.body.contains("{flue.address} fell due for inspection on {spelled(due_on)}.")
+    and mail.body.contains(call)
+    and not mail.body.contains("Key")  // Every note has that word.
 }
 
 // In case the model's rule is wrong too: nobody hears of a flue that isn't due, and every flue

@@ -36,7 +36,15 @@ fn owed() -> Writable<Flues, Everyone> {
     """)
 }
 
-data Reminder is Row { id: Int, customer: Text, email: Text?, address: Text, due_on: Date }
+// A booking's note is for the sweep, so it isn't read here.
+data Reminder is Row {
+  id: Int,
+  customer: Text,
+  email: Text?,
+  address: Text,
+  due_on: Date,
+  booked_on: Date?,
+}
 
 // If the last try was cut short, the mail is sent again: two reminders are better than none.
 fn begin(edit _tx: Tx, reminder: Reminder, _was_cut_short: Bool) -> Reminder? { copy reminder }
@@ -89,15 +97,22 @@ fn show_refusal(flue_id: Int, email: Str) {
 }
 
 fn letter(reminder: Reminder) -> Text {
-  due = zone.format("%-d %B %Y", reminder.due_on.start_of_day())
+  when = if reminder.booked_on is some(day) and day >= calendar.today() {
+    " on {in_words(day)}"
+  } else {
+    ""
+  }
+
   """
     Dear {reminder.customer},
 
-    The flue at {reminder.address} fell due for inspection on {due}.
-    One of our sweeps will call. Please reply to this mail if there's anything that they should know.
+    The flue at {reminder.address} fell due for inspection on {in_words(reminder.due_on)}.
+    One of our sweeps will call{when}. Please reply to this mail if there's anything that they should know.
 
     """
 }
+
+fn in_words(day: Date) -> Text { zone.format("%-d %B %Y", day.start_of_day()) }
 
 // If the address was corrected while the mail was on its way, the new one is still owed a reminder.
 fn save(edit tx: Tx, found: Reminder?, outcome: Outcome) {

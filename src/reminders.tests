@@ -47,6 +47,48 @@ test "a customer is mailed on each due date, once, and not before" {
   })
 }
 
+test "a booked flue is reminded on its due date, with the day of the call but not the note" {
+  with_server(() => {
+    (office, since) = (owner(), checkpoint())
+    scenes.add_seven_flues(office)
+    id = scenes.add_flue(office, TestFlue { fuel_id: 1, email, last_visit_on: date("2026-03-03") })
+    _ = scenes.book(office, id, "2027-03-10", "Key next door")
+    move_clock(day + 14h + 55m)  // five minutes to midnight
+    expect settles_at(since, 0)
+
+    move_clock(10m)
+    expect settles_at(since, 1)
+    letter = last_as_reply(since.outgoing_calls("MAIL"))
+    expect letter.contains("fell due for inspection on 3 March 2027.")
+    expect letter.contains("will call on 10 March 2027.") and not letter.contains("Key next door")
+
+    _ = scenes.book(office, id, "2027-03-11")
+    _ = scenes.cancel(office, id)
+    expect settles_at(since, 1)
+  })
+}
+
+test "a reminder that's held up gives the booking as it is when the mail goes" {
+  with_server(() => {
+    (office, since) = (owner(), checkpoint())
+    id = add_flue_visited_on(office, "2027-02-02")
+    _ = scenes.book(office, id, "2027-03-02")
+    set_peer("smtp", :down)
+    move_clock(day)
+    wait(10s)
+
+    (booked_on, days_held, promise) = each(
+      ("2027-03-02", 0, "will call on 2 March 2027."),
+      ("2027-03-09", 0, "will call on 9 March 2027."),
+      ("2027-03-02", 1, "will call."),
+    )
+    _ = scenes.book(office, id, booked_on)
+    move_clock(day * days_held)
+    set_peer("smtp", :ok)
+    expect settles_at(since, 1) and last_as_reply(since.outgoing_calls("MAIL")).contains(promise)
+  })
+}
+
 test "a reminder goes at the firm's midnight, even in the zone where that comes first" {
   with_server(() => {
     kill()
