@@ -101,16 +101,20 @@ fn stops_on(rows: RouteRows, edit tx: Tx, day: Date, sweep_id: Str) -> List<Line
 }
 
 // The list isn't saved with the plan. It's every due flue that has no stop, so one that's added or
-// falls due after the day was planned is on it too. The day's bookings come first.
+// falls due after the day was planned is on it too.
 fn overflow_on(staff: Staff<Text>, edit tx: Tx, day: Date) -> List<Line> {
   today = calendar.today()
-  tx.all<Line>("""
+  var lines = tx.all<Line>("""
     select flue.id as flue_id, customer, address, area, fuel.name as fuel, due_on, hours,
       false as is_visited, {present_booking(today)}
     from {bookings.flues_due(staff, day, today)}
       join {access.readable_fuels()} on fuel.id = flue.fuel_id
     where not exists (
       select from {access.stops(staff)} where stop.flue_id = flue.id and stop.day = {day})
-    order by (booked_on = {day} and booked_on >= {today}) is not true, due_on, flue.id
+    order by due_on, flue.id
     """)
+
+  // The day's bookings go first. If Postgres did this, it couldn't take its order from an index.
+  lines.sort_by(line => line.booked_on != some(day))
+  lines
 }
