@@ -79,7 +79,33 @@ def check_planning_again():
     assert stops_by_sweep() == printed
 
 
+def check_bookings():
+    # Every other flue is booked for today, and the rest for one of the next 27 days.
+    today = office.call("GET", "/routes")["day"]
+    sql(f"""
+        update flue set booking_note = repeat('n', 200),
+          booked_on = date '{today}' + (id % 2 * (1 + id % 27))::int;
+        analyze flue
+        """)
+    timed("POST", "/flues/2/booking", {"day": today, "note": "n" * 200})
+    days = timed("GET", "/diary")["days"]
+    assert sorted(line["flue_id"] for day in days for line in day["flues"]) == list(range(1, FLUES + 1))
+
+    planned = timed("POST", "/routes", {"cap_hours": 24, "start_over": True})
+    sheet = timed("GET", "/routes")
+    routed = [stop["flue_id"] for route in sheet["routes"] for stop in route["stops"]]
+    unplaced = planned["unplaced_bookings"]
+    assert sorted(routed + unplaced) == list(range(2, FLUES + 1, 2))
+    assert [line["flue_id"] for line in sheet["overflow"][: len(unplaced)]] == unplaced
+    assert (planned["routed"], planned["overflow"]) == (len(routed), FLUES - len(routed))
+
+    rows = csv.DictReader(io.StringIO(timed("GET", "/routes.csv")))
+    assert sum(row["Note"] == "n" * 200 for row in rows) == FLUES
+    timed("DELETE", "/flues/2/booking")
+
+
 with running_server() as office:
     fill_book()
     check_morning()
     check_planning_again()
+    check_bookings()
