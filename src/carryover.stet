@@ -46,7 +46,16 @@ pub fn decide(
   jobs =
     Set.of(due.filter(flue => not flue.is_booked_after(day)).map(flue => (flue.id, flue.hours)))
   var kept = List<Stop>(), given_up = List<Stop>()
-  for each in earlier {
+  for at, each in earlier {
+    invariant kept
+      == earlier[..at]
+        .filter(done => stays(done, day, due, sweep_ids, start_over))
+        .map(done => done.stop)
+    invariant given_up
+      == earlier[..at]
+        .filter(done => not stays(done, day, due, sweep_ids, start_over))
+        .map(done => done.stop)
+
     stop = each.stop
     is_unchanged = working.has(stop.sweep_id) and jobs.has((stop.flue_id, stop.hours))
     if each.is_visited or (is_unchanged and not start_over) {
@@ -57,5 +66,9 @@ pub fn decide(
   }
 
   routed = Set.of(kept.map(stop => stop.flue_id))
+  prove every id: Int {
+    routed.has(id) == any stop in kept { stop.flue_id == id }
+  }
+
   Carryover { kept, given_up, waiting: due.filter(flue => not routed.has(flue.id)) }
 }

@@ -11,6 +11,14 @@ spec fn hours_of(sweep_id: Str, stops: [Stop]) -> Hours {
   stops.sum(stop => if stop.sweep_id == sweep_id { stop.hours } else { 0 })
 }
 
+// The hours of those stops whose flues are booked for the day.
+spec fn promised_hours_of(sweep_id: Str, stops: [Stop], day: Date, due: [DueFlue]) -> Hours {
+  stops.sum(stop => {
+    is_promised = any flue in due { flue.id == stop.flue_id and planner.is_promised(flue, day) }
+    if stop.sweep_id == sweep_id and is_promised { stop.hours } else { 0 }
+  })
+}
+
 // What has to be true of the stops that a plan adds to those that were `kept` from an earlier one.
 pub spec fn is_sound(
   added: [Stop],
@@ -40,6 +48,24 @@ pub spec fn is_sound(
   are_all_wanted and has_no_repeat and is_under_cap and is_full
 }
 
+// Only kept stops and other bookings can crowd out a flue that's booked for the day.
+pub spec fn keeps_promises(
+  added: [Stop],
+  day: Date,
+  due: [DueFlue],
+  sweep_ids: [Text],
+  kept: [Stop],
+  cap: Hours,
+) -> Bool {
+  every flue in due {
+    not planner.is_promised(flue, day)
+      or (any stop in added { stop.flue_id == flue.id })
+      or every id in sweep_ids {
+        hours_of(id, kept) + promised_hours_of(id, added, day, due) + flue.hours > cap
+      }
+  }
+}
+
 // Returns none only if a sweep's kept stops are over the cap, even if that sweep is off now.
 pub fn new_stops(
   day: Date,
@@ -56,6 +82,8 @@ pub fn new_stops(
     some(added) => is_sound(added, day, due, sweep_ids, kept, cap)
     none => any id: Text { hours_of(id, kept) > cap }
   }
+
+  claim if result is some(added) { keeps_promises(added, day, due, sweep_ids, kept, cap) }
 
   booked = hours_by_sweep(kept)
   if booked.any((_, hours) => hours > cap) { return none }
@@ -77,6 +105,15 @@ pub fn new_stops(
     if each.route is none {
       every id in sweep_ids {
         hours_of(id, kept) + hours_of(id, stops) + each.flue.hours > cap
+      }
+    }
+  }
+
+  prove every each in placements { due.has(each.flue) }
+  prove every each in placements {
+    if each.route is none and planner.is_promised(each.flue, day) {
+      every id in sweep_ids {
+        hours_of(id, kept) + promised_hours_of(id, stops, day, due) + each.flue.hours > cap
       }
     }
   }
@@ -103,6 +140,14 @@ fn to_stops(day: Date, placements: [Placement], sweep_ids: [Text]) -> List<Stop>
   }
 
   claim every route, id in sweep_ids { hours_of(id, result) == planner.hours_on(route, placements) }
+  claim every due: List<DueFlue> {
+    if every each in placements { due.has(each.flue) } {
+      every route, id in sweep_ids {
+        promised_hours_of(id, result, day, due) >= planner.promised_hours_on(route, day, placements)
+      }
+    }
+  }
+
   claim every id: Text { sweep_ids.has(id) or hours_of(id, result) == 0 }
   claim every id: Int {
     result.count(stop => stop.flue_id == id) <= placements.count(each => each.flue.id == id)

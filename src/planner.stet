@@ -26,6 +26,16 @@ pub spec fn hours_on(route: Int, placements: [Placement]) -> Hours {
 
 pub spec fn is_promised(flue: DueFlue, day: Date) -> Bool { flue.booked_on == some(day) }
 
+pub spec fn promised_hours_on(route: Int, day: Date, placements: [Placement]) -> Hours {
+  placements.sum(each => {
+    if each.route is some(at) and at == route and is_promised(each.flue, day) {
+      each.flue.hours
+    } else {
+      0
+    }
+  })
+}
+
 spec fn may_precede(first: DueFlue, second: DueFlue, day: Date) -> Bool {
   if is_promised(first, day) == is_promised(second, day) { return first.due_on <= second.due_on }
   is_promised(first, day)
@@ -83,6 +93,15 @@ pub fn plan(day: Date, due: [DueFlue], kept: [Hours], cap: WorkHours) -> List<Pl
     if each.route is none {
       every route in 0..kept.size {
         kept[route] + hours_on(route, result) + each.flue.hours > cap
+      }
+    }
+  }
+
+  // Only kept stops and other bookings can crowd out a customer who was promised the day.
+  claim every each in result {
+    if each.route is none and is_promised(each.flue, day) {
+      every route in 0..kept.size {
+        kept[route] + promised_hours_on(route, day, result) + each.flue.hours > cap
       }
     }
   }

@@ -47,6 +47,7 @@ fn plan_today(staff: Staff<Text>, edit tx: Tx, wanted: Wanted) -> Planned {
       and last due_flues(_, _, today) returned all_due
       and last carryover.decide(today, found, all_due, working, wanted.start_over) returned left
       and day_plan.is_sound(saved, today, left.waiting, working, left.kept, wanted.cap_hours)
+      and day_plan.keeps_promises(saved, today, left.waiting, working, left.kept, wanted.cap_hours)
   }
 
   (day, cap) = (calendar.today(), wanted.cap_hours)
