@@ -97,9 +97,17 @@ pub fn new_stops(
       == placements.map(each => each.flue).count(flue => flue.id == id)
   }
 
-  prove every flue in ready {
-    any each in placements { each.flue == flue }
+  prove every id: Int {
+    ready.count(flue => flue.id == id) <= due.count(flue => flue.id == id)
   }
+
+  prove every flue in due {
+    if planner.may_call(flue, day) {
+      any each in placements { each.flue == flue }
+    }
+  }
+
+  prove every each in placements { due.has(each.flue) and planner.may_call(each.flue, day) }
 
   prove every each in placements {
     if each.route is none {
@@ -109,7 +117,6 @@ pub fn new_stops(
     }
   }
 
-  prove every each in placements { due.has(each.flue) }
   prove every each in placements {
     if each.route is none and planner.is_promised(each.flue, day) {
       every id in sweep_ids {
