@@ -85,10 +85,10 @@ pub fn new_stops(
 
   claim if result is some(added) { keeps_promises(added, day, due, sweep_ids, kept, cap) }
 
-  booked = hours_by_sweep(kept)
-  if booked.any((_, hours) => hours > cap) { return none }
+  filled = hours_by_sweep(kept)
+  if filled.any((_, hours) => hours > cap) { return none }
   ready = due.filter(flue => not flue.is_booked_after(day))
-  placements = planner.plan(day, ready, sweep_ids.map(id => booked.get(id) else 0), cap)
+  placements = planner.plan(day, ready, sweep_ids.map(id => filled.get(id) else 0), cap)
   stops = to_stops(day, placements, sweep_ids)
   prove every id: Int {
     placements.count(each => each.flue.id == id) == ready.count(flue => flue.id == id)

@@ -110,11 +110,11 @@ pub fn plan(day: Date, due: [DueFlue], kept: [Hours], cap: WorkHours) -> List<Pl
   claim every at, each in result { is_best_route(each, result[..at], kept, cap) }
 
   queue = due.sorted_by(flue => (flue.booked_on != some(day), flue.due_on))
-  var placements = List<Placement>(), booked = copy kept, route_of_area = Map<Text, Size>()
+  var placements = List<Placement>(), filled = copy kept, route_of_area = Map<Text, Size>()
   for at, flue in queue {
-    invariant placements.map(each => each.flue) == queue[..at] and booked.size == kept.size
+    invariant placements.map(each => each.flue) == queue[..at] and filled.size == kept.size
     invariant every route in 0..kept.size {
-      booked[route] == kept[route] + hours_on(route, placements) and booked[route] <= cap
+      filled[route] == kept[route] + hours_on(route, placements) and filled[route] <= cap
     }
 
     invariant every area: Text { route_of_area.get(area) == last_given(area, placements) }
@@ -123,9 +123,9 @@ pub fn plan(day: Date, due: [DueFlue], kept: [Hours], cap: WorkHours) -> List<Pl
     }
 
     area = unicode.lower(flue.area)
-    route = choose_route(booked, cap - flue.hours, route_of_area.get(area))
+    route = choose_route(filled, cap - flue.hours, route_of_area.get(area))
     if route is some(chosen) {
-      booked[chosen] += flue.hours
+      filled[chosen] += flue.hours
       if not area.is_empty() { route_of_area[area] = chosen }
     }
 
@@ -135,15 +135,15 @@ pub fn plan(day: Date, due: [DueFlue], kept: [Hours], cap: WorkHours) -> List<Pl
   placements
 }
 
-// Chooses among the routes with at most `most_booked` hours. That's the one which is going to the
+// Chooses among the routes with at most `most_filled` hours. That's the one which is going to the
 // flue's area already, or else the emptiest, so that the sweeps share the work.
-fn choose_route(booked: [Hours], most_booked: Hours, nearby: Size?) -> Size? {
+fn choose_route(filled: [Hours], most_filled: Hours, nearby: Size?) -> Size? {
   claim match result {
-    some(route) => route < booked.size and booked[route] <= most_booked
-    none => every hours in booked { hours > most_booked }
+    some(route) => route < filled.size and filled[route] <= most_filled
+    none => every hours in filled { hours > most_filled }
   }
 
-  if nearby is some(route) and booked[route] <= most_booked { return route }
-  emptiest = try booked.find_min_by(hours => hours)
-  if booked[emptiest] <= most_booked { emptiest } else { none }
+  if nearby is some(route) and filled[route] <= most_filled { return route }
+  emptiest = try filled.find_min_by(hours => hours)
+  if filled[emptiest] <= most_filled { emptiest } else { none }
 }
