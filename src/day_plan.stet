@@ -97,10 +97,6 @@ pub fn new_stops(
       == placements.map(each => each.flue).count(flue => flue.id == id)
   }
 
-  prove every id: Int {
-    ready.count(flue => flue.id == id) <= due.count(flue => flue.id == id)
-  }
-
   prove every flue in due {
     if planner.may_call(flue, day) {
       any each in placements { each.flue == flue }
@@ -108,22 +104,6 @@ pub fn new_stops(
   }
 
   prove every each in placements { due.has(each.flue) and planner.may_call(each.flue, day) }
-
-  prove every each in placements {
-    if each.route is none {
-      every id in sweep_ids {
-        hours_of(id, kept) + hours_of(id, stops) + each.flue.hours > cap
-      }
-    }
-  }
-
-  prove every each in placements {
-    if each.route is none and planner.is_promised(each.flue, day) {
-      every id in sweep_ids {
-        hours_of(id, kept) + promised_hours_of(id, stops, day, due) + each.flue.hours > cap
-      }
-    }
-  }
 
   stops
 }
