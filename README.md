@@ -2,7 +2,8 @@
 
 An HTTP service on Postgres that keeps a chimney sweeping firm's book of flues. It sets each flue's
 next due date after a visit, groups the flues that are due into day routes under a cap on hours,
-gives the routes as a CSV to print, and mails customers when their flue falls due.
+gives the routes as a CSV to print, and mails customers when their flue falls due. The office can
+book a flue for a day when its customer is home.
 
 ## Running it
 
@@ -61,12 +62,20 @@ again with the same `Idempotency-Key` header is made once.
 | | `GET /flues?due_by=`, `GET`, `DELETE /flues/:id` | |
 | | `POST /flues`, `PATCH /flues/:id` | `customer`, `email?`, `address`, `area?`, `fuel_id`, `hours` for a visit, and when it's added, `last_visit_on?` |
 | | `GET /flues/:id/visits`, `DELETE /flues/:id/visits/:day` | |
-| | `POST /routes` | `cap_hours`, `sweeps_off?` (their ids), `start_over?`. Plans today, or plans it again. Returns how many due flues are `routed`, whether kept or new, and how many `overflow` |
+| | `POST /flues/:id/booking` | `day`, which has to be given, and `note?` for the sweep. Replaces any booking, and returns the flue |
+| | `DELETE /flues/:id/booking` | Cancels it |
+| | `GET /diary?from=` | The booked `days` among the 28 from that day, or from today. Each has its `total_hours` and `flues` |
+| | `POST /routes` | `cap_hours`, `sweeps_off?` (their ids), `start_over?`. Plans today, or plans it again. Returns how many due flues are `routed`, whether kept or new, and how many `overflow`. `unplaced_bookings` has the ids of today's booked flues that are left over |
 | | `GET /routes?day=`, `GET /routes.csv?day=` | The routes and the overflow list |
 
 Planning again leaves each sweep the stops that they have, and fills the room that's left. With
 `"start_over": true` it keeps only the visited stops. That's for before the sweeps set out, or once
 their visits are entered, since it gives out again the hours of any work that's only on paper.
+
+A booked flue gets no new stop before its day. On its day it counts as due until it's visited, and is
+placed before the others, though it never pushes out a kept stop. Booking changes no route until the
+office plans again, and a stop whose flue is booked for later is then given up. So before you plan
+again after booking a return call, enter the first visit.
 
 NOTES.md has the finer rules.
 
@@ -79,17 +88,20 @@ each stops there.
   gives an earlier due date.
 - The planner puts each flue that it's given on exactly one route or leaves it over, and takes no
   route over the cap, counting the hours that it's told each route has already.
-- It takes flues in order of their due dates, and leaves one over only if those before it left no
-  route with room for it. A flue goes to the route that was last given its area if that has room,
-  and otherwise to one with the fewest hours.
+- It takes the day's booked flues and then the others, each in order of their due dates, and leaves
+  one over only if those before it left no route with room for it. A flue goes to the route that was
+  last given its area if that has room, and otherwise to one with the fewest hours. That ties go by
+  number is only tested.
 - Of the stops that it finds for today, a plan keeps those that are visited. Unless it starts over,
   it also keeps each whose sweep was found to be working, and whose flue was found to be due with the
-  same hours. It sends all the others to be removed, and only those.
+  same hours and no booking for a later day. It sends all the others to be removed, and only those.
 - The stops that a plan sends to be saved are for today, for the sweeps who were found to be working,
-  and for the flues that were found to be due and have no kept stop. Each has its flue's hours, and a
-  flue that's found once gets at most one. With the stops that were kept, no sweep is over the cap
-  that was asked for, and no flue that's left out would fit on a working sweep's route. Finding those
-  flues, sweeps and stops is only tested, and so are removing and saving them, and the reply.
+  and for the flues that were found to be due, have no kept stop and aren't booked for a later day.
+  Each has its flue's hours, and a flue that's found once gets at most one. With the stops that were
+  kept, no sweep is over the cap that was asked for, and none of those flues that's left out would fit
+  on a working sweep's route. One that's booked for today wouldn't fit even if the routes had only the
+  kept stops and the other bookings. Finding those flues, sweeps and stops is only tested, which
+  includes treating a booked flue as due. So are removing and saving the stops, and the reply.
 - A try at a reminder sends at most one mail, and only to the address that was read from the flue.
   It's reported as sent only if the relay took it. Finding the reminders that are owed, and saving
   the report, are only tested.
@@ -98,25 +110,28 @@ each stops there.
   reaches by those six.
 
 **Checked by the database at every commit:**
-- A flue's saved due date follows from its latest visit and its fuel's interval.
+- A flue's saved due date follows from its latest visit and its fuel's interval, so no booking can
+  move it.
 - No saved route is over its cap, and no flue is on two routes on one day.
 - A new stop is for an active sweep, and a visit that a sweep records is to their own stop that day.
 
 **Only tested:**
 - Generated runs of the office's and the sweeps' work are compared with a plain model after each
-  action: the due dates, the routes, the overflow list, the CSV and each sweep's own route. A fresh
-  plan has to leave each kept stop with its sweep, may add only flues that are due, and may leave one
-  over only if it wouldn't fit in place of new stops that have waited less. No action makes a plan
-  forget a visited stop's hours, except removing the visit.
-- A route closes to its sweep after seven days. That's in the generated runs, and is tried on each
-  side of the firm's midnight in three time zones.
-- Generated runs of visits, intervals, changed email addresses, outages and crashes, in three time
-  zones, have to send exactly the reminders that are owed.
+  action: the due dates, the bookings, the diary, the routes, the overflow list, the CSV and each
+  sweep's own route. A fresh plan has to leave each kept stop with its sweep, and may add only flues
+  that count as due and aren't booked for later. It may leave one of those over only if it wouldn't
+  fit in place of new stops whose turn comes after its own. No action makes a plan forget a visited
+  stop's hours, except removing the visit.
+- A route closes to its sweep after seven days, and a booking lapses when its day ends. Both are in
+  the generated runs, and are tried on each side of the firm's midnight in three time zones.
+- Generated runs of visits, intervals, bookings, changed email addresses, outages and crashes, in
+  three time zones, have to send exactly the reminders that are owed, with any booked day and no note.
 - A sweep's replies are the same whether or not another sweep's flue is in the book, and
   whatever has become of a flue on a route that has closed. A stranger's are the same whether or not
   someone works here. How long they take isn't compared.
 - Examples cover passwords, roles, requests at the same time, crashes while a reminder is being sent,
-  a book of 10,000 overdue flues, and a sweep who floods the server with sign-offs.
+  a book of 10,000 overdue flues with and without bookings, and a sweep who floods the server with
+  sign-offs.
 - Two copies of the server share a database, and mail each customer once through a local relay that
   needs STARTTLS and a login.
 
