@@ -34,7 +34,8 @@
 - A flue's hours are all that a visit takes. There are no distances, so the office includes travel.
 - Removing a flue removes its visits, and its stops from every day's routes. One whose stop was
   visited today can't be removed until tomorrow, since it counts toward its sweep's hours.
-- Hours have two decimal places, and a visit or a cap is at most 24. An interval is 1 to 1,200 months.
+- Hours have two decimal places, and a visit or a cap is at most 24. An interval is 1 to 1,200
+  months.
 
 **Bookings**
 - A flue has at most one, and a new one replaces the old, note and all. The flue needn't be due, and
@@ -64,9 +65,10 @@
 - Routes stay as they were planned until the office plans again, even if a flue's hours change, it
   stops being due, its booking changes, or its sweep is shut out.
 - Planning again keeps each stop with its sweep, and counts its hours. A visited stop always stays.
-  Any other is given up only if its sweep is named as off or is shut out, its flue is neither due nor
-  treated as due, its flue is booked for a later day, or its flue's hours now differ from the stop's.
-  With `start_over`, only the visited stops are kept. A stop whose visit is removed is unvisited again.
+  Any other is given up only if its sweep is named as off or is shut out, its flue is neither due
+  nor treated as due, its flue is booked for a later day, or its flue's hours now differ from the
+  stop's. With `start_over`, only the visited stops are kept. A stop whose visit is removed is
+  unvisited again.
 - A sweep who's invited again for the office, before they've joined, is treated as off.
 - The due flues that have no kept stop are placed in the room that's left. They never push one out,
   however long they've waited and even if they're booked, and a kept stop doesn't count as having
@@ -74,14 +76,14 @@
 - A cap below any sweep's kept hours gets 409 `cap_too_low`, and changes nothing. The message
   mentions `start_over` only if every sweep's visited stops fit under that cap.
 - A day's overflow list is the flues that, as the book now stands, are due or treated as due on that
-  day and on none of its routes. So it has those that were added after planning, and for a future day
-  it's a forecast. It's in the order of placing, so it begins with those that are booked for that day.
-  An old day's routes show each flue's present details and due date.
+  day and on none of its routes. So it has those that were added after planning, and for a future
+  day it's a forecast. It's in the order of placing, so it begins with those that are booked for
+  that day. An old day's routes show each flue's present details and due date.
 - A sweep can read a route, and sign off its stops, on its day and for the seven days after, by the
   firm's calendar. Later they get the same 404 as if it had never been theirs. The office can read
   any day, and record a visit for any past day.
-- A sign-off that was made in time, and is repeated within a day under its `Idempotency-Key`, gets its
-  first reply even if the route has closed since. It changes nothing, and shows nothing new.
+- A sign-off that was made in time, and is repeated within a day under its `Idempotency-Key`, gets
+  its first reply even if the route has closed since. It changes nothing, and shows nothing new.
 
 **Reminders**
 - One is mailed as the due date begins, or at once for a flue that's added when it's already due. A

@@ -95,13 +95,14 @@ each stops there.
 - Of the stops that it finds for today, a plan keeps those that are visited. Unless it starts over,
   it also keeps each whose sweep was found to be working, and whose flue was found to be due with the
   same hours and no booking for a later day. It sends all the others to be removed, and only those.
-- The stops that a plan sends to be saved are for today, for the sweeps who were found to be working,
-  and for the flues that were found to be due, have no kept stop and aren't booked for a later day.
-  Each has its flue's hours, and a flue that's found once gets at most one. With the stops that were
-  kept, no sweep is over the cap that was asked for, and none of those flues that's left out would fit
-  on a working sweep's route. One that's booked for today wouldn't fit even if the routes had only the
-  kept stops and the other bookings. Finding those flues, sweeps and stops is only tested, which
-  includes treating a booked flue as due. So are removing and saving the stops, and the reply.
+- The stops that a plan sends to be saved are for today, for the sweeps who were found to be
+  working, and for the flues that were found to be due, have no kept stop and aren't booked for a
+  later day. Each has its flue's hours, and a flue that's found once gets at most one. With the
+  stops that were kept, no sweep is over the cap that was asked for, and none of those flues that's
+  left out would fit on a working sweep's route. One that's booked for today wouldn't fit even if
+  the routes had only the kept stops and the other bookings. Finding those flues, sweeps and stops
+  is only tested, which includes treating a booked flue as due. So are removing and saving the
+  stops, and the reply.
 - A try at a reminder sends at most one mail, and only to the address that was read from the flue.
   It's reported as sent only if the relay took it. Finding the reminders that are owed, and saving
   the report, are only tested.
@@ -125,7 +126,8 @@ each stops there.
 - A route closes to its sweep after seven days, and a booking lapses when its day ends. Both are in
   the generated runs, and are tried on each side of the firm's midnight in three time zones.
 - Generated runs of visits, intervals, bookings, changed email addresses, outages and crashes, in
-  three time zones, have to send exactly the reminders that are owed, with any booked day and no note.
+  three time zones, have to send exactly the reminders that are owed, with any booked day and no
+  note.
 - A sweep's replies are the same whether or not another sweep's flue is in the book, and
   whatever has become of a flue on a route that has closed. A stranger's are the same whether or not
   someone works here. How long they take isn't compared.
