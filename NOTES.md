@@ -1,29 +1,29 @@
 # Notes
 
 ## Open questions
-- Should a return call that's booked from the doorstep keep today's stop? If the visit is still only
-  on paper, planning again gives the stop up, as the ticket asks. Its hours are then given out again,
-  and only the office can enter the visit. Entering the visit first avoids that.
-- Should a note be kept from a sweep who only had the flue on an earlier day? Every stop shows its
-  flue's present booking, as the ticket asks, so for seven days they can read where the key will be.
+- May the office give a sweep a flue that's booked for a later day? The ticket on moves doesn't say.
+  It gets 409, since a booked flue gets no new stop before its day. If the customer is home after
+  all, the office cancels the booking or changes it to today, and can then give the flue out.
 
 ## Rules that must always hold
 1. A flue is due exactly its fuel's interval after its last visit: on the same day of the month, or
    on the month's last day if that month is shorter.
 2. A flue is never due before the visit that its due date follows.
 3. No sweep's route takes more hours than the cap, counting the stops that they've visited today and
-   any others that are kept from an earlier plan.
+   any others that are kept from an earlier plan or moved there.
 4. Every flue that is due, or is treated as due, is on exactly one route or on the overflow list.
 5. A customer is reminded when their flue falls due, and not before.
-6. Only the office keeps the book, which includes booking, cancelling and reading the diary. A sweep
-   sees and signs off only the flues on their own route.
+6. Only the office keeps the book, which includes booking, cancelling, moving stops and reading the
+   diary. A sweep sees and signs off a stop only while it's on their own route.
 7. Unless the office starts over, planning again never takes a stop from a working sweep while its
    flue is still due or treated as due, isn't booked for a later day, and has the same hours.
 8. A sweep can neither see nor sign off anything through a route that's more than seven days old.
-9. A plan never sends a sweep to a booked flue before its day.
-10. On its day, a booked flue is left over only if kept stops and other bookings leave no route with
-    room for it.
+9. Neither a plan nor a move sends a sweep to a booked flue before its day.
+10. On its day, a plan leaves a booked flue over only if kept stops and other bookings leave no
+    route with room for it. The office may still take it off by hand.
 11. A booking never moves a due date.
+12. A move changes no other stop, no other day's routes, and no due date or booking. A refused one
+    changes nothing.
 
 ## Other rules
 **Visits and flues**
@@ -46,6 +46,7 @@
   made: it can't be cancelled, and isn't shown even for its own day, on a sheet or in the diary.
 - Every flue, stop and overflow line shows the flue's present booking, whichever day is being read.
   `booked_on` and `booking_note` are null if there's none, and the note is empty if none was given.
+  So a sweep who has the flue on a route of the last seven days is trusted with its note.
 - On its day a booked flue is *treated as due*, unless it has been visited that day. Before its day
   it gets no new stop, and stays on the overflow list if it's due.
 - The diary covers 28 days, and lists those that have bookings, each with its flues by number and
@@ -62,8 +63,8 @@
   with the fewest hours. A booked flue counts as having been given its area. No search is made for
   the tightest packing. A route is listed by area and address.
 - A flue whose visit is longer than the cap stays on the overflow list.
-- Routes stay as they were planned until the office plans again, even if a flue's hours change, it
-  stops being due, its booking changes, or its sweep is shut out.
+- Routes stay as they were planned until the office moves a stop or plans again, even if a flue's
+  hours change, it stops being due, its booking changes, or its sweep is shut out.
 - Planning again keeps each stop with its sweep, and counts its hours. A visited stop always stays.
   Any other is given up only if its sweep is named as off or is shut out, its flue is neither due
   nor treated as due, its flue is booked for a later day, or its flue's hours now differ from the
@@ -84,6 +85,24 @@
   any day, and record a visit for any past day.
 - A sign-off that was made in time, and is repeated within a day under its `Idempotency-Key`, gets
   its first reply even if the route has closed since. It changes nothing, and shows nothing new.
+
+**Moves**
+- Only today's stops can be moved. A flue can be given to a sweep if it's on a route, even when it's
+  no longer due, or on the overflow list. It takes its present hours, and no mail is sent.
+- The sweep has to be active and have a route today. That can be one who was named as off but kept a
+  visited stop. A route that a move leaves empty stays listed.
+- A stop that's been visited today can't be moved or taken off, since it counts toward its sweep's
+  hours. The office can remove the visit first.
+- A move never takes a route over the day's cap, and never pushes out another stop to make room.
+- Giving a flue is answered by the first of these that applies:
+  1. 400 naming `sweep_id`, if that isn't a sweep's.
+  2. 404, if the flue is on neither a route nor the overflow list.
+  3. 409 `shut_out` or `no_route`, for the sweep.
+  4. 204 if the stop is theirs already. Nothing changes, even if the flue's hours have.
+  5. 409 `visited_today`, `booked_for_later` or `over_cap`.
+- A flue that's taken off is on the overflow list if it's due or treated as due. Its booking stands.
+- Nothing marks a stop as moved. Planning again keeps it or gives it up like any other, and may place
+  a flue that was taken off. Starting over pays no heed to earlier moves.
 
 **Reminders**
 - One is mailed as the due date begins, or at once for a flue that's added when it's already due. A
