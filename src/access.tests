@@ -166,6 +166,7 @@ fn set_up_sweep(name: Str) -> Customer {
       "/flues",
       "/flues/:id",
       "/flues/:id/booking",
+      "/flues/:id/stop",
       "GET /flues/:id/visits",
       "/flues/:id/visits/:day",
     ],

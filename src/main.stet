@@ -21,6 +21,7 @@ import ./day_sheet
 import ./diary
 import ./flues
 import ./fuels
+import ./moves
 import ./outgoing_mail
 import ./people
 import ./planning
@@ -52,6 +53,7 @@ fn add_routes(edit router: http.Router<Text>, sender: smtp.Address) {
   bookings.add_routes(edit router)
   diary.add_routes(edit router)
   planning.add_routes(edit router)
+  moves.add_routes(edit router)
   day_sheet.add_routes(edit router)
   printout.add_routes(edit router)
   router.background(() => sign_in.mail_codes(sender))

@@ -140,6 +140,10 @@ pub fn start_over(office: TestClient, cap_hours: Hours, off: [Text] = []) -> Rep
   office.post("/routes", json.encode(TestPlan { cap_hours, sweeps_off: off, start_over: true }))
 }
 
+pub fn take_off(client: TestClient, flue_id: Int) -> Reply {
+  client.delete("/flues/{flue_id}/stop")
+}
+
 // Each route's sweep and flues, and then the overflow list.
 pub fn summary(office: TestClient, query: Str = "") -> Text {
   sheet = json.decode<Sheet>(office.get("/routes{query}").body)
