@@ -66,6 +66,7 @@ again with the same `Idempotency-Key` header is made once.
 | | `DELETE /flues/:id/booking` | Cancels it |
 | | `GET /diary?from=` | The booked `days` among the 28 from that day, or from today. Each has its `total_hours` and `flues` |
 | | `POST /routes` | `cap_hours`, `sweeps_off?` (their ids), `start_over?`. Plans today, or plans it again. Returns how many due flues are `routed`, whether kept or new, and how many `overflow`. `unplaced_bookings` has the ids of today's booked flues that are left over |
+| | `POST /flues/:id/stop` | `sweep_id`. Gives the flue to that sweep for today, from another route or the overflow list |
 | | `DELETE /flues/:id/stop` | Takes the flue off today's route |
 | | `GET /routes?day=`, `GET /routes.csv?day=` | The routes and the overflow list |
 

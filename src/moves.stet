@@ -2,16 +2,39 @@
 // like any other.
 
 import error
+import json { Json }
+import sql { Row }
 import time { Date }
 import server/db { Tx }
 import server/http { Staff }
 import server/verbs { Verbs }
 import ./access
+import ./bookings
 import ./calendar
 import ./carryover { EarlierStop }
+import ./day_plan { Stop }
+import ./fields { Hours, WorkHours }
+import ./people { Person }
+import ./planner { DueFlue }
 
 pub fn add_routes(edit router: http.Router<Text>) {
+  router.change("POST /flues/:id/stop", give_to_sweep)
   router.change("DELETE /flues/:id/stop", take_off_route)
+}
+
+data WhichSweep is Json { sweep_id: Text }
+
+fn give_to_sweep(staff: Staff<Text>, edit tx: Tx, id: Int, which: WhichSweep) {
+  today = calendar.today()
+  sweep = chosen_sweep(staff, edit tx, which.sweep_id)
+  present = stop_of(staff, edit tx, today, id)
+  flue = listed_flue(staff, edit tx, today, id, is_routed: present is not none)
+  route = route_of(staff, edit tx, today, sweep.id.value)
+  stop = new_stop(today, flue, present, sweep, route) else return
+
+  // An update would get past the database's rule on new stops.
+  remove_stop(staff, edit tx, today, id)
+  save_stop(staff, edit tx, stop)
 }
 
 // The overflow list isn't saved, so the flue is on it at once if it's due.
@@ -23,6 +46,41 @@ fn take_off_route(staff: Staff<Text>, edit tx: Tx, id: Int) {
   remove_stop(staff, edit tx, today, id)
 }
 
+// ## The rules
+
+data RouteHours is Row { cap: WorkHours, filled: Hours }
+
+// The stop that takes the place of the flue's `present` one. It's none if the flue is that sweep's
+// already. `route` is the sweep's, if they have one that day.
+fn new_stop(
+  day: Date,
+  flue: DueFlue,
+  present: EarlierStop?,
+  sweep: Person,
+  route: RouteHours?,
+) -> Stop? {
+  if not sweep.is_active {
+    fail error.conflict("that sweep is shut out", code: "shut_out")
+  }
+
+  RouteHours { cap, filled } =
+    route else fail error.conflict("that sweep has no route today", code: "no_route")
+  if present is some(held) {
+    if held.stop.sweep_id == sweep.id.value { return none }
+    refuse_visited(held)
+  }
+
+  if flue.is_booked_after(day) {
+    fail error.conflict("that flue is booked for a later day", code: "booked_for_later")
+  }
+
+  if flue.hours > cap - filled {
+    fail error.conflict("that would take the sweep's route over the cap", code: "over_cap")
+  }
+
+  Stop { day, flue_id: flue.id, sweep_id: sweep.id.value, hours: flue.hours }
+}
+
 // If a visited stop left its route, its sweep's hours of work could be given out again.
 fn refuse_visited(present: EarlierStop) {
   if present.is_visited {
@@ -31,6 +89,36 @@ fn refuse_visited(present: EarlierStop) {
       code: "visited_today",
     )
   }
+}
+
+// ## Statements
+
+// The id isn't sent to Postgres, whose refusal of a NUL wouldn't name the field.
+fn chosen_sweep(staff: Staff<Text>, edit tx: Tx, sweep_id: Str) -> Person {
+  sweeps = tx.all<Person>("select * from {access.people(staff)} where role = 'sweep'")
+  chosen: Person? = sweeps.first_where(sweep => sweep.id.value == sweep_id)
+  error.check_field("sweep_id", chosen, "isn't a sweep's id")
+}
+
+// A flue that has no stop is on the overflow list if it's due, or is treated as due.
+fn listed_flue(staff: Staff<Text>, edit tx: Tx, today: Date, id: Int, is_routed: Bool) -> DueFlue {
+  rows = if is_routed {
+    access.flues(staff).read_only()
+  } else {
+    bookings.flues_due(staff, today, today)
+  }
+
+  tx.find<DueFlue>(rows, id)
+    else fail error.not_found("that flue is on neither a route nor the overflow list today")
+}
+
+fn route_of(staff: Staff<Text>, edit tx: Tx, day: Date, sweep_id: Str) -> RouteHours? {
+  tx.one<RouteHours>("""
+    select cap_hours as cap, coalesce(sum(stop.hours), 0) as filled
+    from {access.routes(staff)} left join {access.stops(staff)} using (day, sweep_id)
+    where route.day = {day} and route.sweep_id = {sweep_id}
+    group by cap_hours
+    """)
 }
 
 fn stop_of(staff: Staff<Text>, edit tx: Tx, day: Date, flue_id: Int) -> EarlierStop? {
@@ -45,3 +133,5 @@ fn stop_of(staff: Staff<Text>, edit tx: Tx, day: Date, flue_id: Int) -> EarlierS
 fn remove_stop(staff: Staff<Text>, edit tx: Tx, day: Date, flue_id: Int) {
   tx.execute("delete from {access.stops(staff)} where day = {day} and flue_id = {flue_id}")
 }
+
+fn save_stop(staff: Staff<Text>, edit tx: Tx, stop: Stop) { tx.insert(access.stops(staff), stop) }

@@ -1,7 +1,8 @@
 import tasks
 import server/scenarios { Reply, TestClient, move_clock }
+import ./day_sheet { Sheet }
 import ./scenes {
-  Colleague, TestFlue, book, date, join, owner, plan, summary, take_off, visit, with_server,
+  Colleague, TestFlue, book, date, give, join, owner, plan, summary, take_off, visit, with_server,
 }
 
 with scenarios
@@ -108,5 +109,177 @@ test "a stop that's signed off as it's taken off is either kept or never visited
     outcome = (statuses, summary(office))
     expect outcome == ((200, 409), as_planned)
       or outcome == ((404, 204), "ann [3], bert [2, 4], overflow [1]")
+  })
+}
+
+// ## Giving a flue to a sweep
+
+fn total_hours(office: TestClient) -> List<Hours> {
+  json.decode<Sheet>(office.get("/routes").body).routes.map(route => route.total_hours)
+}
+
+test "a stop that's given to another sweep is theirs at once, and only they can sign it off" {
+  with_server(() => {
+    office = owner()
+    (ann, bert) = plan_morning(office)
+    expect give(office, 1, bert.id).status() == 204
+    expect summary(office) == "ann [3], bert [1, 2, 4], overflow []"
+    expect total_hours(office) == [1, 3]
+    printed = scenes.csv_rows(office.get("/routes.csv"))[1..]
+      .map(row => row.split('|').list()[1..3].join(" "))
+    expect printed == ["ann 3", "ann ", "bert 1", "bert 2", "bert 4", "bert "]
+
+    moved = office.get("/routes").body
+    expect give(office, 1, bert.id).status() == 204 and office.get("/routes").body == moved
+
+    own_route = ann.client.get("/my-route")
+    expect own_route.int_at("stops.size") == 1 and own_route.int_at("stops.0.flue_id") == 3
+    expect visit(ann.client, 1, "2027-03-01").status() == 404
+    expect visit(bert.client, 1, "2027-03-01").text_at("due_on") == "2028-03-01"
+  })
+}
+
+test "an emptied route stays listed, and moves last until the office starts over" {
+  with_server(() => {
+    office = owner()
+    (_, bert) = plan_morning(office)
+    for id in [1, 3] { _ = give(office, id, bert.id) }
+    expect summary(office) == "ann [], bert [1, 2, 3, 4], overflow []"
+    expect total_hours(office) == [0, 4]
+
+    expect plan(office, 8).int_at("routed") == 4
+    expect summary(office) == "ann [], bert [1, 2, 3, 4], overflow []"
+
+    _ = scenes.start_over(office, 8)
+    expect summary(office) == as_planned
+  })
+}
+
+test "a flue can be given from the overflow list, even to an empty route" {
+  with_server(() => {
+    office = owner()
+    (ann, bert) = plan_morning(office)
+    _ = take_off(office, 2)
+    expect give(office, 2, ann.id).status() == 204
+    expect summary(office) == "ann [1, 2, 3], bert [4], overflow []"
+
+    _ = take_off(office, 4)
+    _ = book(office, 5, "2027-03-01")
+    expect give(office, 5, bert.id).status() == 204
+    expect summary(office) == "ann [1, 2, 3], bert [5], overflow [4]"
+  })
+}
+
+test "a moved stop takes its flue's present hours, unless it's that sweep's already" {
+  with_server(() => {
+    office = owner()
+    (ann, bert) = plan_morning(office)
+    _ = office.patch("/flues/1", `{"hours":2.5}`)
+    expect give(office, 1, ann.id).status() == 204 and total_hours(office) == [2, 2]
+
+    expect give(office, 1, bert.id).status() == 204 and total_hours(office) == [1, 4.5]
+    expect summary(office) == "ann [3], bert [1, 2, 4], overflow []"
+    moved = office.get("/routes").body
+    expect plan(office, 8).status() == 200 and office.get("/routes").body == moved
+  })
+}
+
+test "only the office gives a flue, which has to be listed, to an active sweep with a route" {
+  with_server(() => {
+    office = owner()
+    (ann, bert) = plan_morning(office)
+    expect conflict(give(office, 1, scenes.add_sweep(office, "cara"))) == "no_route"
+    for id in [scenes.try_login(scenes.owner_email).text_at("id"), "nobody", "", "\u{0}"] {
+      refused = give(office, 1, id)
+      expect refused.status() == 400 and refused.text_at("field") == "sweep_id"
+    }
+
+    for body in ["\{}", `{"sweep_id":1}`] {
+      expect office.post("/flues/1/stop", body).text_at("field") == "sweep_id"
+    }
+
+    for id in [5, 6] { expect give(office, id, bert.id).status() == 404 }
+    expect give(ann.client, 2, ann.id).status() == 403 and take_off(ann.client, 1).status() == 403
+
+    _ = scenes.set_active(office, bert.id, false)
+    for id in [1, 2] { expect conflict(give(office, id, bert.id)) == "shut_out" }
+    expect summary(office) == as_planned
+    expect give(office, 2, ann.id).status() == 204
+    expect summary(office) == "ann [1, 2, 3], bert [4], overflow []"
+  })
+}
+
+test "a move needs a plan for today, and leaves an earlier day's routes alone" {
+  with_server(() => {
+    office = owner()
+    (_, bert) = plan_morning(office)
+    move_clock(24h)
+    expect conflict(give(office, 1, bert.id)) == "no_route"
+
+    _ = plan(office, 8)
+    expect give(office, 1, bert.id).status() == 204
+    expect summary(office) == "ann [3], bert [1, 2, 4], overflow []"
+    expect summary(office, "?day=2027-03-01") == as_planned
+  })
+}
+
+test "a move can fill a route to its cap and no further, counting its visited stops" {
+  with_server(() => {
+    office = owner()
+    (_, bert) = plan_morning(office)
+    _ = visit(office, 2, "2027-03-01")
+    _ = office.patch("/flues/1", `{"hours":6.01}`)
+    expect conflict(give(office, 1, bert.id)) == "over_cap" and summary(office) == as_planned
+
+    _ = office.patch("/flues/1", `{"hours":6}`)
+    expect give(office, 1, bert.id).status() == 204 and total_hours(office) == [1, 8]
+    expect give(office, 1, bert.id).status() == 204
+  })
+}
+
+test "a visited stop stays with its sweep" {
+  with_server(() => {
+    office = owner()
+    (ann, bert) = plan_morning(office)
+    _ = visit(ann.client, 1, "2027-03-01")
+    expect conflict(give(office, 1, bert.id)) == "visited_today"
+    expect give(office, 1, ann.id).status() == 204 and summary(office) == as_planned
+  })
+}
+
+test "a flue that's booked for later can be taken off, but not given out until that's cancelled" {
+  with_server(() => {
+    office = owner()
+    (ann, bert) = plan_morning(office)
+    _ = book(office, 1, "2027-03-02")
+    expect conflict(give(office, 1, bert.id)) == "booked_for_later"
+    expect give(office, 1, ann.id).status() == 204 and summary(office) == as_planned
+
+    expect take_off(office, 1).status() == 204
+    expect conflict(give(office, 1, ann.id)) == "booked_for_later"
+    _ = scenes.cancel(office, 1)
+    expect give(office, 1, ann.id).status() == 204 and summary(office) == as_planned
+  })
+}
+
+test "a stop can be moved though its flue is no longer due" {
+  with_server(() => {
+    office = owner()
+    (_, bert) = plan_morning(office)
+    _ = visit(office, 1, "2027-02-28")
+    expect give(office, 1, bert.id).status() == 204
+    expect summary(office) == "ann [3], bert [1, 2, 4], overflow []"
+  })
+}
+
+test "a move sends no mail" {
+  with_server(() => {
+    office = owner()
+    (_, bert) = plan_morning(office)
+    _ = office.patch("/flues/1", `{"email":"banks@example.com"}`)
+    scenarios.wait(30s)
+    since = scenarios.checkpoint()
+    expect give(office, 1, bert.id).status() == 204 and take_off(office, 1).status() == 204
+    expect scenarios.consistently(30s, () => since.outgoing_calls("MAIL").is_empty())
   })
 }

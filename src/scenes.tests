@@ -140,6 +140,10 @@ pub fn start_over(office: TestClient, cap_hours: Hours, off: [Text] = []) -> Rep
   office.post("/routes", json.encode(TestPlan { cap_hours, sweeps_off: off, start_over: true }))
 }
 
+pub fn give(client: TestClient, flue_id: Int, sweep_id: Str) -> Reply {
+  client.post("/flues/{flue_id}/stop", json.object().put("sweep_id", sweep_id).finish())
+}
+
 pub fn take_off(client: TestClient, flue_id: Int) -> Reply {
   client.delete("/flues/{flue_id}/stop")
 }
