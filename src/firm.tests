@@ -55,6 +55,8 @@ pub type Action =
   | cancel(Pick)
   | plan(cap: SomeHours, off: Sweep?)
   | start_over(cap: SomeHours, off: Sweep?)
+  | give(Pick, Sweep)
+  | take_off(Pick)
   | sign_off(Sweep, stop: Pick, is_yesterdays: Bool)
   | sign_off_oldest(Sweep, stop: Pick)
   | try_to_sign_off(Sweep, flue: Pick, When)
@@ -137,6 +139,13 @@ pub fn Firm.act(edit self, action: Action) {
     }
     :plan(cap, off) => @plan(whole_hours(cap), off, starts_over: false)
     :start_over(cap, off) => @plan(whole_hours(cap), off, starts_over: true)
+    :give(at, who) => if @book.flues.get(at)?.id is some(id) {
+      sweep = @book.sweeps[Int(who)]
+      expect scenes.give(@office, id, sweep.id).status() == @book.give(id, sweep)
+    }
+    :take_off(at) => if @book.flues.get(at)?.id is some(id) {
+      expect scenes.take_off(@office, id).status() == @book.take_off(id)
+    }
     :sign_off(who, at, is_yesterdays) => {
       @sign_off_stop(who, at, @date_of(if is_yesterdays { :yesterday } else { :today }))
     }
@@ -233,7 +242,7 @@ fn Firm.sign_off(edit self, who: Sweep, flue_id: Int, visited: Date) {
 // ## A fresh plan
 
 // Many plans keep the rules, so the model only says which stops stay. It judges those that the
-// server adds, and then holds the server to the plan until the next.
+// server adds, and then holds the server to the plan, with any moves, until the next.
 fn Firm.plan(edit self, cap: Hours, away: Sweep?, starts_over: Bool) {
   off: List<Text> = if away is some(who) { [@book.sweeps[Int(who)].id] } else { [] }
   reply = if starts_over {

@@ -2,7 +2,7 @@
 // Rule 5, on reminders, has runs of its own.
 
 import server/scenarios
-import ./firm { Action, Pick, SomeHours, open_firm }
+import ./firm { Action, Pick, SomeHours, Sweep, open_firm }
 import ./scenes { with_server }
 
 with scenarios
@@ -100,6 +100,32 @@ test "the rules hold when a day with bookings is planned after each action" (
 
   plan: Action = if starts_over { :start_over(8, none) } else { :plan(8, none) }
   check_run(opening + booked + [plan] + each_followed_by(plan, actions) + [:next_day, plan])
+}
+
+// A flue, and who gets it. With no sweep, it's taken off.
+type Moves = List<(Pick, Sweep?)> where it.size <= 12
+
+// Yesterday's routes have the same flues. Today's have room for some moves but not all, one stop is
+// visited, and two flues are booked.
+test "the rules hold when a stop is moved before each action" (moves: Moves, actions: Actions) {
+  set_time_limit(5m)
+  var run: List<Action> = [
+    :next_day,
+    :set_hours(1, 1),
+    :set_hours(3, 2),
+    :add_flue(2, :coal, :oak, :yesterday),
+    :book(5, :same_day, true),
+    :plan(8, none),
+    :sign_off(:ann, 0, false),
+    :book(0, :tomorrow, false),
+  ]
+
+  for at, (flue, sweep) in moves {
+    run.push(if sweep is some(who) { :give(flue, who) } else { :take_off(flue) })
+    if actions.get(at) is some(action) { run.push(action) }
+  }
+
+  check_run(opening + run + [:plan(8, none)])
 }
 
 // The first routes are in their last day as the actions begin, and are too old by the end.

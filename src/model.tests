@@ -157,6 +157,47 @@ pub fn Model.turn(self, flue: ModelFlue, day: Date) -> (Int, Date, Int) {
   (if flue.is_booked_for(day) { 1 } else { 2 }, @due_on(flue), flue.id)
 }
 
+// ## Moves
+
+// This and `give` return the reply's status.
+pub fn Model.take_off(edit self, id: Int) -> Int {
+  if @sweep_with(id) is none { return 404 }
+  if @flue(id).visits.has(@today) { return 409 }
+  @routes = @routes_without(id)
+  204
+}
+
+// Makes the move on a copy of the routes, and keeps it if that breaks no rule.
+pub fn Model.give(edit self, id: Int, sweep: ModelSweep) -> Int {
+  (flue, holder) = (@flue(id), @sweep_with(id))
+  if holder is none and not @left_over(@today).has(flue) { return 404 }
+
+  var routes = @routes_without(id)
+  at = routes.find_where(route => route.day == @today and route.sweep.id == sweep.id)
+    else return 409
+  if not sweep.is_active { return 409 }
+  if holder?.id == some(sweep.id) { return 204 }
+
+  routes[at].stops.push(ModelStop { flue_id: id, hours: flue.hours })
+  is_over_cap = routes[at].stops.sum(stop => stop.hours) > routes[at].cap
+  if is_over_cap or flue.visits.has(@today) or flue.is_booked_after(@today) { return 409 }
+  @routes = routes
+  204
+}
+
+fn Model.sweep_with(self, id: Int) -> ModelSweep? {
+  @sweeps.first_where(sweep => @stops_of(sweep, @today).any(stop => stop.flue_id == id))
+}
+
+fn Model.routes_without(self, id: Int) -> List<ModelRoute> {
+  var routes = copy @routes
+  for edit route in routes {
+    if route.day == @today { route.stops.retain(stop => stop.flue_id != id) }
+  }
+
+  routes
+}
+
 // ## Reminders
 
 pub fn ModelFlue.set_email(edit self, email: Text?) {

@@ -134,4 +134,10 @@ fn remove_stop(staff: Staff<Text>, edit tx: Tx, day: Date, flue_id: Int) {
   tx.execute("delete from {access.stops(staff)} where day = {day} and flue_id = {flue_id}")
 }
 
-fn save_stop(staff: Staff<Text>, edit tx: Tx, stop: Stop) { tx.insert(access.stops(staff), stop) }
+// If a plan or another move adds this flue's stop at the same time, Postgres may refuse one of them
+// for a duplicate key, which isn't tried again. So each writes to the day's routes first, and the
+// loser is run again on what the winner saved. Only locking the routes wouldn't do that.
+fn save_stop(staff: Staff<Text>, edit tx: Tx, stop: Stop) {
+  tx.execute("update {access.routes(staff)} set cap_hours = cap_hours where day = {stop.day}")
+  tx.insert(access.stops(staff), stop)
+}

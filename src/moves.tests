@@ -283,3 +283,96 @@ test "a move sends no mail" {
     expect scenarios.consistently(30s, () => since.outgoing_calls("MAIL").is_empty())
   })
 }
+
+// ## At the same time
+
+test "of two flues that are given the last room on a route, only one gets it" {
+  with_server(() => {
+    office = owner()
+    (_, bert) = plan_morning(office)
+    for id in [1, 3] { _ = office.patch("/flues/{id}", `{"hours":6}`) }
+    statuses = simulate(
+      only: [],
+      () => tasks.all(
+        () => give(office, 1, bert.id).status(),
+        () => give(office, 3, bert.id).status(),
+      ),
+    )
+
+    outcome = (statuses, summary(office))
+    expect outcome == ((204, 409), "ann [3], bert [1, 2, 4], overflow []")
+      or outcome == ((409, 204), "ann [1], bert [2, 3, 4], overflow []")
+  })
+}
+
+// Both add a stop for the flue, and neither may be refused for a duplicate key.
+test "a flue that's given from the overflow list as the day is planned again goes to that sweep" {
+  with_server(() => {
+    office = owner()
+    (_, bert) = plan_morning(office)
+    _ = take_off(office, 1)
+    statuses = simulate(
+      only: [],
+      () => tasks.all(() => plan(office, 8).status(), () => give(office, 1, bert.id).status()),
+    )
+
+    expect statuses == (200, 204) and summary(office) == "ann [3], bert [1, 2, 4], overflow []"
+  })
+}
+
+test "a flue that's given to two sweeps as the day is planned again ends up on one route" {
+  with_server(() => {
+    office = owner()
+    (ann, bert) = plan_morning(office)
+    _ = take_off(office, 1)
+    statuses = simulate(
+      only: [],
+      () => tasks.all(
+        () => give(office, 1, ann.id).status(),
+        () => give(office, 1, bert.id).status(),
+        () => plan(office, 8).status(),
+      ),
+    )
+
+    routes = summary(office)
+    expect statuses == (204, 204, 200)
+    expect routes == as_planned or routes == "ann [3], bert [1, 2, 4], overflow []"
+  })
+}
+
+test "a stop that's signed off as it's given away stays with the sweep who visited it" {
+  with_server(() => {
+    office = owner()
+    (ann, bert) = plan_morning(office)
+    statuses = simulate(
+      only: [],
+      () => tasks.all(
+        () => visit(ann.client, 1, "2027-03-01").status(),
+        () => give(office, 1, bert.id).status(),
+      ),
+    )
+
+    outcome = (statuses, summary(office))
+    expect outcome == ((200, 409), as_planned)
+      or outcome == ((404, 204), "ann [3], bert [1, 2, 4], overflow []")
+  })
+}
+
+// The database's rule on new stops mustn't turn this race into a 500.
+test "a move that races with shutting out its sweep comes wholly before it or wholly after" {
+  with_server(() => {
+    office = owner()
+    (_, bert) = plan_morning(office)
+    statuses = simulate(
+      only: [],
+      () => tasks.all(
+        () => give(office, 1, bert.id).status(),
+        () => scenes.set_active(office, bert.id, false).status(),
+      ),
+    )
+
+    outcome = (statuses, summary(office))
+    expect outcome == ((409, 200), as_planned)
+      or outcome == ((204, 200), "ann [3], bert [1, 2, 4], overflow []")
+  })
+}

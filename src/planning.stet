@@ -126,7 +126,8 @@ fn remove_stops(staff: Staff<Text>, edit tx: Tx, day: Date, given_up: [Stop]) {
     """)
 }
 
-// The cap goes on the routes that are left from an earlier plan too.
+// The cap goes on the routes that are left from an earlier plan too. moves.save_stop relies on
+// their being written, even if the cap is the same.
 fn open_routes(staff: Staff<Text>, edit tx: Tx, day: Date, sweep_ids: [Text], cap: WorkHours) {
   routes = access.routes(staff)
   tx.execute("update {routes} set cap_hours = {cap} where day = {day}")
