@@ -25,6 +25,38 @@ pub fn add_routes(edit router: http.Router<Text>) {
 data WhichSweep is Json { sweep_id: Text }
 
 fn give_to_sweep(staff: Staff<Text>, edit tx: Tx, id: Int, which: WhichSweep) {
+  // A sweep's finished work never leaves their route, and no other flue or day loses a stop.
+  claim before remove_stop(_, _, day, flue_id) {
+    last calendar.today returned today
+      and last stop_of(_, _, today, id) returned found
+      and day == today
+      and flue_id == id
+      and not is_visited(found)
+  }
+
+  // Nobody is given more than a day's work, or is sent to a customer before the promised day.
+  claim before save_stop(_, _, saved) {
+    last calendar.today returned today
+      and last chosen_sweep(_, _, which.sweep_id) returned taker
+      and last listed_flue(_, _, today, id, _) returned given
+      and last route_of(_, _, today, saved.sweep_id) returned some(room)
+      and saved.day == today
+      and saved.flue_id == given.id
+      and saved.hours == given.hours
+      and saved.sweep_id == taker.id.value
+      and taker.is_active
+      and room.filled + saved.hours <= room.cap
+      and planner.may_call(given, today)
+  }
+
+  // Unless the flue was theirs already, its old stop makes way for exactly one new one.
+  claim if succeeds {
+    last chosen_sweep returned taker
+      and last stop_of returned found
+      and save_stop.calls.size == (if is_theirs(found, taker) { 0 } else { 1 })
+      and remove_stop.calls.size == save_stop.calls.size
+  }
+
   today = calendar.today()
   sweep = chosen_sweep(staff, edit tx, which.sweep_id)
   present = stop_of(staff, edit tx, today, id)
@@ -39,6 +71,15 @@ fn give_to_sweep(staff: Staff<Text>, edit tx: Tx, id: Int, which: WhichSweep) {
 
 // The overflow list isn't saved, so the flue is on it at once if it's due.
 fn take_off_route(staff: Staff<Text>, edit tx: Tx, id: Int) {
+  claim if succeeds { remove_stop returned _ }
+  claim before remove_stop(_, _, day, flue_id) {
+    last calendar.today returned today
+      and last stop_of(_, _, today, id) returned found
+      and day == today
+      and flue_id == id
+      and not is_visited(found)
+  }
+
   today = calendar.today()
   present =
     stop_of(staff, edit tx, today, id) else fail error.not_found("that flue is on no route today")
@@ -50,6 +91,12 @@ fn take_off_route(staff: Staff<Text>, edit tx: Tx, id: Int) {
 
 data RouteHours is Row { cap: WorkHours, filled: Hours }
 
+spec fn is_visited(present: EarlierStop?) -> Bool { present is some(held) and held.is_visited }
+
+spec fn is_theirs(present: EarlierStop?, sweep: Person) -> Bool {
+  present is some(held) and held.stop.sweep_id == sweep.id.value
+}
+
 // The stop that takes the place of the flue's `present` one. It's none if the flue is that sweep's
 // already. `route` is the sweep's, if they have one that day.
 fn new_stop(
@@ -59,6 +106,15 @@ fn new_stop(
   sweep: Person,
   route: RouteHours?,
 ) -> Stop? {
+  claim succeeds
+    == (sweep.is_active
+      and route is some(room)
+      and (is_theirs(present, sweep)
+        or (not is_visited(present)
+          and planner.may_call(flue, day)
+          and room.filled + flue.hours <= room.cap)))
+  claim if succeeds { (result is none) == is_theirs(present, sweep) }
+
   if not sweep.is_active {
     fail error.conflict("that sweep is shut out", code: "shut_out")
   }
