@@ -79,6 +79,25 @@ def check_planning_again():
     assert stops_by_sweep() == printed
 
 
+def check_moves():
+    # The routes are full, so two stops of the same length change places by the overflow list.
+    planned = office.call("GET", "/routes")
+    first, second = planned["routes"][:2]
+    mine, theirs = next(
+        (a, b) for a in first["stops"] for b in second["stops"] if a["hours"] == b["hours"]
+    )
+    timed("DELETE", f"/flues/{theirs['flue_id']}/stop")
+    timed("POST", f"/flues/{mine['flue_id']}/stop", {"sweep_id": second["sweep_id"]})
+    timed("POST", f"/flues/{theirs['flue_id']}/stop", {"sweep_id": first["sweep_id"]})
+
+    first["stops"][first["stops"].index(mine)] = theirs
+    second["stops"][second["stops"].index(theirs)] = mine
+    moved = office.call("GET", "/routes")
+    for route in planned["routes"] + moved["routes"]:
+        route["stops"].sort(key=lambda stop: stop["flue_id"])
+    assert moved == planned
+
+
 def check_bookings():
     # Every other flue is booked for today, and the rest for one of the next 27 days.
     today = office.call("GET", "/routes")["day"]
@@ -108,4 +127,5 @@ with running_server() as office:
     fill_book()
     check_morning()
     check_planning_again()
+    check_moves()
     check_bookings()

@@ -67,6 +67,23 @@ def check_work_at_once():
     assert sorted(relay.delivered) == expected
 
 
+# The scenes try only a few orders of such a race. Every route has room, so nothing may be refused.
+def check_moves_at_once():
+    sweeps = [route["sweep_id"] for route in first.call("GET", "/routes")["routes"]]
+    sql("delete from flue where id not in (select id from flue order by id limit 8)")
+    for id in sql("select id from flue").split() * 3:
+        first.call("POST", "/routes", {"cap_hours": 8})
+        first.call("DELETE", f"/flues/{id}/stop")
+        calls = [
+            (first, "/routes", {"cap_hours": 8}),
+            (second, f"/flues/{id}/stop", {"sweep_id": sweeps[0]}),
+            (first, f"/flues/{id}/stop", {"sweep_id": sweeps[1]}),
+        ]
+        with ThreadPoolExecutor(len(calls)) as pool:
+            list(pool.map(lambda call: call[0].call("POST", *call[1:]), calls))
+        assert sql("select count(distinct flue_id), count(*) from stop") == "8|8"
+
+
 relay = Relay(RELAY_PORT, "firm", "secret", answer)
 settings = {
     "SMTP": f"localhost:{RELAY_PORT}",
@@ -78,3 +95,4 @@ with running_server(PORTS[0], **settings) as first, running_server(PORTS[1], **s
     check_refusal_of_corrected_address()
     check_refusal_is_shown()
     check_work_at_once()
+    check_moves_at_once()
