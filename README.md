@@ -3,7 +3,7 @@
 An HTTP service on Postgres that keeps a chimney sweeping firm's book of flues. It sets each flue's
 next due date after a visit, groups the flues that are due into day routes under a cap on hours,
 gives the routes as a CSV to print, and mails customers when their flue falls due. The office can
-book a flue for a day when its customer is home.
+book a flue for a day when its customer is home, and move today's stops by hand.
 
 ## Running it
 
@@ -79,6 +79,11 @@ placed before the others, though it never pushes out a kept stop. Booking change
 office plans again, and a stop whose flue is booked for later is then given up. So before you plan
 again after booking a return call, enter the first visit.
 
+A move gets 409 if the stop has been visited today. So does giving a flue that's booked for a later
+day, or giving one to a sweep who's shut out, has no route today or has no room under the cap. To
+swap stops between full routes, take one off first. Moving a stop frees its hours, so don't move one
+whose visit is only on paper. A move sends no mail, so tell any sweep who has a printed route.
+
 NOTES.md has the finer rules.
 
 ## What's proved, checked and tested
@@ -105,6 +110,14 @@ each stops there.
   the routes had only the kept stops and the other bookings. Finding those flues, sweeps and stops
   is only tested, which includes treating a booked flue as due. So are removing and saving the
   stops, and the reply.
+- A move sends only that flue's stop for today to be removed, and never one that was found to be
+  visited. Giving a flue then sends one stop to be saved, unless it was that sweep's already. It's
+  for today and for the sweep who was found, and has the flue's hours. That sweep is active, the
+  stop fits under the cap with the hours that were found on their route, and the flue isn't booked
+  for a later day. The rule for giving accepts every flue that meets those conditions, if the sweep
+  has a route. Finding the sweep, the flue, its stop and the route is only tested, which includes
+  the 400 and the 404. So are removing and saving the stop, that an unvisited stop can always be
+  taken off, and that a refused move changes nothing.
 - A try at a reminder sends at most one mail, and only to the address that was read from the flue.
   It's reported as sent only if the relay took it. Finding the reminders that are owed, and saving
   the report, are only tested.
@@ -124,7 +137,8 @@ each stops there.
   sweep's own route. A fresh plan has to leave each kept stop with its sweep, and may add only flues
   that count as due and aren't booked for later. It may leave one of those over only if it wouldn't
   fit in place of new stops whose turn comes after its own. No action makes a plan forget a visited
-  stop's hours, except removing the visit.
+  stop's hours, except removing the visit. The runs also move stops, and the model says what each
+  move's status and routes have to be.
 - A route closes to its sweep after seven days, and a booking lapses when its day ends. Both are in
   the generated runs, and are tried on each side of the firm's midnight in three time zones.
 - Generated runs of visits, intervals, bookings, changed email addresses, outages and crashes, in
@@ -134,9 +148,9 @@ each stops there.
   whatever has become of a flue on a route that has closed. A stranger's are the same whether or not
   someone works here. How long they take isn't compared.
 - Examples cover passwords, roles, requests at the same time, crashes while a reminder is being sent,
-  a book of 10,000 overdue flues with and without bookings, and a sweep who floods the server with
-  sign-offs.
+  a book of 10,000 overdue flues with and without bookings, a sweep who floods the server with
+  sign-offs, and that a move sends no mail.
 - Two copies of the server share a database, and mail each customer once through a local relay that
-  needs STARTTLS and a login.
+  needs STARTTLS and a login. They also move a flue and plan the day at the same time.
 
 **Not tested:** a hosted mail relay, or one on port 465.
