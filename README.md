@@ -88,47 +88,53 @@ NOTES.md has the finer rules.
 
 ## What's proved, checked and tested
 
-**Proved,** for every call that returns. A proof can't see what a SQL statement finds or changes, so
-each stops there.
-- The due date that's worked out from a visit is exactly the interval's months later, on the same
-  day or on the last day of a shorter month. It's always after the visit, and a later visit never
-  gives an earlier due date.
-- The planner puts each flue that it's given on exactly one route or leaves it over, and takes no
-  route over the cap, counting the hours that it's told each route has already.
-- It takes the day's booked flues and then the others, each in order of their due dates, and leaves
-  one over only if those before it left no route with room for it. A flue goes to the route that was
-  last given its area if that has room, and otherwise to one with the fewest hours. That ties go by
-  number is only tested.
-- Of the stops that it finds for today, a plan keeps those that are visited. Unless it starts over,
-  it also keeps each whose sweep was found to be working, and whose flue was found to be due with the
-  same hours and no booking for a later day. It sends all the others to be removed, and only those.
-- The stops that a plan sends to be saved are for today, for the sweeps who were found to be
-  working, and for the flues that were found to be due, have no kept stop and aren't booked for a
-  later day. Each has its flue's hours, and a flue that's found once gets at most one. With the
-  stops that were kept, no sweep is over the cap that was asked for, and none of those flues that's
-  left out would fit on a working sweep's route. One that's booked for today wouldn't fit even if
-  the routes had only the kept stops and the other bookings. Finding those flues, sweeps and stops
-  is only tested, which includes treating a booked flue as due. So are removing and saving the
-  stops, and the reply.
-- A move sends only that flue's stop for today to be removed, and never one that was found to be
-  visited. Giving a flue then sends one stop to be saved, unless it was that sweep's already. It's
-  for today and for the sweep who was found, and has the flue's hours. That sweep is active, the
-  stop fits under the cap with the hours that were found on their route, and the flue isn't booked
-  for a later day. The rule for giving accepts every flue that meets those conditions, if the sweep
-  has a route. Finding the sweep, the flue, its stop and the route is only tested, which includes
-  the 400 and the 404. So are removing and saving the stop, that an unvisited stop can always be
-  taken off, and that a refused move changes nothing.
-- A try at a reminder sends at most one mail, and only to the address that was read from the flue.
-  It's reported as sent only if the relay took it. Finding the reminders that are owed, and saving
-  the report, are only tested.
-- Every route needs a member of staff, apart from the six that the table above gives to anyone or to
-  those signed in. That staff means the office and the owner is only tested, and so is what a sweep
-  reaches by those six.
+**Proved,** of what the server does with the rows that it has read. Reading and saving those rows is
+only tested, which includes finding the flues that count as due and listing the overflow. So is
+telling which day is today.
+
+*Due dates*
+- A due date is exactly the interval's months after the visit, on the same day or on the last day of
+  a shorter month. It's always after the visit, and a later visit never gives an earlier due date.
+
+*Plans*
+- A plan keeps today's visited stops. Unless it starts over, it also keeps each stop whose sweep is
+  working, and whose flue still counts as due, has the same hours and isn't booked for a later day.
+  It gives up all the others.
+- Each new stop is for today and for a working sweep, and has its flue's hours. The flue counts as
+  due, has no other stop today, and isn't booked for a later day.
+- No sweep goes over the cap, counting the stops that were kept.
+- A due flue is left over only if it's booked for a later day, or fits on no working sweep's route.
+  One that's booked for today can be crowded out only by kept stops and other bookings.
+- The planner takes today's booked flues and then the others, each lot by due date. It leaves a flue
+  over only if no route has room when its turn comes. A flue goes to the route that this plan last
+  gave its area if that has room, and otherwise to one with the fewest hours. That the saved routes
+  follow these choices is only tested, and so is breaking ties by number.
+
+*Moves*
+- A move removes only that flue's stop for today, and never a visited one.
+- Giving a flue to a sweep saves one stop, unless it was theirs already. The stop is for today, has
+  the flue's hours and fits under the cap. The sweep is active and has a route, and the flue isn't
+  booked for a later day.
+
+For plans and moves, it's only tested that a valid request is accepted and gets the right reply,
+that a refused one changes nothing, and that a move leaves due dates and bookings alone.
+
+*Reminders*
+- Each try sends at most one mail, and only to the flue's own address.
+- A reminder counts as sent only if the relay took it. But `reminded_on` is also set for one that's
+  refused for good, so look at `was_reminder_refused` too. When a reminder is owed, and what it
+  says, are only tested.
+
+*Access*
+- Every API call needs a member of staff, apart from the six that the table above opens to anyone or
+  to those signed in. That staff means the office and the owner is only tested, and so is what a
+  sweep can reach by those six.
 
 **Checked by the database at every commit:**
 - A flue's saved due date follows from its latest visit and its fuel's interval, so no booking can
   move it.
-- No saved route is over its cap, and no flue is on two routes on one day.
+- No saved route is over its cap, and no flue is on two routes on one day. A stop counts for the
+  hours that its flue had when it was planned or moved.
 - A new stop is for an active sweep, and a visit that a sweep records is to their own stop that day.
 
 **Only tested:**
