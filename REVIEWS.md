@@ -39,3 +39,56 @@ README.md or NOTES.md allows each of these, so none counts as a bug. I saw each,
 4. **A stranger can hold up everyone's password resets, if callers share one address.** That's so
    behind a proxy, unless `STET_BEHIND_PROXY` is set. After 60 requests in an hour, a real sweep's
    request got 429. Check that setting before the season starts.
+
+## 2027-01-07, at 887e507: no bug found
+
+### What I tried
+I looked where the review above didn't, again on the built server and Postgres.
+- **Plans and moves:** 12,000 random actions over two days, against a model written in Python. After
+  each, it gave the exact routes and overflow list, with the choice by area and every tie, which
+  README.md says are only tested. All agreed.
+- **A real midnight,** in Asia/Yangon, while plans and sheets were being asked for. None mixed the
+  two days, and the 20 reminders that fell due went in the first second after it.
+- **The database:** 120 cut connections, 87 of them at a commit, and a 90 s outage. No flue was lost
+  or added twice, and each customer got one mail. I also tried a dump and restore, a database with
+  its own date style and time zone, and upgrades from eb25d7a and 5c1170a with the old copy running.
+- **Mail:** a local relay on port 465, which README.md says isn't tested; one without SMTPUTF8; one
+  that takes 200 s to confirm; flues changed or removed during a slow send, with two servers; a
+  restart during a backlog; and 3,000 reminders of which 300 always get 450.
+- **Passwords:** one code used five times at once; old codes and sessions after a reset, a shut-out
+  or a second invitation; and a forged `X-Forwarded-For`. In a small sample, a login or a reset took
+  about as long for an unknown address as for a sweep's.
+- **Size:** 30,000 flues with 300,000 visits and stale statistics, where plans and sheets took under
+  2 s. A new interval took up to 11 s while sweeps were signing off, and all of them succeeded.
+
+I didn't try the output of `stet release`, or a hosted relay.
+
+### For the owner to decide
+README.md or NOTES.md allows each of these, or doesn't rule it out. I saw each, and each could hurt.
+The four above still stand.
+1. **A missed booking is forgotten overnight, if its flue isn't due.** Two such flues were booked for
+   7 January with the note "smoke in the room". One was routed but not visited, and the other was
+   taken off its route. On the 8th neither was on a route, the overflow list or the diary, and the
+   notes were gone. The second wasn't even on the 7th's sheet. Should a booking that ends without a
+   visit stay on a list until the office clears it?
+2. **A mistyped interval mails the customers at once.** With 100 flues that weren't due, I changed
+   their fuel from 12 months to 1. Within 10 s all 100 customers had been told that their flue fell
+   due months ago. The reply doesn't say how many flues became due. Should such reminders wait a
+   while, so that the office can put a slip right?
+3. **The office can't see who has joined.** `GET /people` shows an invited sweep as active, and they
+   get stops. If their invitation has expired, as it may for a seasonal sweep who's added early,
+   `POST /forgot-password` gets 202 and sends nothing, so the office has to add them again. If their
+   address was mistyped, whoever gets the mail can join and read that route's customers and notes.
+   Should the list show who hasn't joined yet?
+4. **A visit's day is ignored if it's in the query.** A sweep reads yesterday's route by
+   `/my-route?day=2027-01-07`. On the 8th, with the flue on their route again,
+   `POST /flues/3/visits?day=2027-01-07` with the body `{}` got 200 and recorded the 8th, so the due
+   date was a day late. A misspelled query is ignored too: `/routes.csv?date=…` gives today's sheet.
+   An unknown name in a body gets 400. Should one in a query?
+5. **A reminder can arrive many times, without a crash.** A relay that took the mail and hung up
+   without confirming it was sent 10 copies in nine minutes, and the flue showed neither
+   `reminded_on` nor a refusal. The copies have one Message-ID, so many mailboxes would hide them.
+   Should there be a limit on tries that may have arrived?
+6. **Two sweeps with one name look the same on the CSV.** Both routes were headed "Ann", with no id
+   or email address, and a name can't be changed once its owner has joined. Should a name that's in
+   use be refused?
