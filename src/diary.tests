@@ -1,5 +1,5 @@
 import server/scenarios { TestClient, move_clock }
-import ./scenes { add_seven_flues, book, owner, with_server }
+import ./scenes { add_seven_flues, book, cancel, owner, plan, summary, visit, with_server }
 
 with scenarios
 
@@ -41,7 +41,7 @@ test "a visited booking is in the diary until it lapses, even if the diary begin
     add_seven_flues(office)
     _ = book(office, 1, "2027-03-01")
     _ = book(office, 2, "2027-03-02")
-    for id in [1, 2] { _ = scenes.visit(office, id, "2027-03-01") }
+    for id in [1, 2] { _ = visit(office, id, "2027-03-01") }
     expect days_in(office, "?from=2027-02-02") == ["2027-03-01 [1] 4.00"]
     expect office.get("/diary").json_at("days.0.flues.0.is_visited") == "true"
     expect office.get("/diary").json_at("days.1.flues.0.is_visited") == "false"
@@ -60,5 +60,75 @@ test "the diary can begin on any date, and on nothing else" {
     for from in ["2027-02-30", "Friday"] {
       expect office.get("/diary?from={from}").text_at("field") == "from"
     }
+  })
+}
+
+// Each missed booking's flue, day and note.
+fn missed_in(office: TestClient, query: Str = "") -> List<Text> {
+  diary = json.parse(office.get("/diary{query}").body)
+  var missed = List<Text>()
+  for line in diary.at("missed").items() {
+    (day, note) = (line.at("booked_on").text(), line.at("booking_note").text())
+    missed.push("{line.at("flue_id").int()} {day} {note}".trim())
+  }
+
+  missed
+}
+
+test "a missed booking is in the diary until its flue is visited or booked again, or it's canceled" {
+  with_server(() => {
+    (office, ann) = (owner(), scenes.join("ann").client)
+    _ = scenes.add_sweep(office, "bert")
+    scenes.add_six_flues(office)
+    _ = book(office, 5, "2027-03-01", "smoke in the room")
+    _ = book(office, 6, "2027-03-01")
+    _ = plan(office, 8)
+    expect summary(office) == "ann [1, 3, 5], bert [2, 4, 6], overflow []"
+    _ = scenes.take_off(office, 6)
+    expect missed_in(office).is_empty()
+
+    move_clock(24h)
+    (five, six) = ("5 2027-03-01 smoke in the room", "6 2027-03-01")
+    expect days_in(office).is_empty() and missed_in(office) == [five, six]
+    expect missed_in(office, "?from=2027-06-01") == [five, six]
+    expect office.get("/flues/5").json_at("booked_on") == "null"
+    _ = plan(office, 8)
+    expect summary(office) == "ann [1, 3], bert [2, 4], overflow []"
+
+    _ = visit(ann, 5, "2027-03-01")
+    expect missed_in(office) == [six] and cancel(office, 5).status() == 404
+    _ = office.delete("/flues/5/visits/2027-03-01")
+    expect missed_in(office) == [five, six]
+    expect visit(office, 5, "2027-02-28").status() == 200 and missed_in(office) == [five, six]
+    _ = book(office, 5, "2027-03-05")
+    expect missed_in(office) == [six]
+    expect cancel(office, 6).status() == 204 and missed_in(office).is_empty()
+    expect cancel(office, 6).status() == 404
+  })
+}
+
+test "missed bookings go by their day and then by number, and a later visit ends one" {
+  with_server(() => {
+    office = owner()
+    add_seven_flues(office)
+    _ = book(office, 1, "2027-03-02")
+    for id in [7, 3, 2] { _ = book(office, id, "2027-03-01") }
+    move_clock(24h * 2)
+    _ = visit(office, 3, "2027-03-03")
+    expect missed_in(office) == ["2 2027-03-01", "7 2027-03-01", "1 2027-03-02"]
+  })
+}
+
+test "a booking is missed from the firm's midnight" {
+  with_server(() => {
+    place = each(scenes.Place.all)
+    scenarios.start(["TIME_ZONE={place.zone}"])
+    office = owner()
+    add_seven_flues(office)
+    _ = book(office, 7, place.first_day)
+    move_clock(1h * place.hours_to_midnight - 10m)
+    expect missed_in(office).is_empty()
+    move_clock(10m)
+    expect missed_in(office) == ["7 {place.first_day}"]
   })
 }

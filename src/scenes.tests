@@ -130,6 +130,12 @@ pub fn add_seven_flues(office: TestClient) {
   _ = add_flue(office, TestFlue { fuel_id, hours: 4, last_visit_on: date("2026-06-01") })
 }
 
+// Adds six flues of an hour each. The first four are due today, and the others on 2027-06-01.
+pub fn add_six_flues(office: TestClient) {
+  fuel_id = add_due_flues(office, [1, 1, 1, 1])
+  for _ in 0..2 { _ = add_flue(office, TestFlue { fuel_id, last_visit_on: date("2026-06-01") }) }
+}
+
 data TestPlan is Json { cap_hours: Hours, sweeps_off: List<Text>, start_over: Bool? = none }
 
 pub fn plan(office: TestClient, cap_hours: Hours, off: [Text] = []) -> Reply {
