@@ -68,6 +68,9 @@ pub type Action =
 // A stop that a sheet has shown as visited. It's forgotten only if the office takes the visit back.
 pub data Work { day: Date, sweep_id: Text, flue_id: Int, hours: Hours }
 
+// A booking that the office has made, and has neither canceled nor replaced.
+pub data Promise { flue_id: Int, day: Date, note: Text }
+
 // The server's side, and the model that it has to agree with.
 pub data Firm {
   office: TestClient,
@@ -75,6 +78,7 @@ pub data Firm {
   book: Model,
   flues_added: Int = 0,
   work_done: List<Work> = [],
+  promises: List<Promise> = [],
 }
 
 pub fn open_firm() -> Firm {
@@ -131,11 +135,14 @@ pub fn Firm.act(edit self, action: Action) {
       note: Text? = if has_note { "Key, for {booked_on}" } else { none }
       expect scenes.book(@office, flue.id, "{booked_on}", note).status() == 200
       flue.booking = ModelBooking { day: booked_on, note: note else "" }
+      @promises.retain(promise => promise.flue_id != flue.id)
+      @promises.push(Promise { flue_id: flue.id, day: booked_on, note: note else "" })
     }
     :cancel(at) => if edit @book.flues.get(at) is some(flue) {
       expect scenes.cancel(@office, flue.id).status()
         == if flue.booking is none { 404 } else { 204 }
       flue.booking = none
+      @promises.retain(promise => promise.flue_id != flue.id)
     }
     :plan(cap, off) => @plan(whole_hours(cap), off, starts_over: false)
     :start_over(cap, off) => @plan(whole_hours(cap), off, starts_over: true)
@@ -200,6 +207,7 @@ fn Firm.remove_flue(edit self, id: Int) {
   } else {
     expect status == 204
     @book.remove_flue(id)
+    @promises.retain(promise => promise.flue_id != id)
   }
 }
 
@@ -363,6 +371,19 @@ pub fn Firm.check_working_hours(edit self) {
     done = @work_done.filter(work => work.day == today and work.sweep_id == route.sweep_id)
     to_do = route.stops.filter(stop => not stop.is_visited)
     expect done.sum(work => work.hours) + to_do.sum(stop => stop.hours) <= route.cap_hours
+  }
+}
+
+// However a booking came to be left undone, the office can still find it, note and all.
+pub fn Firm.check_promises(self) {
+  for promise in @promises {
+    if @book.flue(promise.flue_id).visits.any(visited => visited >= promise.day) { continue }
+    diary = @office.get("/diary?from={promise.day}")
+    lines = diary.json_at(if promise.day < @book.today { "missed" } else { "days.0.flues" })
+    expect json.decode<List<Line>>(lines).any(line => {
+      (line.flue_id, line.booked_on, line.booking_note)
+        == (promise.flue_id, some(promise.day), some(promise.note))
+    })
   }
 }
 

@@ -27,6 +27,7 @@ fn check_run(actions: [Action]) {
       run.act(action)
       run.check_book()
       run.check_working_hours()
+      run.check_promises()
       run.check_day(run.book.today)
     }
 
@@ -100,6 +101,22 @@ test "the rules hold when a day with bookings is planned after each action" (
 
   plan: Action = if starts_over { :start_over(8, none) } else { :plan(8, none) }
   check_run(opening + booked + [plan] + each_followed_by(plan, actions) + [:next_day, plan])
+}
+
+// Yesterday one booking was kept, and three weren't. One of those flues still isn't due.
+test "the rules hold after any run that begins with missed bookings" (actions: Actions) {
+  set_time_limit(5m)
+  yesterday: List<Action> = [
+    :add_flue(1, :coal, :oak, :yesterday),
+    :book(5, :same_day, true),
+    :book(0, :same_day, false),
+    :book(1, :same_day, true),
+    :book(2, :same_day, true),
+    :visit(2, :today),
+    :next_day,
+  ]
+
+  check_run(opening + yesterday + actions)
 }
 
 // A flue, and who gets it. With no sweep, it's taken off.

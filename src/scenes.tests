@@ -133,7 +133,9 @@ pub fn add_seven_flues(office: TestClient) {
 // Adds six flues of an hour each. The first four are due today, and the others on 2027-06-01.
 pub fn add_six_flues(office: TestClient) {
   fuel_id = add_due_flues(office, [1, 1, 1, 1])
-  for _ in 0..2 { _ = add_flue(office, TestFlue { fuel_id, last_visit_on: date("2026-06-01") }) }
+  for _ in 0..2 {
+    _ = add_flue(office, TestFlue { fuel_id, last_visit_on: date("2026-06-01") })
+  }
 }
 
 data TestPlan is Json { cap_hours: Hours, sweeps_off: List<Text>, start_over: Bool? = none }
