@@ -1,9 +1,7 @@
 # Notes
 
 ## Open questions
-- May the office give a sweep a flue that's booked for a later day? The ticket on moves doesn't say.
-  It gets 409, since a booked flue gets no new stop before its day. If the customer is home after
-  all, the office cancels the booking or changes it to today, and can then give the flue out.
+None.
 
 ## Rules that must always hold
 1. A flue is due exactly its fuel's interval after its last visit: on the same day of the month, or
@@ -24,6 +22,8 @@
 11. A booking never moves a due date.
 12. A move changes no other stop, no other day's routes, and no due date or booking. A refused one
     changes nothing.
+13. A booking that ends without a visit stays in the office's sight until the flue is visited or
+    booked again, or the office cancels it.
 
 ## Other rules
 **Visits and flues**
@@ -32,8 +32,8 @@
 - A flue that has never been visited is due on the day that it's added to the book.
 - A fuel's new interval also applies to the flues that were already visited.
 - A flue's hours are all that a visit takes. There are no distances, so the office includes travel.
-- Removing a flue removes its visits, and its stops from every day's routes. One whose stop was
-  visited today can't be removed until tomorrow, since it counts toward its sweep's hours.
+- Removing a flue removes its visits, its booking, and its stops from every day's routes. One whose
+  stop was visited today can't be removed until tomorrow, since it counts toward its sweep's hours.
 - Hours have two decimal places, and a visit or a cap is at most 24. An interval is 1 to 1,200
   months.
 
@@ -42,8 +42,11 @@
   no day is refused for being full.
 - The day has to be given, and is from today to 730 days ahead by the firm's calendar. A note has at
   most 200 characters, none of them NUL. Anything else gets 400 naming its field.
-- A visit never cancels a booking. It lapses when its day ends, and is then as if it had never been
-  made: it can't be cancelled, and isn't shown even for its own day, on a sheet or in the diary.
+- A visit never cancels a booking. It lapses when its day ends, and then puts no flue on a route,
+  and isn't shown on its flue, on any sheet or among the diary's days.
+- A lapsed booking is *missed* while its flue has no visit on its day or later, so removing a visit
+  can bring one back. The diary lists those by day and then number, whatever `from` is. A missed
+  booking can be cancelled, and any other that has lapsed gets 404.
 - Every flue, stop and overflow line shows the flue's present booking, whichever day is being read.
   `booked_on` and `booking_note` are null if there's none, and the note is empty if none was given.
   So a sweep who has the flue on a route of the last seven days is trusted with its note.
@@ -100,6 +103,7 @@
   3. 409 `shut_out` or `no_route`, for the sweep.
   4. 204 if the stop is theirs already. Nothing changes, even if the flue's hours have.
   5. 409 `visited_today`, `booked_for_later` or `over_cap`.
+- To give out a flue that's booked for later, the office cancels the booking or changes it to today.
 - A flue that's taken off is on the overflow list if it's due or treated as due. Its booking stands.
 - Nothing marks a stop as moved. Planning again keeps it or gives it up like any other, and may place
   a flue that was taken off. Starting over pays no heed to earlier moves.

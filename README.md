@@ -63,8 +63,8 @@ again with the same `Idempotency-Key` header is made once.
 | | `POST /flues`, `PATCH /flues/:id` | `customer`, `email?`, `address`, `area?`, `fuel_id`, `hours` for a visit, and when it's added, `last_visit_on?` |
 | | `GET /flues/:id/visits`, `DELETE /flues/:id/visits/:day` | |
 | | `POST /flues/:id/booking` | `day`, which has to be given, and `note?` for the sweep. Replaces any booking, and returns the flue |
-| | `DELETE /flues/:id/booking` | Cancels it |
-| | `GET /diary?from=` | The booked `days` among the 28 from that day, or from today. Each has its `total_hours` and `flues` |
+| | `DELETE /flues/:id/booking` | Cancels it, even if it was missed |
+| | `GET /diary?from=` | The booked `days` among the 28 from that day, or from today. Each has its `total_hours` and `flues`. `missed` has every booking whose day has ended with no visit then or since |
 | | `POST /routes` | `cap_hours`, `sweeps_off?` (their ids), `start_over?`. Plans today, or plans it again. Returns how many due flues are `routed`, whether kept or new, and how many `overflow`. `unplaced_bookings` has the ids of today's booked flues that are left over |
 | | `POST /flues/:id/stop` | `sweep_id`. Gives the flue to that sweep for today, from another route or the overflow list |
 | | `DELETE /flues/:id/stop` | Takes the flue off today's route |
@@ -77,7 +77,8 @@ their visits are entered, since it gives out again the hours of any work that's 
 A booked flue gets no new stop before its day. On its day it counts as due until it's visited, and is
 placed before the others, though it never pushes out a kept stop. Booking changes no route until the
 office plans again, and a stop whose flue is booked for later is then given up. So before you plan
-again after booking a return call, enter the first visit.
+again after booking a return call, enter the first visit. A missed booking puts no flue on a
+route, so look at the diary's `missed` each morning, and book those flues again or cancel them.
 
 A move gets 409 if the stop has been visited today. So does giving a flue that's booked for a later
 day, or giving one to a sweep who's shut out, has no route today or has no room under the cap. To
@@ -144,7 +145,7 @@ that a refused one changes nothing, and that a move leaves due dates and booking
   that count as due and aren't booked for later. It may leave one of those over only if it wouldn't
   fit in place of new stops whose turn comes after its own. No action makes a plan forget a visited
   stop's hours, except removing the visit. The runs also move stops, and the model says what each
-  move's status and routes have to be.
+  move's status and routes have to be. Each booking that's left undone has to stay in the diary.
 - A route closes to its sweep after seven days, and a booking lapses when its day ends. Both are in
   the generated runs, and are tried on each side of the firm's midnight in three time zones.
 - Generated runs of visits, intervals, bookings, changed email addresses, outages and crashes, in

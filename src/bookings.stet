@@ -3,7 +3,7 @@
 
 import error
 import json { Json }
-import sql { Rows }
+import sql { Fragment, Rows }
 import time { Date }
 import server/db { Tx }
 import server/http { Staff }
@@ -27,6 +27,11 @@ pub fn flues_due(staff: Staff<Text>, day: Date, today: Date) -> Rows<Flues> {
     """)
 }
 
+// The booking's day has ended, and the flue has no visit on that day or later.
+pub fn is_missed(today: Date) -> Fragment<Flues> {
+  "booked_on < {today} and (last_visit_on is null or last_visit_on < booked_on)"
+}
+
 const most_days_ahead = 730
 
 data NewBooking is Json { day: Date, note: Note = "" }
@@ -46,8 +51,9 @@ fn book(staff: Staff<Text>, edit tx: Tx, id: Int, new: NewBooking) -> Flue {
 }
 
 fn cancel(staff: Staff<Text>, edit tx: Tx, id: Int) {
+  today = calendar.today()
   tx.must_change("""
     update {access.flues(staff)} set booked_on = null, booking_note = null
-    where id = {id} and booked_on >= {calendar.today()}
+    where id = {id} and (booked_on >= {today} or {is_missed(today)})
     """)
 }

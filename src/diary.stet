@@ -1,11 +1,14 @@
-// The days that have bookings, so that the office can see how full they are.
+// The days that have bookings, so that the office can see how full they are, and the bookings that
+// were missed.
 
 import json { Json }
+import sql { Fragment }
 import time { Date }
 import server/db { Tx }
 import server/http { Staff }
 import server/verbs { Verbs }
-import ./access
+import ./access { Flues }
+import ./bookings
 import ./calendar
 import ./day_sheet { Line }
 import ./fields { Hours }
@@ -17,7 +20,7 @@ pub fn add_routes(edit router: http.Router<Text>) {
 }
 
 pub data BookedDay is Json { day: Date, total_hours: Hours, flues: List<Line> }
-pub data Diary is Json { days: List<BookedDay> }
+pub data Diary is Json { days: List<BookedDay>, missed: List<Line> }
 
 // It begins today if `from` is left out.
 data WhichDays is http.Query { from: Date? = none }
@@ -31,13 +34,11 @@ fn show_diary(staff: Staff<Text>, edit tx: Tx, which: WhichDays) -> Diary {
   // The days before today count toward the 28, but their bookings have lapsed.
   first = max(from, today)
   days_left = days_shown - (first.day_number() - from.day_number())
-  lines = tx.all<Line>("""
-    select flue.id as flue_id, customer, address, area, fuel.name as fuel, due_on, hours,
-      last_visit_on is not distinct from booked_on as is_visited, booked_on, booking_note
-    from {access.flues(staff)} join {access.readable_fuels()} on fuel.id = flue.fuel_id
-    where booked_on >= {first} and booked_on < {first}::date + {days_left}::int
-    order by booked_on, flue.id
-    """)
+  lines = booked_lines(
+    staff,
+    edit tx,
+    "booked_on >= {first} and booked_on < {first}::date + {days_left}::int",
+  )
 
   var days = List<BookedDay>()
   for flues in lines.chunks_by(line => line.booked_on) {
@@ -45,5 +46,15 @@ fn show_diary(staff: Staff<Text>, edit tx: Tx, which: WhichDays) -> Diary {
     days.push(BookedDay { day, total_hours: flues.sum(line => line.hours), flues })
   }
 
-  Diary { days }
+  Diary { days, missed: booked_lines(staff, edit tx, bookings.is_missed(today)) }
+}
+
+fn booked_lines(staff: Staff<Text>, edit tx: Tx, condition: Fragment<Flues>) -> List<Line> {
+  tx.all<Line>("""
+    select flue.id as flue_id, customer, address, area, fuel.name as fuel, due_on, hours,
+      last_visit_on is not distinct from booked_on as is_visited, booked_on, booking_note
+    from {access.flues(staff)} join {access.readable_fuels()} on fuel.id = flue.fuel_id
+    where {condition}
+    order by booked_on, flue.id
+    """)
 }

@@ -14,7 +14,7 @@ test "the diary has the booked days of the next 28, with their flues and hours" 
   with_server(() => {
     office = owner()
     add_seven_flues(office)
-    expect office.get("/diary").body == `{"days":[]}`
+    expect office.get("/diary").body == `{"days":[],"missed":[]}`
     for id in [7, 1] { _ = book(office, id, "2027-03-05") }
     _ = book(office, 2, "2027-03-28")
     _ = book(office, 3, "2027-03-29")
@@ -65,14 +65,11 @@ test "the diary can begin on any date, and on nothing else" {
 
 // Each missed booking's flue, day and note.
 fn missed_in(office: TestClient, query: Str = "") -> List<Text> {
-  diary = json.parse(office.get("/diary{query}").body)
-  var missed = List<Text>()
-  for line in diary.at("missed").items() {
-    (day, note) = (line.at("booked_on").text(), line.at("booking_note").text())
-    missed.push("{line.at("flue_id").int()} {day} {note}".trim())
-  }
-
-  missed
+  json.decode<Diary>(office.get("/diary{query}").body).missed.map(line => {
+    day = line.booked_on else panic("it has no day")
+    note = line.booking_note else panic("it has no note")
+    copy "{line.flue_id} {day} {note}".trim()
+  })
 }
 
 test "a missed booking is in the diary until its flue is visited or booked again, or it's canceled" {

@@ -135,13 +135,12 @@ pub fn Firm.act(edit self, action: Action) {
       note: Text? = if has_note { "Key, for {booked_on}" } else { none }
       expect scenes.book(@office, flue.id, "{booked_on}", note).status() == 200
       flue.booking = ModelBooking { day: booked_on, note: note else "" }
+      flue.lapsed_booking = none
       @promises.retain(promise => promise.flue_id != flue.id)
       @promises.push(Promise { flue_id: flue.id, day: booked_on, note: note else "" })
     }
     :cancel(at) => if edit @book.flues.get(at) is some(flue) {
-      expect scenes.cancel(@office, flue.id).status()
-        == if flue.booking is none { 404 } else { 204 }
-      flue.booking = none
+      expect scenes.cancel(@office, flue.id).status() == flue.cancel_booking()
       @promises.retain(promise => promise.flue_id != flue.id)
     }
     :plan(cap, off) => @plan(whole_hours(cap), off, starts_over: false)
@@ -378,9 +377,8 @@ pub fn Firm.check_working_hours(edit self) {
 pub fn Firm.check_promises(self) {
   for promise in @promises {
     if @book.flue(promise.flue_id).visits.any(visited => visited >= promise.day) { continue }
-    diary = @office.get("/diary?from={promise.day}")
-    lines = diary.json_at(if promise.day < @book.today { "missed" } else { "days.0.flues" })
-    expect json.decode<List<Line>>(lines).any(line => {
+    diary = json.decode<Diary>(@office.get("/diary?from={promise.day}").body)
+    expect (diary.days.flat_map(booked => copy booked.flues) + diary.missed).any(line => {
       (line.flue_id, line.booked_on, line.booking_note)
         == (promise.flue_id, some(promise.day), some(promise.note))
     })

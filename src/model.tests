@@ -24,6 +24,7 @@ pub data ModelFlue {
   reminded_on: Date? = none,
   was_reminder_refused: Bool = false,
   booking: ModelBooking? = none,
+  lapsed_booking: ModelBooking? = none,
 }
 
 pub data ModelSweep { id: Text, name: Text, is_active: Bool = true }
@@ -98,16 +99,31 @@ pub fn ModelFlue.is_booked_after(self, day: Date) -> Bool {
   @booking is some(booking) and booking.day > day
 }
 
+pub fn ModelFlue.missed_booking(self) -> ModelBooking? {
+  booking = try @lapsed_booking
+  if @visits.any(day => day >= booking.day) { none } else { booking }
+}
+
+// This returns the reply's status.
+pub fn ModelFlue.cancel_booking(edit self) -> Int {
+  if @booking is none and @missed_booking() is none { return 404 }
+  @booking = none
+  @lapsed_booking = none
+  204
+}
+
 // Whether planning and the overflow list take the flue to be due on that day.
 pub fn Model.counts_as_due(self, flue: ModelFlue, day: Date) -> Bool {
   if flue.is_booked_for(day) { not flue.visits.has(day) } else { @due_on(flue) <= day }
 }
 
-// Unlike the server, the model forgets a booking when its day ends.
+// Unlike the server, the model puts a booking aside when its day ends.
 pub fn Model.begin_day(edit self, today: Date) {
   @today = today
   for edit flue in @flues {
-    if flue.booking is some(booking) and booking.day < today { flue.booking = none }
+    if flue.booking is some(booking) and booking.day < today {
+      flue.lapsed_booking = flue.booking.take()
+    }
   }
 }
 
@@ -242,7 +258,13 @@ pub fn Model.diary(self, from: Date) -> Diary {
     }
   }
 
-  Diary { days }
+  var missed = List<Line>()
+  for flue in @flues {
+    ModelBooking { day, note } = flue.missed_booking() else continue
+    missed.push(Line { ..@line(flue, flue.hours, day), booked_on: day, booking_note: note })
+  }
+
+  Diary { days, missed: missed.sorted_by(line => line.booked_on else panic("it was just set")) }
 }
 
 fn Model.shown(self, route: ModelRoute) -> Route {
