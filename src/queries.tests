@@ -1,4 +1,6 @@
-import server/scenarios { Reply, anonymous, move_clock }
+import json
+import server/scenarios { Reply, TestClient, anonymous, move_clock }
+import server/test_db
 import ./scenes { add_six_flues, join, owner, plan, summary, visit, with_server }
 
 with scenarios
@@ -33,5 +35,107 @@ test "a day that's in the wrong place, or misspelled, is refused and isn't taken
     first = office.get(due)
     expect first.int_at("items.0.id") == 1 and first.int_at("items.1.id") == 2
     expect office.get("{due}&after={first.text_at("next")}").int_at("items.0.id") == 4
+  })
+}
+
+// ## Every call
+
+// A call that works on the book below. `takes` is a query with each name that README.md gives it.
+data Sample {
+  route: Text,
+  path: Text,
+  body: Text = "",
+  takes: Text = "",
+  is_for_sweeps: Bool = false,
+}
+
+// They also work one after another, in this order.
+fn samples(sweep_id: Str) -> List<Sample> {
+  (paging, day) = ("limit=2&after=", "day=2027-03-01")
+  person = `{"name":"sam","email":"sam@example.com","role":"sweep"}`
+  flue = `{"customer":"Mr Dawes","address":"1 Bank Street","fuel_id":1,"hours":1}`
+  sweep = json.object().put("sweep_id", sweep_id).finish()
+  [
+    Sample { route: "GET /people", path: "/people", takes: paging },
+    Sample { route: "POST /people", path: "/people", body: person },
+    Sample { route: "GET /fuels", path: "/fuels", takes: paging },
+    Sample { route: "POST /fuels", path: "/fuels", body: `{"name":"peat","interval_months":3}` },
+    Sample { route: "PATCH /fuels/:id", path: "/fuels/1", body: `{"interval_months":11}` },
+    Sample { route: "GET /flues", path: "/flues", takes: "{paging}&due_by=2027-03-01" },
+    Sample { route: "GET /flues/:id", path: "/flues/1" },
+    Sample { route: "POST /flues", path: "/flues", body: flue },
+    Sample { route: "PATCH /flues/:id", path: "/flues/1", body: `{"area":"Elm"}` },
+    Sample { route: "DELETE /flues/:id", path: "/flues/2" },
+    Sample { route: "GET /flues/:id/visits", path: "/flues/5/visits", takes: paging },
+    Sample {
+      route: "POST /flues/:id/visits",
+      path: "/flues/1/visits",
+      body: "\{}",
+      is_for_sweeps: true,
+    },
+    Sample { route: "DELETE /flues/:id/visits/:day", path: "/flues/5/visits/2026-06-01" },
+    Sample {
+      route: "POST /flues/:id/booking",
+      path: "/flues/1/booking",
+      body: `{"day":"2027-03-09"}`,
+    },
+    Sample { route: "DELETE /flues/:id/booking", path: "/flues/6/booking" },
+    Sample { route: "GET /diary", path: "/diary", takes: "from=2027-03-01" },
+    Sample { route: "DELETE /flues/:id/stop", path: "/flues/3/stop" },
+    Sample { route: "POST /flues/:id/stop", path: "/flues/4/stop", body: sweep },
+    Sample { route: "POST /routes", path: "/routes", body: `{"cap_hours":8}` },
+    Sample { route: "GET /routes", path: "/routes", takes: day },
+    Sample { route: "GET /routes.csv", path: "/routes.csv", takes: day },
+    Sample { route: "GET /my-route", path: "/my-route", takes: day, is_for_sweeps: true },
+    Sample { route: "POST /logout", path: "/logout", is_for_sweeps: true },
+    Sample { route: "PATCH /people/:id", path: "/people/{sweep_id}", body: `{"is_active":false}` },
+  ]
+}
+
+fn Sample.send(self, client: TestClient, query: Str) -> Reply {
+  client.call(@route.cut(' ').0, "{@path}?{query}", @body)
+}
+
+fn whole_book() -> List<List<List<Text?>>> {
+  [
+    test_db.rows("select * from person order by id"),
+    test_db.rows("select * from fuel order by id"),
+    test_db.rows("select * from flue order by id"),
+    test_db.rows("select * from visit order by flue_id, day"),
+    test_db.rows("select * from route order by day, sweep_id"),
+    test_db.rows("select * from stop order by day, flue_id"),
+  ]
+}
+
+const open_to_anyone: List<Text> = ["POST /login", "POST /forgot-password", "POST /password"]
+
+// The names of every call's query, some from a path or a body, and some near misses.
+const names: List<Text> = [
+  "day", "from", "due_by", "limit", "after", "id", "cap_hours", "Day", "da",
+]
+
+test "every call takes just its own names in the query, and any other changes nothing" {
+  with_server(() => {
+    (office, ann) = (owner(), join("ann"))
+    add_six_flues(office)
+    _ = scenes.book(office, 6, "2027-03-05")
+    _ = plan(office, 3)
+
+    // A route that's added later needs a sample too.
+    calls = samples(ann.id)
+    served = scenarios.served_routes().map(((method, pattern)) => "{method} {pattern}")
+    expect served.sorted() == (calls.map(call => copy call.route) + open_to_anyone).sorted()
+
+    for call in calls {
+      (caller, before) = (if call.is_for_sweeps { ann.client } else { office }, whole_book())
+      for name in names.filter(name => not "&{call.takes}".contains("&{name}=")) {
+        expect is_refused_for(call.send(caller, "{call.takes}&{name}=1"), name)
+      }
+
+      expect call.send(anonymous(), "x=1").status() == 401
+      expect call.is_for_sweeps or call.send(ann.client, "x=1").status() == 403
+      expect whole_book() == before
+      expect call.send(caller, call.takes).status() < 300
+    }
   })
 }
