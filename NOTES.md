@@ -24,8 +24,14 @@ None.
     changes nothing.
 13. A booking that ends without a visit stays in the office's sight until the flue is visited or
     booked again, or the office cancels it.
+14. A call that's refused for its query changes nothing.
 
 ## Other rules
+**Queries**
+- The 400 for a name that a call doesn't take names the first such, even if it has no value. It comes
+  after a 401 or any 403, including one for being outranked, and before a bad body, a missing row or
+  a used `Idempotency-Key`.
+
 **Visits and flues**
 - A visit can't be dated in the future. A second visit on one day changes nothing.
 - The last visit is the one with the latest date, whenever it was entered.

@@ -46,7 +46,8 @@ In another shell, with curl and jq:
 
 Bodies are JSON, and `?` marks what may be left out. A `day` is written 2027-03-01, and is today if
 it's left out. Lists take `limit` and `after`, which is the last page's `next`. A change that's sent
-again with the same `Idempotency-Key` header is made once.
+again with the same `Idempotency-Key` header is made once. A name in the query that the call doesn't
+take gets 400, apart from on the three calls that are open to anyone.
 
 | Who | Route | |
 |-|-|-|
@@ -154,6 +155,8 @@ that a refused one changes nothing, and that a move leaves due dates and booking
 - A sweep's replies are the same whether or not another sweep's flue is in the book, and
   whatever has become of a flue on a route that has closed. A stranger's are the same whether or not
   someone works here. How long they take isn't compared.
+- Every call that needs a sign-in is sent names that it doesn't take. It has to refuse each, after any
+  401 or 403, and leave the book as it was.
 - Examples cover passwords, roles, requests at the same time, crashes while a reminder is being sent,
   a book of 10,000 overdue flues with and without bookings, a sweep who floods the server with
   sign-offs, and that a move sends no mail.

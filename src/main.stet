@@ -26,6 +26,7 @@ import ./outgoing_mail
 import ./people
 import ./planning
 import ./printout
+import ./queries
 import ./reminders
 import ./sign_in
 import ./visits
@@ -97,6 +98,7 @@ pub fn main() {
         request => members_sql.identify_caller(request, access.accounts),
         http.json_errors,
         router => add_routes(edit router, sender),
+        order: queries.Checked {},
       )
     }
   })

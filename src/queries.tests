@@ -1,5 +1,5 @@
 import json
-import server/scenarios { Reply, TestClient, anonymous, move_clock }
+import server/scenarios { Reply, TestClient, anonymous, checkpoint, consistently, move_clock }
 import server/test_db
 import ./scenes { add_six_flues, join, owner, plan, summary, visit, with_server }
 
@@ -35,6 +35,70 @@ test "a day that's in the wrong place, or misspelled, is refused and isn't taken
     first = office.get(due)
     expect first.int_at("items.0.id") == 1 and first.int_at("items.1.id") == 2
     expect office.get("{due}&after={first.text_at("next")}").int_at("items.0.id") == 4
+  })
+}
+
+test "a caller who's outranked gets 403 whatever the query, and a refused call invites nobody" {
+  with_server(() => {
+    (clerk, since) = (join("clara", :office), checkpoint())
+    peer = `{"name":"olga","email":"olga@example.com","role":"office"}`
+    expect clerk.client.post("/people?x=1", peer).status() == 403
+    expect clerk.client.patch("/people/{clerk.id}?x=1", `{"is_active":false}`).status() == 403
+    expect is_refused_for(clerk.client.patch("/people/nobody?x=1", `{"is_active":false}`), "x")
+
+    expect is_refused_for(owner().post("/people?x=1", peer), "x")
+    expect is_refused_for(owner().patch("/people/{clerk.id}?x=1", `{"is_active":false}`), "x")
+    expect consistently(20s, () => since.outgoing_calls("MAIL").is_empty())
+    expect clerk.client.get("/people").int_at("items.size") == 2
+  })
+}
+
+test "a name is refused however it's written, and one that's taken is read however it's written" {
+  with_server(() => {
+    office = owner()
+    for (query, name) in [
+      ("date", "date"),
+      ("date=", "date"),
+      ("day=2027-02-28&&x=1&y=2", "x"),
+      ("day%20=2027-02-28", "day "),
+      ("day%5B%5D=2027-02-28", "day[]"),
+      ("?day=2027-02-28", "?day"),
+      ("%00=1", "\u{0}"),
+    ] {
+      expect is_refused_for(office.get("/routes?{query}"), name)
+    }
+
+    for query in ["=2027-02-28", "%ff=1", "day=2027-02-28;x=1"] {
+      expect office.get("/routes?{query}").status() == 400
+    }
+
+    expect office.get("/routes?&d%61y=2027-02-28&").text_at("day") == "2027-02-28"
+    expect office.call("HEAD", "/routes?day=2027-02-28", "").status() == 200
+    expect office.call("HEAD", "/routes?date=2027-02-28", "").status() == 400
+  })
+}
+
+test "a refused query neither uses up its idempotency key, nor gets the key's first reply" {
+  with_server(() => {
+    office = owner().with_header("idempotency-key", "k")
+    fuel = `{"name":"peat","interval_months":3}`
+    expect is_refused_for(office.post("/fuels?x=1", fuel), "x")
+    expect office.post("/fuels", fuel).status() == 201
+    expect is_refused_for(office.post("/fuels?x=1", fuel), "x")
+  })
+}
+
+test "the calls that are open to anyone ignore their query" {
+  with_server(() => {
+    code = scenes.code_mailed_to(scenes.owner_email, () => {
+      asked = anonymous().post("/forgot-password?x=1", `{"email":"owner@example.com"}`)
+      expect asked.status() == 202
+    })
+
+    chosen = json.object().put("code", code).put("password", "a winter password").finish()
+    expect anonymous().post("/password?x=1", chosen).status() == 204
+    login = `{"email":"owner@example.com","password":"a winter password"}`
+    expect anonymous().post("/login?x=1", login).status() == 200
   })
 }
 
@@ -82,13 +146,13 @@ fn samples(sweep_id: Str) -> List<Sample> {
     Sample { route: "DELETE /flues/:id/booking", path: "/flues/6/booking" },
     Sample { route: "GET /diary", path: "/diary", takes: "from=2027-03-01" },
     Sample { route: "DELETE /flues/:id/stop", path: "/flues/3/stop" },
-    Sample { route: "POST /flues/:id/stop", path: "/flues/4/stop", body: sweep },
+    Sample { route: "POST /flues/:id/stop", path: "/flues/3/stop", body: sweep },
     Sample { route: "POST /routes", path: "/routes", body: `{"cap_hours":8}` },
     Sample { route: "GET /routes", path: "/routes", takes: day },
     Sample { route: "GET /routes.csv", path: "/routes.csv", takes: day },
     Sample { route: "GET /my-route", path: "/my-route", takes: day, is_for_sweeps: true },
-    Sample { route: "POST /logout", path: "/logout", is_for_sweeps: true },
     Sample { route: "PATCH /people/:id", path: "/people/{sweep_id}", body: `{"is_active":false}` },
+    Sample { route: "POST /logout", path: "/logout", is_for_sweeps: true },
   ]
 }
 
@@ -116,24 +180,26 @@ const names: List<Text> = [
 
 test "every call takes just its own names in the query, and any other changes nothing" {
   with_server(() => {
-    (office, ann) = (owner(), join("ann"))
+    (office, ann) = (owner(), join("ann").client)
+    bert = scenes.add_sweep(office, "bert")
     add_six_flues(office)
     _ = scenes.book(office, 6, "2027-03-05")
     _ = plan(office, 3)
 
     // A route that's added later needs a sample too.
-    calls = samples(ann.id)
+    calls = samples(bert)
     served = scenarios.served_routes().map(((method, pattern)) => "{method} {pattern}")
     expect served.sorted() == (calls.map(call => copy call.route) + open_to_anyone).sorted()
 
     for call in calls {
-      (caller, before) = (if call.is_for_sweeps { ann.client } else { office }, whole_book())
+      (caller, before) = (if call.is_for_sweeps { ann } else { office }, whole_book())
       for name in names.filter(name => not "&{call.takes}".contains("&{name}=")) {
         expect is_refused_for(call.send(caller, "{call.takes}&{name}=1"), name)
       }
 
+      expect is_refused_for(Sample { ..copy call, body: "" }.send(caller, "x=1"), "x")
       expect call.send(anonymous(), "x=1").status() == 401
-      expect call.is_for_sweeps or call.send(ann.client, "x=1").status() == 403
+      expect call.is_for_sweeps or call.send(ann, "x=1").status() == 403
       expect whole_book() == before
       expect call.send(caller, call.takes).status() < 300
     }
