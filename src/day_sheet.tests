@@ -1,4 +1,4 @@
-import server/scenarios { move_clock }
+import server/scenarios { Reply, move_clock }
 import ./scenes {
   TestFlue, add_due_flues, add_sweep, date, owner, plan, summary, visit, with_server,
 }
@@ -71,5 +71,55 @@ test "a day's overflow list begins with its bookings, due or not, until they're 
 
     move_clock(24h)
     expect summary(office, "?day=2027-03-01") == "overflow [2, 3, 4, 5, 6]"
+  })
+}
+
+// A line's `hours` and `hours_now`, as JSON. `at` is the path to it.
+fn hours_in(reply: Reply, at: Str) -> Text {
+  "{reply.json_at("{at}.hours")} {reply.json_at("{at}.hours_now")}"
+}
+
+test "a stop shows its flue's corrected hours, and still counts for its own" {
+  with_server(() => {
+    (office, ann) = (owner(), scenes.join("ann").client)
+    _ = add_sweep(office, "bert")
+    scenes.add_six_flues(office)
+    _ = plan(office, 2)
+    expect summary(office) == "ann [1, 3], bert [2, 4], overflow []"
+
+    _ = office.patch("/flues/1", `{"hours":6}`)
+    expect hours_in(office.get("/routes"), "routes.0.stops.0") == "1.00 6.00"
+    expect hours_in(ann.get("/my-route"), "stops.0") == "1.00 6.00"
+    expect ann.get("/my-route").json_at("total_hours") == "2.00"
+    rows = scenes.csv_rows(office.get("/routes.csv"))
+    expect rows.map(row => row.cut_last('|').1 else "?")
+      == ["Hours now", "6.00", "", "", "", "", ""]
+
+    _ = office.patch("/flues/1", `{"hours":1}`)
+    expect hours_in(office.get("/routes"), "routes.0.stops.0") == "1.00 null"
+
+    _ = office.patch("/flues/1", `{"hours":6}`)
+    _ = plan(office, 2)
+    expect summary(office) == "ann [3], bert [2, 4], overflow [1]"
+    expect hours_in(office.get("/routes"), "overflow.0") == "6.00 null"
+  })
+}
+
+test "corrected hours aren't shown on a visited stop, or after the firm's midnight" {
+  with_server(() => {
+    place = each(scenes.Place.all)
+    scenarios.start(["TIME_ZONE={place.zone}"])
+    (office, sheet) = (owner(), "/routes?day={place.first_day}")
+    _ = add_sweep(office, "ann")
+    _ = add_due_flues(office, [2, 2])
+    _ = plan(office, 8)
+    for id in [1, 2] { _ = office.patch("/flues/{id}", `{"hours":0.5}`) }
+    _ = visit(office, 2, place.first_day)
+    move_clock(1h * place.hours_to_midnight - 10m)
+    expect hours_in(office.get(sheet), "routes.0.stops.0") == "2.00 0.50"
+    expect hours_in(office.get(sheet), "routes.0.stops.1") == "2.00 null"
+
+    move_clock(10m)
+    expect hours_in(office.get(sheet), "routes.0.stops.0") == "2.00 null"
   })
 }
