@@ -27,6 +27,7 @@ fn check_run(actions: [Action]) {
       run.act(action)
       run.check_book()
       run.check_working_hours()
+      run.check_hours_to_do()
       run.check_promises()
       run.check_day(run.book.today)
     }
@@ -101,6 +102,21 @@ test "the rules hold when a day with bookings is planned after each action" (
 
   plan: Action = if starts_over { :start_over(8, none) } else { :plan(8, none) }
   check_run(opening + booked + [plan] + each_followed_by(plan, actions) + [:next_day, plan])
+}
+
+// Chance seldom changes the hours of a flue that's on today's routes.
+test "the rules hold after any run that begins with corrected hours" (
+  hours: SomeHours,
+  actions: Actions,
+) {
+  set_time_limit(5m)
+  corrected: List<Action> = [
+    :set_hours(0, hours),
+    :set_hours(1, hours),
+    :set_hours(2, hours),
+    :set_hours(3, hours),
+  ]
+  check_run(opening + corrected + actions)
 }
 
 // Yesterday one booking was kept, and three weren't. One of those flues still isn't due.
