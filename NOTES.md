@@ -74,6 +74,8 @@ None.
 - A flue whose visit is longer than the cap stays on the overflow list.
 - Routes stay as they were planned until the office moves a stop or plans again, even if a flue's
   hours change, it stops being due, its booking changes, or its sweep is shut out.
+- An unvisited stop on today's routes shows its flue's hours as `hours_now`, if they differ from its
+  own. Every other line has null there. Totals, plans and moves go by the stop's own hours.
 - Planning again keeps each stop with its sweep, and counts its hours. A visited stop always stays.
   Any other is given up only if its sweep is named as off or is shut out, its flue is neither due
   nor treated as due, its flue is booked for a later day, or its flue's hours now differ from the

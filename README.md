@@ -75,6 +75,10 @@ Planning again leaves each sweep the stops that they have, and fills the room th
 `"start_over": true` it keeps only the visited stops. That's for before the sweeps set out, or once
 their visits are entered, since it gives out again the hours of any work that's only on paper.
 
+If a flue's hours are corrected, its stop keeps the old ones, and so does its route's total. Until
+it's visited, today's stop shows the new ones as `hours_now`, and in the CSV's last column, "Hours
+now". Planning again gives such a stop up, and places the flue afresh.
+
 A booked flue gets no new stop before its day. On its day it counts as due until it's visited, and is
 placed before the others, though it never pushes out a kept stop. Booking changes no route until the
 office plans again, and a stop whose flue is booked for later is then given up. So before you plan
@@ -146,7 +150,8 @@ that a refused one changes nothing, and that a move leaves due dates and booking
   that count as due and aren't booked for later. It may leave one of those over only if it wouldn't
   fit in place of new stops whose turn comes after its own. No action makes a plan forget a visited
   stop's hours, except removing the visit. The runs also move stops, and the model says what each
-  move's status and routes have to be. Each booking that's left undone has to stay in the diary.
+  move's status and routes have to be. Each booking that's left undone has to stay in the diary,
+  and each of today's unvisited stops has to show its flue's present hours.
 - A route closes to its sweep after seven days, and a booking lapses when its day ends. Both are in
   the generated runs, and are tried on each side of the firm's midnight in three time zones.
 - Generated runs of visits, intervals, bookings, changed email addresses, outages and crashes, in

@@ -26,6 +26,7 @@ pub data Line is Row {
   fuel: Text,
   due_on: Date,
   hours: Hours,
+  hours_now: Hours?,  // The flue's, on a stop that's still to do today, if they aren't `hours`.
   is_visited: Bool,
   booked_on: Date?,
   booking_note: Text?,
@@ -88,9 +89,12 @@ fn routes_on(rows: RouteRows, edit tx: Tx, day: Date) -> List<Route> {
 }
 
 fn stops_on(rows: RouteRows, edit tx: Tx, day: Date, sweep_id: Str) -> List<Line> {
+  today = calendar.today()
   tx.all<Line>("""
     select stop.flue_id, customer, address, area, fuel.name as fuel, due_on, stop.hours,
-      visit.day is not null as is_visited, {present_booking(calendar.today())}
+      case when stop.day = {today} and visit.day is null then nullif(flue.hours, stop.hours) end
+        as hours_now,
+      visit.day is not null as is_visited, {present_booking(today)}
     from {rows.stops}
       join {rows.flues} on flue.id = stop.flue_id
       join {access.readable_fuels()} on fuel.id = flue.fuel_id
@@ -106,7 +110,7 @@ fn overflow_on(staff: Staff<Text>, edit tx: Tx, day: Date) -> List<Line> {
   today = calendar.today()
   var lines = tx.all<Line>("""
     select flue.id as flue_id, customer, address, area, fuel.name as fuel, due_on, hours,
-      false as is_visited, {present_booking(today)}
+      null::numeric as hours_now, false as is_visited, {present_booking(today)}
     from {bookings.flues_due(staff, day, today)}
       join {access.readable_fuels()} on fuel.id = flue.fuel_id
     where not exists (

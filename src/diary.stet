@@ -52,7 +52,8 @@ fn show_diary(staff: Staff<Text>, edit tx: Tx, which: WhichDays) -> Diary {
 fn booked_lines(staff: Staff<Text>, edit tx: Tx, condition: Fragment<Flues>) -> List<Line> {
   tx.all<Line>("""
     select flue.id as flue_id, customer, address, area, fuel.name as fuel, due_on, hours,
-      last_visit_on is not distinct from booked_on as is_visited, booked_on, booking_note
+      null::numeric as hours_now, last_visit_on is not distinct from booked_on as is_visited,
+      booked_on, booking_note
     from {access.flues(staff)} join {access.readable_fuels()} on fuel.id = flue.fuel_id
     where {condition}
     order by booked_on, flue.id

@@ -375,12 +375,9 @@ pub fn Firm.check_working_hours(edit self) {
 
 // Whatever has changed since a stop was placed, today's sheet says how long it will really take.
 pub fn Firm.check_hours_to_do(self) {
-  sheet = json.parse(@office.get("/routes").body)
-  for route in sheet.at("routes").items() {
-    for stop in route.at("stops").items() {
-      if stop.at("is_visited").bool() { continue }
-      shown = if stop.at("hours_now").as_float() is none { "hours" } else { "hours_now" }
-      expect stop.at(shown).decode<Hours>() == @book.flue(stop.at("flue_id").int()).hours
+  for route in @sheet(@book.today).routes {
+    for stop in route.stops.filter(stop => not stop.is_visited) {
+      expect (stop.hours_now else stop.hours) == @book.flue(stop.flue_id).hours
     }
   }
 }

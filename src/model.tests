@@ -279,6 +279,7 @@ fn Model.shown(self, route: ModelRoute) -> Route {
 }
 
 fn Model.line(self, flue: ModelFlue, hours: Hours, day: Date) -> Line {
+  is_corrected = day == @today and not flue.visits.has(day) and flue.hours != hours
   Line {
     flue_id: flue.id,
     customer: flue.customer,
@@ -287,6 +288,7 @@ fn Model.line(self, flue: ModelFlue, hours: Hours, day: Date) -> Line {
     fuel: @fuel_of(flue).name,
     due_on: @due_on(flue),
     hours,
+    hours_now: if is_corrected { flue.hours } else { none },
     is_visited: flue.visits.has(day),
     booked_on: flue.booking?.day,
     booking_note: flue.booking?.note,
@@ -299,7 +301,7 @@ pub fn printed_rows(sheet: Sheet) -> List<Text> {
   for route in sheet.routes {
     for stop in route.stops { rows.push("{sheet.day}|{route.sweep}|{printed(stop)}") }
     total = "Total, of at most {route.cap_hours} hours|||||{route.total_hours}"
-    rows.push("{sheet.day}|{route.sweep}||{total}|||")
+    rows.push("{sheet.day}|{route.sweep}||{total}||||")
   }
 
   rows + sheet.overflow.map(line => "{sheet.day}|Overflow|{printed(line)}")
@@ -308,5 +310,7 @@ pub fn printed_rows(sheet: Sheet) -> List<Text> {
 fn printed(line: Line) -> Text {
   flue = "{line.flue_id}|{line.customer}|{line.address}|{line.area}|{line.fuel}"
   booking = "{line.booked_on.map(day => "{day}") else ""}|{line.booking_note else ""}"
-  "{flue}|{line.due_on}|{line.hours}|{if line.is_visited { "yes" } else { "" }}|{booking}"
+  visited = if line.is_visited { "yes" } else { "" }
+  hours_now = line.hours_now.map(hours => "{hours}") else ""
+  "{flue}|{line.due_on}|{line.hours}|{visited}|{booking}|{hours_now}"
 }

@@ -411,7 +411,7 @@ test "a sweep reads a booking's note, but only the office can cancel it or read 
     expect summary(office) == "ann [2, 7], bert [1, 3], overflow [4, 5, 6]"
     expect ann.get("/my-route").text_at("stops.1.booking_note") == "Key next door"
     expect office.get("/routes.csv").body.lines().any(row => {
-      row.starts_with("2027-03-01,ann,7,") and row.ends_with(",2027-03-01,Key next door")
+      row.starts_with("2027-03-01,ann,7,") and row.ends_with(",2027-03-01,Key next door,")
     })
 
     for refused in [book(ann, 7, "2027-03-02"), scenes.cancel(ann, 7), ann.get("/diary")] {

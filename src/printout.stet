@@ -19,7 +19,7 @@ fn download(staff: Staff<Text>, edit tx: Tx, which: WhichDay) -> http.Response {
 
 const headings: List<Text> = [
   "Day", "Route", "Flue", "Customer", "Address", "Area", "Fuel", "Due", "Hours", "Visited",
-  "Booked", "Note",
+  "Booked", "Note", "Hours now",
 ]
 
 const formats: List<csv.ColumnFormat> = [
@@ -35,6 +35,7 @@ const formats: List<csv.ColumnFormat> = [
   :general,
   :general,
   :words,
+  :general,
 ]
 
 // Each route ends with its total, and the overflow list comes last.
@@ -45,7 +46,8 @@ fn to_csv(sheet: Sheet) -> csv.Writer {
   for route in sheet.routes {
     for stop in route.stops { out.write_row(cells(day, route.sweep, stop)) }
     total = "Total, of at most {route.cap_hours} hours"
-    out.write_row([day, route.sweep, "", total, "", "", "", "", "{route.total_hours}", "", "", ""])
+    hours = "{route.total_hours}"
+    out.write_row([day, route.sweep, "", total, "", "", "", "", hours, "", "", "", ""])
   }
 
   for line in sheet.overflow { out.write_row(cells(day, "Overflow", line)) }
@@ -66,5 +68,6 @@ fn cells(day: Str, route: Str, line: Line) -> List<Text> {
     if line.is_visited { "yes" } else { "" },
     if line.booked_on is some(booked_on) { "{booked_on}" } else { "" },
     line.booking_note else "",
+    if line.hours_now is some(hours) { "{hours}" } else { "" },
   ]
 }
