@@ -1,8 +1,9 @@
+import json
 import server/scenarios {
   Checkpoint, TestClient, becomes_true, checkpoint, consistently, day, kill, last_as_reply,
   move_clock, set_peer, start, wait,
 }
-import ./scenes { TestFlue, date, owner, visit, with_server }
+import ./scenes { TestFlue, date, owner, resend, visit, with_server }
 
 with scenarios
 
@@ -236,6 +237,50 @@ test "the office can see a refusal that may not last, and the reminder goes if i
     set_peer("smtp", :ok)
     expect becomes_true(11m, () => not shows_refusal(office, id))
     expect settles_at(since, 1)
+  })
+}
+
+// The flue's `reminded_on`, and whether it shows a refusal.
+fn reminder_of(office: TestClient, flue_id: Int) -> Text {
+  flue = office.get("/flues/{flue_id}")
+  "{flue.json_at("reminded_on").trim_chars("\"")} {flue.json_at("was_reminder_refused")}"
+}
+
+fn give_address(office: TestClient, flue_id: Int) {
+  body = json.object().put("email", "{flue_id}@example.com").finish()
+  expect office.patch("/flues/{flue_id}", body).status() == 200
+}
+
+fn ids_listed(office: TestClient, query: Str) -> List<Int> {
+  page = office.get("/flues?{query}")
+  List.filled_by(page.int_at("items.size"), at => page.int_at("items.{at}.id"))
+}
+
+test "the office lists the reminders that a badly set relay refused, and sends them again" {
+  with_server(() => {
+    (office, ann) = (owner(), scenes.join("ann").client)
+    scenes.add_six_flues(office)
+    set_peer("smtp", :status(550))
+    for id in 1..=3 { give_address(office, id) }
+    expect becomes_true(30s, () => [1, 2, 3].all(id => shows_refusal(office, id)))
+    for id in 1..=3 { expect reminder_of(office, id) == "null true" }
+    expect ids_listed(office, "was_reminder_refused=true") == [1, 2, 3]
+
+    set_peer("smtp", :ok)
+    since = checkpoint()
+    give_address(office, 4)
+    expect settles_at(since, 1, "4@example.com") and since.outgoing_calls("MAIL").size == 1
+
+    _ = visit(office, 3, "2027-03-01")
+    expect resend(ann).status() == 403
+    expect resend(office).body == `{"flues":[1,2]}`
+    for id in [1, 2] {
+      expect settles_at(since, 1, "{id}@example.com")
+      expect reminder_of(office, id) == "2027-03-01 false"
+    }
+
+    expect resend(office).body == `{"flues":[]}`
+    expect consistently(20s, () => since.outgoing_calls("MAIL").size == 3)
   })
 }
 

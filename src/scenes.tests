@@ -156,6 +156,8 @@ pub fn take_off(client: TestClient, flue_id: Int) -> Reply {
   client.delete("/flues/{flue_id}/stop")
 }
 
+pub fn resend(client: TestClient) -> Reply { client.post("/reminders/resend", "\{}") }
+
 // Each route's sweep and flues, and then the overflow list.
 pub fn summary(office: TestClient, query: Str = "") -> Text {
   sheet = json.decode<Sheet>(office.get("/routes{query}").body)
