@@ -60,6 +60,7 @@ data Run {
   relay: Relay = :working,
   has_had_outage: Bool = false,
   letters: List<Letter> = [],
+  confirmed: List<Letter> = [],
 }
 
 fn address_of(mailbox: Mailbox?) -> Text? { mailbox.map(each => "{each.name}@example.com") }
@@ -147,6 +148,7 @@ fn Run.check_mail(edit self) {
   }
 
   @check_against_spec(mails)
+  @check_dates_shown(mails)
 }
 
 fn Run.is_book_up_to_date(self) -> Bool {
@@ -198,6 +200,21 @@ fn Run.check_against_spec(self, mails: [OutgoingCall]) {
   }
 }
 
+// Whatever the model says, a flue's `reminded_on` is the last day on which the relay really
+// confirmed a mail to its address.
+fn Run.check_dates_shown(edit self, mails: [OutgoingCall]) {
+  listed = @firm.office.get("/flues")
+  for at, flue in @firm.book.flues {
+    if @relay is :working and mails.any(mail => mail.body.contains(flue.address)) {
+      @confirmed.push(Letter { to: flue.email, flue_id: flue.id, day: @firm.book.today })
+    }
+
+    shown = json.decode<Date?>(listed.json_at("items.{at}.reminded_on"))
+    last = @confirmed.last_where(sent => sent.flue_id == flue.id and sent.to == flue.email)
+    expect shown is none or shown == last?.day
+  }
+}
+
 // One flue is overdue, one falls due tomorrow, and one is due but has no email address.
 const opening: List<Step> = [
   :add_flue(:wood, :december_31, :banks),
@@ -205,11 +222,7 @@ const opening: List<Step> = [
   :add_flue(:coal, none, none),
 ]
 
-test "each reminder goes when it's owed and at no other time, after any run of changes" (
-  place: Place,
-  steps: Steps,
-) {
-  set_time_limit(5m)
+fn check_run(place: Place, steps: [Step]) {
   with_server(() => {
     var run = begin_run(place)
 
@@ -219,4 +232,22 @@ test "each reminder goes when it's owed and at no other time, after any run of c
       run.check_mail()
     }
   })
+}
+
+test "each reminder goes when it's owed and at no other time, after any run of changes" (
+  place: Place,
+  steps: Steps,
+) {
+  set_time_limit(5m)
+  check_run(place, steps)
+}
+
+// The first flue is refused after an earlier reminder that went, and the second has had none.
+test "the same holds after any run that begins with refused reminders" (
+  place: Place,
+  steps: Steps,
+) {
+  set_time_limit(5m)
+  refused: List<Step> = [:set_relay(:refusing), :visit(0, :today), :go_to_due_date(0)]
+  check_run(place, refused + steps)
 }
