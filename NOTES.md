@@ -11,8 +11,9 @@ None.
    any others that are kept from an earlier plan or moved there.
 4. Every flue that is due, or is treated as due, is on exactly one route or on the overflow list.
 5. A customer is reminded when their flue falls due, and not before.
-6. Only the office keeps the book, which includes booking, cancelling, moving stops and reading the
-   diary. A sweep sees and signs off a stop only while it's on their own route.
+6. Only the office keeps the book, which includes booking, cancelling, moving stops, resending
+   reminders and reading the diary. A sweep sees and signs off a stop only while it's on their own
+   route.
 7. Unless the office starts over, planning again never takes a stop from a working sweep while its
    flue is still due or treated as due, isn't booked for a later day, and has the same hours.
 8. A sweep can neither see nor sign off anything through a route that's more than seven days old.
@@ -25,6 +26,8 @@ None.
 13. A booking that ends without a visit stays in the office's sight until the flue is visited or
     booked again, or the office cancels it.
 14. A call that's refused for its query changes nothing.
+15. `reminded_on` is set only when the relay has confirmed the mail, and a resend never repeats a
+    confirmed reminder.
 
 ## Other rules
 **Queries**
@@ -121,15 +124,20 @@ None.
   flue with no email address gets none.
 - Booking sends no mail, and moves no reminder. If the flue is booked when its reminder is sent, the
   mail says which day the sweep will call. It never gives the note.
-- If a due date moves, another is mailed only if the new date is after the day of the last reminder.
-  A changed email address gets the reminder afresh.
+- If a due date moves, another is mailed only if the new date is after the day on which the last was
+  confirmed or given up. A changed email address gets the reminder afresh.
 - While the relay is down, it's tried until it's sent or the flue is no longer due. After a crash it
   may arrive twice.
 - If the relay turns it away, the flue shows `was_reminder_refused` until one is sent or its email
   address changes. If the relay's code says that the address or the mail is bad, as a plain 550 does,
   it isn't tried again for that due date and address. After any other code it's still tried, every
   five to ten minutes.
-- To send a refused reminder again, the office clears the flue's email address and puts it back.
+- A refusal leaves `reminded_on` as it was. One that an older build saved may have its own day there.
+- After a resend, each flue that shows a refusal and is due is owed its reminder afresh. One that was
+  given up goes at once, and one that's still being tried goes at its next try. The flue shows the
+  refusal until then, so a second resend may list it again, but sends no second mail.
+- A resend leaves out a flue whose due date has moved back to one that its customer was told of, even
+  if it shows a later reminder's refusal. It can't tell that of a refusal that an older build saved.
 
 **People**
 - The owner outranks the office, and the office outranks sweeps. People can add, shut out and let

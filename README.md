@@ -60,7 +60,8 @@ take gets 400, apart from on the three calls that are open to anyone.
 | Office | `GET`, `POST /people` | `name`, `email`, `role` (`sweep`, or `office` if the owner adds them). Mails an invitation |
 | | `PATCH /people/:id` | `is_active`. Shuts someone out, as between seasons, or lets them back |
 | | `GET`, `POST /fuels`, `PATCH /fuels/:id` | `name`, `interval_months` |
-| | `GET /flues?due_by=`, `GET`, `DELETE /flues/:id` | |
+| | `GET /flues?due_by=&was_reminder_refused=` | Either filter, or both. The second is `true` or `false` |
+| | `GET`, `DELETE /flues/:id` | |
 | | `POST /flues`, `PATCH /flues/:id` | `customer`, `email?`, `address`, `area?`, `fuel_id`, `hours` for a visit, and when it's added, `last_visit_on?` |
 | | `GET /flues/:id/visits`, `DELETE /flues/:id/visits/:day` | |
 | | `POST /flues/:id/booking` | `day`, which has to be given, and `note?` for the sweep. Replaces any booking, and returns the flue |
@@ -70,6 +71,7 @@ take gets 400, apart from on the three calls that are open to anyone.
 | | `POST /flues/:id/stop` | `sweep_id`. Gives the flue to that sweep for today, from another route or the overflow list |
 | | `DELETE /flues/:id/stop` | Takes the flue off today's route |
 | | `GET /routes?day=`, `GET /routes.csv?day=` | The routes and the overflow list |
+| | `POST /reminders/resend` | `{}`. Each due flue that shows a refusal is owed its reminder afresh. `flues` has their ids |
 
 Planning again leaves each sweep the stops that they have, and fills the room that's left. With
 `"start_over": true` it keeps only the visited stops. That's for before the sweeps set out, or once
@@ -89,6 +91,9 @@ A move gets 409 if the stop has been visited today. So does giving a flue that's
 day, or giving one to a sweep who's shut out, has no route today or has no room under the cap. To
 swap stops between full routes, take one off first. Moving a stop frees its hours, so don't move one
 whose visit is only on paper. A move sends no mail, so tell any sweep who has a printed route.
+
+A flue's `reminded_on` is the day on which the relay last confirmed its reminder. If the relay turns
+one away, the flue shows `was_reminder_refused`. Correct the address, or mend the relay and resend.
 
 NOTES.md has the finer rules.
 
@@ -127,9 +132,8 @@ that a refused one changes nothing, and that a move leaves due dates and booking
 
 *Reminders*
 - Each try sends at most one mail, and only to the flue's own address.
-- A reminder counts as sent only if the relay took it. But `reminded_on` is also set for one that's
-  refused for good, so look at `was_reminder_refused` too. When a reminder is owed, and what it
-  says, are only tested.
+- A try counts as sent only if the relay confirmed it. Saving that as `reminded_on` is only tested,
+  and so are resends, when a reminder is owed, and what it says.
 
 *Access*
 - Every API call needs a member of staff, apart from the six that the table above opens to anyone or
@@ -154,9 +158,10 @@ that a refused one changes nothing, and that a move leaves due dates and booking
   and each of today's unvisited stops has to show its flue's present hours.
 - A route closes to its sweep after seven days, and a booking lapses when its day ends. Both are in
   the generated runs, and are tried on each side of the firm's midnight in three time zones.
-- Generated runs of visits, intervals, bookings, changed email addresses, outages and crashes, in
-  three time zones, have to send exactly the reminders that are owed, with any booked day and no
-  note.
+- Generated runs of visits, intervals, bookings, changed email addresses, refusals, resends, outages
+  and crashes, in three time zones, have to send exactly the reminders that are owed, with any booked
+  day and no note. `reminded_on` has to be the day of a mail that the relay confirmed, and once the
+  relay is mended, a resend has to leave no due flue's customer untold.
 - A sweep's replies are the same whether or not another sweep's flue is in the book, and
   whatever has become of a flue on a route that has closed. A stranger's are the same whether or not
   someone works here. How long they take isn't compared.

@@ -161,6 +161,7 @@ fn set_up_sweep(name: Str) -> Customer {
       "/people/*",
       "/fuels/*",
       "/diary",
+      "/reminders/resend",
       "/routes",
       "/routes.csv",
       "/flues",

@@ -168,5 +168,18 @@ pub Migrations is db.Schema {
         create index flue_by_booking on flue (booked_on) where booked_on is not null
         """,
     ),
+
+    // `refused_on` is the day of the latest refusal, and `given_up_on` of the latest that ended a
+    // reminder. Before this step that day was saved as `reminded_on`, and older rows still have it.
+    db.step(
+      "add_refusal_days",
+      """
+        alter table flue add refused_on date, add given_up_on date;
+        drop index flue_to_remind;
+        create index flue_to_remind on flue (earliest_reminder, id)
+          where email is not null and (reminded_on is null or reminded_on < due_on)
+            and (given_up_on is null or given_up_on < due_on)
+        """,
+    ),
   ]
 }

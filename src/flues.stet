@@ -49,11 +49,15 @@ fn Flue.as_of(take self, today: Date) -> Flue {
   if has_lapsed { Flue { ..self, booked_on: none, booking_note: none } } else { self }
 }
 
-data Filter is http.Query { due_by: Date? = none }
+data Filter is http.Query { due_by: Date? = none, was_reminder_refused: Bool? = none }
 
 fn list_flues(staff: Staff<Text>, filter: Filter, paging: owned.Wanted<100>) -> Page<Flue> {
   var rows = access.flues(staff)
   if filter.due_by is some(day) { rows = rows.where("due_on <= {day}") }
+  if filter.was_reminder_refused is some(wanted) {
+    rows = rows.where("was_reminder_refused = {wanted}")
+  }
+
   Page { items, next } = db.page<Flue>(rows, "id", paging.page())
   today = calendar.today()
   Page { items: items.map(flue => flue.as_of(today)), next }
@@ -115,7 +119,11 @@ fn change_flue(staff: Staff<Text>, edit tx: Tx, id: Int, patch: http.Patch<Detai
 
   // The last reminder may have gone to the wrong address, so the new one hasn't had it.
   if new.email != flue.email {
-    tx.execute("update {rows} set reminded_on = null, was_reminder_refused = false where id = {id}")
+    tx.execute("""
+      update {rows}
+      set reminded_on = null, was_reminder_refused = false, refused_on = null, given_up_on = null
+      where id = {id}
+      """)
   }
 
   changed = row.required(tx.execute_one<Flue>("""

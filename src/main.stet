@@ -57,6 +57,7 @@ fn add_routes(edit router: http.Router<Text>, sender: smtp.Address) {
   moves.add_routes(edit router)
   day_sheet.add_routes(edit router)
   printout.add_routes(edit router)
+  reminders.add_routes(edit router)
   router.background(() => sign_in.mail_codes(sender))
   router.background(() => reminders.run(sender))
 }

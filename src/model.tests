@@ -23,6 +23,7 @@ pub data ModelFlue {
   visits: List<Date> = [],
   reminded_on: Date? = none,
   was_reminder_refused: Bool = false,
+  given_up_on: Date? = none,
   booking: ModelBooking? = none,
   lapsed_booking: ModelBooking? = none,
 }
@@ -221,24 +222,42 @@ pub fn ModelFlue.set_email(edit self, email: Text?) {
   @email = email
   @reminded_on = none
   @was_reminder_refused = false
+  @given_up_on = none
+}
+
+fn Model.is_due_and_untold(self, flue: ModelFlue) -> Bool {
+  due_on = @due_on(flue)
+  is_told = flue.reminded_on is some(day) and day >= due_on
+  flue.email is not none and due_on <= @today and not is_told
 }
 
 // The flues whose customers are to be mailed now.
 pub fn Model.to_remind(self) -> List<ModelFlue> {
   @flues.filter(flue => {
-    due_on = @due_on(flue)
-    is_told = flue.reminded_on is some(day) and day >= due_on
-    flue.email is not none and due_on <= @today and not is_told
+    is_given_up = flue.given_up_on is some(day) and day >= @due_on(flue)
+    @is_due_and_untold(flue) and not is_given_up
   })
 }
 
 pub fn Model.note_reminder(edit self, id: Int, was_refused: Bool) {
   for edit flue in @flues {
     if flue.id == id {
-      flue.reminded_on = @today
+      if was_refused { flue.given_up_on = @today } else { flue.reminded_on = @today }
       flue.was_reminder_refused = was_refused
     }
   }
+}
+
+// This returns the ids of the flues that are owed their reminder afresh.
+pub fn Model.resend(edit self) -> List<Int> {
+  ids = @flues
+    .filter(flue => flue.was_reminder_refused and @is_due_and_untold(flue))
+    .map(flue => flue.id)
+  for edit flue in @flues {
+    if ids.has(flue.id) { flue.given_up_on = none }
+  }
+
+  ids
 }
 
 // ## What's shown

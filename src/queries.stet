@@ -9,7 +9,7 @@ import server/http { Arrived, OrderSteps, Request, Response }
 table names_taken(call: Str) -> List<Text> {
   "GET /people"           => ["limit", "after"]
   "GET /fuels"            => ["limit", "after"]
-  "GET /flues"            => ["limit", "after", "due_by"]
+  "GET /flues"            => ["limit", "after", "due_by", "was_reminder_refused"]
   "GET /flues/:id/visits" => ["limit", "after"]
   "GET /diary"            => ["from"]
   "GET /routes"           => ["day"]

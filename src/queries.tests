@@ -125,7 +125,11 @@ fn samples(sweep_id: Str) -> List<Sample> {
     Sample { route: "GET /fuels", path: "/fuels", takes: paging },
     Sample { route: "POST /fuels", path: "/fuels", body: `{"name":"peat","interval_months":3}` },
     Sample { route: "PATCH /fuels/:id", path: "/fuels/1", body: `{"interval_months":11}` },
-    Sample { route: "GET /flues", path: "/flues", takes: "{paging}&due_by=2027-03-01" },
+    Sample {
+      route: "GET /flues",
+      path: "/flues",
+      takes: "{paging}&due_by=2027-03-01&was_reminder_refused=false",
+    },
     Sample { route: "GET /flues/:id", path: "/flues/1" },
     Sample { route: "POST /flues", path: "/flues", body: flue },
     Sample { route: "PATCH /flues/:id", path: "/flues/1", body: `{"area":"Elm"}` },
@@ -150,6 +154,7 @@ fn samples(sweep_id: Str) -> List<Sample> {
     Sample { route: "POST /routes", path: "/routes", body: `{"cap_hours":8}` },
     Sample { route: "GET /routes", path: "/routes", takes: day },
     Sample { route: "GET /routes.csv", path: "/routes.csv", takes: day },
+    Sample { route: "POST /reminders/resend", path: "/reminders/resend", body: "\{}" },
     Sample { route: "GET /my-route", path: "/my-route", takes: day, is_for_sweeps: true },
     Sample { route: "PATCH /people/:id", path: "/people/{sweep_id}", body: `{"is_active":false}` },
     Sample { route: "POST /logout", path: "/logout", is_for_sweeps: true },
@@ -175,7 +180,7 @@ const open_to_anyone: List<Text> = ["POST /login", "POST /forgot-password", "POS
 
 // The names of every call's query, some from a path or a body, and some near misses.
 const names: List<Text> = [
-  "day", "from", "due_by", "limit", "after", "id", "cap_hours", "Day", "da",
+  "day", "from", "due_by", "was_reminder_refused", "limit", "after", "id", "cap_hours", "Day", "da",
 ]
 
 test "every call takes just its own names in the query, and any other changes nothing" {

@@ -46,6 +46,7 @@ type Step =
   | go_to_eve_of_due_date(Pick)
   | go_to_due_date(Pick)
   | set_relay(Relay)
+  | resend
   | crash
 
 type Steps = List<Step> where it.size <= 20
@@ -104,6 +105,9 @@ fn Run.take_step(edit self, step: Step) {
       set_peer("smtp", relay.response, optional: true)
       @relay = relay
       if relay is :down { @has_had_outage = true }
+    }
+    :resend => {
+      expect scenes.resend(@firm.office).json_at("flues") == json.encode(@firm.book.resend())
     }
     :crash => {
       kill()
@@ -215,6 +219,16 @@ fn Run.check_dates_shown(edit self, mails: [OutgoingCall]) {
   }
 }
 
+fn Run.check_none_is_lost(self) {
+  for flue in @firm.book.flues {
+    due_on = @firm.book.due_on(flue)
+    if flue.email is none or due_on > @firm.book.today { continue }
+    expect @confirmed.any(
+      sent => sent.flue_id == flue.id and sent.to == flue.email and sent.day >= due_on
+    )
+  }
+}
+
 // One flue is overdue, one falls due tomorrow, and one is due but has no email address.
 const opening: List<Step> = [
   :add_flue(:wood, :december_31, :banks),
@@ -226,11 +240,13 @@ fn check_run(place: Place, steps: [Step]) {
   with_server(() => {
     var run = begin_run(place)
 
-    // The last step lets out whatever an outage has held back.
-    for step in opening + steps + [:set_relay(:working)] {
+    // The last steps let out whatever an outage or a refusal has held back.
+    for step in opening + steps + [:set_relay(:working), :resend] {
       run.take_step(step)
       run.check_mail()
     }
+
+    run.check_none_is_lost()
   })
 }
 

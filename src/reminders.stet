@@ -3,16 +3,20 @@
 // Nothing is queued ahead. Whether a reminder is owed follows from the flue's row, so no route that
 // moves a due date has to remember to add or cancel one.
 
+import json { Json }
 import smtp
 import sql { Everyone, Row, Writable }
 import time { Date }
 import zone
 import server/db { Tx }
+import server/http { Staff }
 import server/jobs { Job }
 import server/jobs_sql
 import server/mail
+import server/verbs { Verbs }
 import ./access { Flues }
 import ./calendar
+import ./limits
 
 // Runs until the server stops.
 pub fn run(sender: smtp.Address) {
@@ -32,7 +36,7 @@ pub fn run(sender: smtp.Address) {
 fn owed() -> Writable<Flues, Everyone> {
   access.flues_for_reminders().where("""
     email is not null and (reminded_on is null or reminded_on < due_on)
-      and due_on <= {calendar.today()}
+      and (given_up_on is null or given_up_on < due_on) and due_on <= {calendar.today()}
     """)
 }
 
@@ -44,12 +48,13 @@ data Reminder is Row {
   address: Text,
   due_on: Date,
   booked_on: Date?,
+  reminder_count: Int,
 }
 
 // If the last try was cut short, the mail is sent again: two reminders are better than none.
 fn begin(edit _tx: Tx, reminder: Reminder, _was_cut_short: Bool) -> Reminder? { copy reminder }
 
-data Outcome { email: Text, was_refused: Bool }
+data Outcome { tried: Reminder, was_refused: Bool }
 
 // Fails, and so is tried again, unless the relay takes the mail or refuses it for good.
 fn send(sender: smtp.Address, job: Job<Reminder>) -> Outcome {
@@ -82,17 +87,18 @@ fn send(sender: smtp.Address, job: Job<Reminder>) -> Outcome {
   // never saved leaves the job's key to the next due date.
   verdict = mail.try_send("{job.idempotency_key}-{reminder.due_on}", message)
   was_refused = verdict is :give_up(_, _)
-  if verdict is :retry(_) { show_refusal(reminder.id, email) }
+  if verdict is :retry(_) { show_refusal(reminder) }
   if not was_refused { jobs.require_sent(verdict) }
-  Outcome { email, was_refused }
+  Outcome { tried: reminder, was_refused }
 }
 
 // A relay may use one code for both a sending limit and an address that it will never take. So the
 // reminder is still owed, but the office is told now, since a try that fails doesn't reach `save`.
-fn show_refusal(flue_id: Int, email: Str) {
+fn show_refusal(tried: Reminder) {
+  today = calendar.today()
   _ = db.execute("""
-    update {access.flues_for_reminders()} set was_reminder_refused = true
-    where id = {flue_id} and email = {email} and not was_reminder_refused
+    update {if_same_address(tried)} set was_reminder_refused = true, refused_on = {today}
+    where not was_reminder_refused or refused_on is distinct from {today}
     """)
 }
 
@@ -114,13 +120,55 @@ fn letter(reminder: Reminder) -> Text {
 
 fn in_words(day: Date) -> Text { zone.format("%-d %B %Y", day.start_of_day()) }
 
-// If the address was corrected while the mail was on its way, the new one is still owed a reminder.
-fn save(edit tx: Tx, found: Reminder?, outcome: Outcome) {
-  reminder = found else return
-  flues = access.flues_for_reminders()
-  tx.execute("update {flues} set reminder_count = reminder_count + 1 where id = {reminder.id}")
+fn save(edit tx: Tx, _found: Reminder?, outcome: Outcome) {
+  (tried, today) = (outcome.tried, calendar.today())
+  if outcome.was_refused {
+    tx.execute("""
+      update {if_unchanged(tried)}
+      set was_reminder_refused = true, refused_on = {today}, given_up_on = {today}
+      """)
+  } else {
+    tx.execute(
+      "update {if_same_address(tried)} set reminded_on = {today}, was_reminder_refused = false"
+    )
+  }
+
   tx.execute("""
-    update {flues} set reminded_on = {calendar.today()}, was_reminder_refused = {outcome.was_refused}
-    where id = {reminder.id} and email = {outcome.email}
+    update {access.flues_for_reminders()} set reminder_count = reminder_count + 1
+    where id = {tried.id}
     """)
+}
+
+// If the address was corrected while the mail was on its way, the new one is still owed a reminder.
+fn if_same_address(tried: Reminder) -> Writable<Flues, Everyone> {
+  access.flues_for_reminders().where("id = {tried.id} and email = {tried.email}")
+}
+
+// Nor is a resend used up by a try that began before it.
+fn if_unchanged(tried: Reminder) -> Writable<Flues, Everyone> {
+  if_same_address(tried).where("reminder_count = {tried.reminder_count}")
+}
+
+// ## Sending again
+
+pub fn add_routes(edit router: http.Router<Text>) {
+  router.with(limits.whole_book, group => group.change("POST /reminders/resend", resend_refused))
+}
+
+data Resend is Json {}
+data Resent is Json { flues: List<Int> }
+
+// If a due date has moved back, a flue's refusal may be of a later reminder than this date's. Then
+// `reminded_on` is before the refusal, and that mail was confirmed. Any other `reminded_on` that
+// isn't before the due date is an older build's record of the refusal itself.
+fn resend_refused(staff: Staff<Text>, edit tx: Tx, _: Resend) -> Resent {
+  ids = tx.execute_all<Int>("""
+    update {access.flues(staff)}
+    set given_up_on = null, reminder_count = reminder_count + 1,
+      reminded_on = case when reminded_on < due_on then reminded_on end
+    where was_reminder_refused and due_on <= {calendar.today()}
+      and (due_on <= reminded_on and reminded_on < refused_on) is not true
+    returning id
+    """)
+  Resent { flues: ids.sorted() }
 }

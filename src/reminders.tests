@@ -1,8 +1,10 @@
 import json
+import tasks
 import server/scenarios {
   Checkpoint, TestClient, becomes_true, checkpoint, consistently, day, kill, last_as_reply,
   move_clock, set_peer, start, wait,
 }
+import ./database
 import ./scenes { TestFlue, date, owner, resend, visit, with_server }
 
 with scenarios
@@ -281,6 +283,99 @@ test "the office lists the reminders that a badly set relay refused, and sends t
 
     expect resend(office).body == `{"flues":[]}`
     expect consistently(20s, () => since.outgoing_calls("MAIL").size == 3)
+  })
+}
+
+test "flues are listed by their refusals, alone or with a due date, a page at a time" {
+  with_server(() => {
+    office = owner()
+    scenes.add_six_flues(office)
+    set_peer("smtp", :status(550))
+    for id in [1, 3, 4] { give_address(office, id) }
+    expect becomes_true(30s, () => ids_listed(office, "was_reminder_refused=true") == [1, 3, 4])
+    _ = visit(office, 3, "2027-03-01")
+
+    expect ids_listed(office, "was_reminder_refused=false") == [2, 5, 6]
+    expect ids_listed(office, "was_reminder_refused=true&due_by=2027-03-01") == [1, 4]
+    expect ids_listed(office, "was_reminder_refused=false&due_by=2027-03-01") == [2]
+    next = office.get("/flues?was_reminder_refused=true&limit=1").text_at("next")
+    expect ids_listed(office, "was_reminder_refused=true&after={next}") == [3, 4]
+    expect office.get("/flues?was_reminder_refused=maybe").text_at("field")
+      == "was_reminder_refused"
+  })
+}
+
+test "a reminder that's still being tried is resent once, and a resend takes no list of flues" {
+  with_server(() => {
+    (office, since) = (owner(), checkpoint())
+    set_peer("smtp", :status(each(450, 554)))
+    id = add_flue_visited_on(office, "2027-02-01")
+    expect becomes_true(30s, () => shows_refusal(office, id))
+
+    set_peer("smtp", :ok)
+    expect office.post("/reminders/resend", `{"flues":[1]}`).text_at("field") == "flues"
+    expect resend(office).json_at("flues") == "[1]"
+    expect becomes_true(11m, () => reminder_of(office, id) == "2027-03-01 false")
+    expect settles_at(since, 1)
+  })
+}
+
+test "a refusal keeps the last reminder's date, and no resend repeats that reminder" {
+  with_server(() => {
+    (office, since) = (owner(), checkpoint())
+    id = add_flue_visited_on(office, "2027-02-01")
+    expect settles_at(since, 1)
+    _ = visit(office, id, "2027-02-02")
+    set_peer("smtp", :status(each(550, 554)))
+    move_clock(day)
+    expect becomes_true(30s, () => reminder_of(office, id) == "2027-03-01 true")
+
+    // The flue is due on 1 March again, which its customer has been told.
+    _ = office.delete("/flues/{id}/visits/2027-02-02")
+    set_peer("smtp", :ok)
+    expect resend(office).json_at("flues") == "[]"
+    expect settles_at(since, 1) and reminder_of(office, id) == "2027-03-01 true"
+  })
+}
+
+test "resends at the same time, and while the mail is on its way, send it once" {
+  with_server(() => {
+    (office, since) = (owner(), checkpoint())
+    set_peer("smtp", :status(550))
+    id = add_flue_visited_on(office, "2027-02-01")
+    expect becomes_true(30s, () => shows_refusal(office, id))
+
+    set_peer("smtp", :slow(5s))
+    statuses = simulate(only: [], () => tasks.map_index(4, at => {
+      wait(2s * (at / 2))
+      resend(office).status()
+    }))
+
+    expect statuses.all(status => status == 200)
+    expect becomes_true(30s, () => reminder_of(office, id) == "2027-03-01 false")
+    expect consistently(20s, () => since.outgoing_calls("MAIL").size == 1)
+  })
+}
+
+// Flue 1 was refused, and flue 2 was sent its reminder.
+const old_flues: Sql = """
+  insert into fuel (name, interval_months) values ('wood', 12);
+  insert into flue
+    (customer, email, address, area, fuel_id, hours, added_on, due_on, reminded_on,
+     was_reminder_refused, reminder_count)
+  select 'c', n || '@example.com', 'a', '', 1, 1, '2027-02-20', '2027-02-20', '2027-02-20', n = 1, 1
+  from generate_series(1, 2) n
+  """
+
+test "a reminder that an older build gave up is sent by a resend, and not before" {
+  scenes.with_upgrade(database.Migrations.steps[..19], [old_flues], () => {
+    (office, since) = (owner(), checkpoint())
+    expect settles_at(since, 0, "1@example.com")
+    expect reminder_of(office, 1) == "2027-02-20 true"
+
+    expect resend(office).json_at("flues") == "[1]"
+    expect settles_at(since, 1, "1@example.com") and since.outgoing_calls("MAIL").size == 1
+    expect reminder_of(office, 1) == "2027-03-01 false"
   })
 }
 

@@ -17,14 +17,17 @@ import ./main
 pub const owner_email: Str = "owner@example.com"
 pub const password: Str = "soot and cinders"
 
-pub fn with_server(scene: fn()) {
+pub fn with_server(scene: fn()) { with_upgrade(database.Migrations.steps, [], scene) }
+
+// The database begins with only those steps and rows, and the server runs the other steps.
+pub fn with_upgrade(steps: [db.Step], inserts: [Sql], scene: fn()) {
   settings: [Str] = [
     "OWNER_EMAIL={owner_email}",
     "OWNER_PASSWORD={password}",
     "SMTP={scenarios.mail_relay_address("smtp")}",
     "MAIL_FROM=office@example.com",
   ]
-  test_db.run(main.main, database.Migrations.steps, settings: settings, scene)
+  test_db.run(main.main, steps, settings: settings, inserts: inserts, scene)
 }
 
 // A scene begins just after 09:00 UTC. Each of these has a day that begins at another hour.

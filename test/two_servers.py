@@ -1,5 +1,6 @@
 #!/usr/bin/env python3
 """Runs two copies of the server on one database, with a relay that needs TLS and a login."""
+import itertools
 import os
 import threading
 import time
@@ -12,6 +13,8 @@ CUSTOMERS = [f"customer{n}@example.com" for n in range(60)]
 PORTS = [PORT, PORT + 1]
 RELAY_PORT = PORT + 2
 is_being_sent, was_corrected = threading.Event(), threading.Event()
+is_being_refused, was_resent = threading.Event(), threading.Event()
+unrelayed_tries = itertools.count(1)
 
 
 def answer(recipient):
@@ -19,6 +22,12 @@ def answer(recipient):
         is_being_sent.set()
         was_corrected.wait(120)
         return "554 5.7.1 rejected"
+    if recipient == "unrelayed@example.com":
+        number = next(unrelayed_tries)
+        if number == 2:
+            is_being_refused.set()
+            was_resent.wait(120)
+        return "550 relay not permitted" if number <= 2 else "250 ok"
     return "550 5.4.1 access denied" if recipient == "gone@example.com" else "250 ok"
 
 
@@ -35,6 +44,17 @@ def check_refusal_of_corrected_address():
     was_corrected.set()
     wait_until("the try has failed", lambda: any("554 5.7.1" in log_of(port) for port in PORTS))
     assert not first.call("GET", path)["was_reminder_refused"]
+
+
+# The relay is mended during the first resend's try, which it still refuses.
+def check_resend_during_refusal():
+    id = add_flue(first, "unrelayed@example.com")
+    wait_until("it's refused", lambda: first.call("GET", f"/flues/{id}")["was_reminder_refused"])
+    assert first.call("POST", "/reminders/resend", {}) == {"flues": [id]}
+    wait_until("it's tried again", is_being_refused.is_set)
+    assert second.call("POST", "/reminders/resend", {}) == {"flues": [id]}
+    was_resent.set()
+    wait_until("it has gone", lambda: first.call("GET", f"/flues/{id}")["reminded_on"])
 
 
 def check_refusal_is_shown():
@@ -61,7 +81,7 @@ def check_work_at_once():
     in_book = [int(id) for id in sql("select id from flue order by id").split()]
     assert sorted(line["flue_id"] for line in lines) == in_book
 
-    expected = sorted(CUSTOMERS + ["ann@example.org", "bert@example.org"])
+    expected = sorted(CUSTOMERS + ["ann@example.org", "bert@example.org", "unrelayed@example.com"])
     wait_until("the mail has gone", lambda: len(relay.delivered) >= len(expected))
     time.sleep(2)  # Long enough for the other copy to send a second one.
     assert sorted(relay.delivered) == expected
@@ -93,6 +113,7 @@ settings = {
 with running_server(PORTS[0], **settings) as first, running_server(PORTS[1], **settings) as second:
     first.call("POST", "/fuels", {"name": "wood", "interval_months": 12})
     check_refusal_of_corrected_address()
+    check_resend_during_refusal()
     check_refusal_is_shown()
     check_work_at_once()
     check_moves_at_once()
