@@ -379,6 +379,40 @@ test "a reminder that an older build gave up is sent by a resend, and not before
   })
 }
 
+test "a reminder that the relay never confirms goes twice, and then waits for a resend" {
+  with_server(() => {
+    (office, since) = (owner(), checkpoint())
+    set_peer("smtp", :drop)
+    id = add_flue_visited_on(office, "2027-02-01")
+    expect settles_at(since, 2) and reminder_of(office, id) == "null true"
+    wait(30m, jumps: 10)
+    kill()
+    start([])
+    wait(30m, jumps: 10)
+    expect settles_at(since, 2) and reminder_of(office, id) == "null true"
+
+    set_peer("smtp", :ok)
+    expect resend(office).json_at("flues") == "[1]"
+    expect settles_at(since, 3) and reminder_of(office, id) == "2027-03-01 false"
+  })
+}
+
+test "tries in an outage don't count toward those two" {
+  with_server(() => {
+    (office, since) = (owner(), checkpoint())
+    set_peer("smtp", :down)
+    id = add_flue_visited_on(office, "2027-02-01")
+    wait(1h, jumps: 20)
+
+    set_peer("smtp", :drop)
+    expect becomes_true(11m, () => since.outgoing_calls("MAIL").size == 1)
+    expect reminder_of(office, id) == "null false"
+    set_peer("smtp", :ok)
+    expect becomes_true(11m, () => reminder_of(office, id) == "2027-03-01 false")
+    expect settles_at(since, 2)
+  })
+}
+
 test "a reminder arrives, whatever fails on the way" {
   set_time_limit(5m)
   with_server(() => {
