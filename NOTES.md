@@ -126,8 +126,11 @@ None.
   mail says which day the sweep will call. It never gives the note.
 - If a due date moves, another is mailed only if the new date is after the day on which the last was
   confirmed or given up. A changed email address gets the reminder afresh.
-- While the relay is down, it's tried until it's sent or the flue is no longer due. After a crash it
-  may arrive twice.
+- While the relay is down, it's tried until it's sent or the flue is no longer due. Those tries don't
+  count, and nor does any that the relay turns away.
+- A try is *unconfirmed* if the whole mail may have gone and no answer was saved: the relay hung up
+  or took over ten minutes, or the server crashed or lost its database. After two for one due date and
+  address, the reminder is given up and shown as refused. A resend allows two more.
 - If the relay turns it away, the flue shows `was_reminder_refused` until one is sent or its email
   address changes. If the relay's code says that the address or the mail is bad, as a plain 550 does,
   it isn't tried again for that due date and address. After any other code it's still tried, every

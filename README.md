@@ -95,6 +95,11 @@ whose visit is only on paper. A move sends no mail, so tell any sweep who has a 
 A flue's `reminded_on` is the day on which the relay last confirmed its reminder. If the relay turns
 one away, the flue shows `was_reminder_refused`. Correct the address, or mend the relay and resend.
 
+A mail that the relay takes but doesn't confirm may have arrived, and so may one that's cut off by a
+crash. **The limit is two such tries** for one due date and address. The reminder then stops, and
+shows as refused, and each resend allows two more. A try that can't have delivered anything, as when
+the relay is down, doesn't count.
+
 NOTES.md has the finer rules.
 
 ## What's proved, checked and tested
@@ -133,7 +138,7 @@ that a refused one changes nothing, and that a move leaves due dates and booking
 *Reminders*
 - Each try sends at most one mail, and only to the flue's own address.
 - A try counts as sent only if the relay confirmed it. Saving that as `reminded_on` is only tested,
-  and so are resends, when a reminder is owed, and what it says.
+  and so are resends, the limit of two unconfirmed tries, when a reminder is owed, and what it says.
 
 *Access*
 - Every API call needs a member of staff, apart from the six that the table above opens to anyone or
@@ -162,6 +167,8 @@ that a refused one changes nothing, and that a move leaves due dates and booking
   and crashes, in three time zones, have to send exactly the reminders that are owed, with any booked
   day and no note. `reminded_on` has to be the day of a mail that the relay confirmed, and once the
   relay is mended, a resend has to leave no due flue's customer untold.
+- Generated runs of a relay that hangs up, stays silent, is down or defers, with crashes, database
+  outages and resends, have to send a reminder until it's confirmed or two copies have gone.
 - A sweep's replies are the same whether or not another sweep's flue is in the book, and
   whatever has become of a flue on a route that has closed. A stranger's are the same whether or not
   someone works here. How long they take isn't compared.
@@ -171,6 +178,7 @@ that a refused one changes nothing, and that a move leaves due dates and booking
   a book of 10,000 overdue flues with and without bookings, a sweep who floods the server with
   sign-offs, and that a move sends no mail.
 - Two copies of the server share a database, and mail each customer once through a local relay that
-  needs STARTTLS and a login. They also move a flue and plan the day at the same time.
+  needs STARTTLS and a login. They keep to two copies when it hangs up, and a resend outlasts a try
+  that's being refused. They also move a flue and plan the day at the same time.
 
 **Not tested:** a hosted mail relay, or one on port 465.

@@ -181,5 +181,11 @@ pub Migrations is db.Schema {
             and (given_up_on is null or given_up_on < due_on)
         """,
     ),
+
+    // This has a due date once for each try at its reminder that may have arrived.
+    db.step(
+      "add_unconfirmed_tries",
+      "alter table flue add unconfirmed_tries date[] not null default '\{}'",
+    ),
   ]
 }

@@ -121,7 +121,8 @@ fn change_flue(staff: Staff<Text>, edit tx: Tx, id: Int, patch: http.Patch<Detai
   if new.email != flue.email {
     tx.execute("""
       update {rows}
-      set reminded_on = null, was_reminder_refused = false, refused_on = null, given_up_on = null
+      set reminded_on = null, was_reminder_refused = false, refused_on = null, given_up_on = null,
+        unconfirmed_tries = default
       where id = {id}
       """)
   }

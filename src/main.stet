@@ -41,7 +41,9 @@ const open_routes: List<Text> = [
   "POST /flues/:id/visits",
 ]
 
-fn add_routes(edit router: http.Router<Text>, sender: smtp.Address) {
+fn add_routes(edit router: http.Router<Text>, relay: mail.Relay, sender: smtp.Address) {
+  from relay
+
   claim before http.Router.adds(_, route, _) {
     route.entry is :staff or open_routes.has(route.text)
   }
@@ -59,7 +61,7 @@ fn add_routes(edit router: http.Router<Text>, sender: smtp.Address) {
   printout.add_routes(edit router)
   reminders.add_routes(edit router)
   router.background(() => sign_in.mail_codes(sender))
-  router.background(() => reminders.run(sender))
+  router.background(() => reminders.run(relay, sender))
 }
 
 // README.md lists the settings.
@@ -88,17 +90,18 @@ pub fn main() {
   with Db = opened { people.add_owner_from_settings() }
 
   cores.each(config.core_count(port), _ => {
+    relay = outgoing_mail.relay_from_settings()
     with Db = opened,
         session.Sessions = session_sql.in_db(),
         settings.Given = settings.give(firm_zone),
-        mail.Transport = outgoing_mail.relay_from_settings() {
+        mail.Transport = relay {
       http.serve(
         host,
         port,
         http_config,
         request => members_sql.identify_caller(request, access.accounts),
         http.json_errors,
-        router => add_routes(edit router, sender),
+        router => add_routes(edit router, relay, sender),
         order: queries.Checked {},
       )
     }

@@ -25,10 +25,11 @@ type Mailbox = banks | dawes
 // Just after the firm's midnight, or in the last hour before it.
 type Hour = early | late
 
-table Relay | response: PeerResponse {
-  working   | :ok
-  down      | :down
-  refusing  | :status(550)
+table Relay  | response: PeerResponse | copies: Int {
+  working    | :ok                    | 1
+  down       | :down                  | 0
+  refusing   | :status(550)           | 0
+  hanging_up | :drop                  | 2
 }
 
 type Step =
@@ -59,7 +60,7 @@ data Run {
   place: Place,
   since: Checkpoint,
   relay: Relay = :working,
-  has_had_outage: Bool = false,
+  has_had_failure: Bool = false,
   letters: List<Letter> = [],
   confirmed: List<Letter> = [],
 }
@@ -104,7 +105,7 @@ fn Run.take_step(edit self, step: Step) {
     :set_relay(relay) => {
       set_peer("smtp", relay.response, optional: true)
       @relay = relay
-      if relay is :down { @has_had_outage = true }
+      if relay is :down | :hanging_up { @has_had_failure = true }
     }
     :resend => {
       expect scenes.resend(@firm.office).json_at("flues") == json.encode(@firm.book.resend())
@@ -134,21 +135,20 @@ fn Run.go_to(edit self, day: Date, hour: Hour) {
 fn Run.check_mail(edit self) {
   tried = if @relay is :down { [] } else { @firm.book.to_remind() }
   for flue in tried {
-    @firm.book.note_reminder(flue.id, was_refused: @relay is :refusing)
+    @firm.book.note_reminder(flue.id, was_refused: @relay is not :working)
     @letters.push(Letter { to: flue.email, flue_id: flue.id, day: @firm.book.today })
   }
 
   // Tries are up to ten minutes apart once they have failed.
-  if @has_had_outage { wait_for(11m, () => @is_book_up_to_date()) }
+  if @has_had_failure { wait_for(11m, () => @is_book_up_to_date()) }
   wait(3s)
   expect @is_book_up_to_date()
 
   mails = @since.outgoing_calls("MAIL")
   @since = checkpoint()
-  delivered = if @relay is :working { tried } else { [] }
-  expect mails.size == delivered.size
-  for flue in delivered {
-    expect mails.count(mail => is_reminder(mail, flue, @firm.book.due_on(flue))) == 1
+  expect mails.size == tried.size * @relay.copies
+  for flue in tried {
+    expect mails.count(mail => is_reminder(mail, flue, @firm.book.due_on(flue))) == @relay.copies
   }
 
   @check_against_spec(mails)

@@ -19,14 +19,14 @@ import ./calendar
 import ./limits
 
 // Runs until the server stops.
-pub fn run(sender: smtp.Address) {
+pub fn run(relay: mail.Relay, sender: smtp.Address) {
   jobs_sql.run_due(
     "reminders",
     owed,
     "earliest_reminder",
     once_per: "reminder_count",
     begin,
-    job => send(sender, job),
+    job => send(relay, sender, job),
     save,
     pace: :one_peer,
   )
@@ -49,23 +49,40 @@ data Reminder is Row {
   due_on: Date,
   booked_on: Date?,
   reminder_count: Int,
+  unconfirmed_tries: List<Date>,
 }
 
-// If the last try was cut short, the mail is sent again: two reminders are better than none.
-fn begin(edit _tx: Tx, reminder: Reminder, _was_cut_short: Bool) -> Reminder? { copy reminder }
+// Nobody can tell whether a mail that wasn't confirmed arrived. Two reminders are better than none.
+const most_unconfirmed_tries = 2
+
+fn Reminder.tries_left(self) -> Int {
+  most_unconfirmed_tries - @unconfirmed_tries.count(due_on => due_on == @due_on)
+}
+
+// There are no tries left here only if the last was cut short, as by a crash.
+fn begin(edit tx: Tx, reminder: Reminder, _was_cut_short: Bool) -> Reminder? {
+  if reminder.tries_left() > 0 { return copy reminder }
+  save(edit tx, none, Outcome { tried: reminder, was_refused: true })
+  none
+}
 
 data Outcome { tried: Reminder, was_refused: Bool }
 
-// Fails, and so is tried again, unless the relay takes the mail or refuses it for good.
-fn send(sender: smtp.Address, job: Job<Reminder>) -> Outcome {
+// Fails, and so is tried again, unless the relay confirms the mail, refuses it for good, or leaves
+// the last try unconfirmed.
+fn send(relay: mail.Relay, sender: smtp.Address, job: Job<Reminder>) -> Outcome {
   claim if succeeds {
-    last mail.try_send returned answer
-      and if result.was_refused { answer is :give_up(_, _) } else { answer is :done(_) }
+    last mail.try_send_smtp_if returned answer
+      and if result.was_refused {
+        answer is :give_up(_, _) or (answer is :outcome_unknown(_) and job.value.tries_left() == 1)
+      } else {
+        answer is :done(_)
+      }
   }
 
   // A try sends one mail, and only to the flue's own address.
-  claim mail.try_send.calls.size <= 1
-  claim before mail.try_send(_, sent) {
+  claim mail.try_send_smtp_if.calls.size <= 1
+  claim before mail.try_send_smtp_if(m: sent) {
     job.value.email is some(own)
       and sent.to.size == 1
       and smtp.Address.parse_international(own) == some(sent.to[0].address)
@@ -85,11 +102,42 @@ fn send(sender: smtp.Address, job: Job<Reminder>) -> Outcome {
 
   // A mailbox may hide a second mail with the same key. The date is in it because a try that was
   // never saved leaves the job's key to the next due date.
-  verdict = mail.try_send("{job.idempotency_key}-{reminder.due_on}", message)
-  was_refused = verdict is :give_up(_, _)
-  if verdict is :retry(_) { show_refusal(reminder) }
+  key = "{job.idempotency_key}-{reminder.due_on}"
+
+  // The try is counted just before the line that completes the mail, so that no crash can hide a
+  // copy. If that fails, the mail is held back, which is no refusal by the relay.
+  var is_held_back = false
+  verdict = mail.try_send_smtp_if(relay, key, message, confirm: () => {
+    count_try(reminder) catch e {
+      is_held_back = true
+      fail e
+    }
+
+    true
+  })
+
+  if verdict is :retry(_) | :busy(_) { take_back_try(reminder) }
+  if verdict is :retry(_) and not is_held_back { show_refusal(reminder) }
+  was_refused =
+    verdict is :give_up(_, _) or (verdict is :outcome_unknown(_) and reminder.tries_left() == 1)
   if not was_refused { jobs.require_sent(verdict) }
   Outcome { tried: reminder, was_refused }
+}
+
+fn count_try(tried: Reminder) {
+  _ = db.execute("""
+    update {if_unchanged(tried)}
+    set unconfirmed_tries = array_append(unconfirmed_tries, {tried.due_on}::date)
+    """)
+}
+
+// For a try that can't have delivered anything, whether or not it got as far as being counted.
+fn take_back_try(tried: Reminder) {
+  earlier = tried.unconfirmed_tries.size
+  _ = db.execute("""
+    update {if_unchanged(tried)} set unconfirmed_tries = unconfirmed_tries[1:{earlier}::int]
+    where cardinality(unconfirmed_tries) > {earlier}
+    """)
 }
 
 // A relay may use one code for both a sending limit and an address that it will never take. So the
@@ -128,9 +176,10 @@ fn save(edit tx: Tx, _found: Reminder?, outcome: Outcome) {
       set was_reminder_refused = true, refused_on = {today}, given_up_on = {today}
       """)
   } else {
-    tx.execute(
-      "update {if_same_address(tried)} set reminded_on = {today}, was_reminder_refused = false"
-    )
+    tx.execute("""
+      update {if_same_address(tried)}
+      set reminded_on = {today}, was_reminder_refused = false, unconfirmed_tries = default
+      """)
   }
 
   tx.execute("""
@@ -164,7 +213,7 @@ data Resent is Json { flues: List<Int> }
 fn resend_refused(staff: Staff<Text>, edit tx: Tx, _: Resend) -> Resent {
   ids = tx.execute_all<Int>("""
     update {access.flues(staff)}
-    set given_up_on = null, reminder_count = reminder_count + 1,
+    set given_up_on = null, unconfirmed_tries = default, reminder_count = reminder_count + 1,
       reminded_on = case when reminded_on < due_on then reminded_on end
     where was_reminder_refused and due_on <= {calendar.today()}
       and (due_on <= reminded_on and reminded_on < refused_on) is not true

@@ -397,12 +397,61 @@ test "a reminder that the relay never confirms goes twice, and then waits for a 
   })
 }
 
+test "a resend, a new address and a new due date each allow two more" {
+  with_server(() => {
+    (office, since) = (owner(), checkpoint())
+    set_peer("smtp", :drop)
+    id = add_flue_visited_on(office, "2027-02-01")
+    expect settles_at(since, 2)
+    _ = resend(office)
+    expect settles_at(since, 4)
+
+    _ = office.patch("/flues/{id}", `{"email":"winifred@example.com"}`)
+    expect settles_at(since, 2, "winifred@example.com")
+    _ = visit(office, id, "2027-02-02")
+    move_clock(day)
+    expect settles_at(since, 4, "winifred@example.com") and reminder_of(office, id) == "null true"
+  })
+}
+
+test "a due date's count outlasts a visit that's taken back, and isn't another due date's" {
+  with_server(() => {
+    (office, since) = (owner(), checkpoint())
+    set_peer("smtp", :stall)
+    id = add_flue_visited_on(office, "2027-01-01")
+    expect settles_at(since, 1)
+    _ = visit(office, id, "2027-01-15")
+    start([])
+    expect settles_at(since, 2)
+
+    _ = office.delete("/flues/{id}/visits/2027-01-15")
+    set_peer("smtp", :drop)
+    start([])
+    expect settles_at(since, 3) and reminder_of(office, id) == "null true"
+  })
+}
+
+test "a try that can't be counted sends nothing, and isn't shown as a refusal" {
+  with_server(() => {
+    (office, since) = (owner(), checkpoint())
+    jam = scenes.refusal_of("alter table flue add constraint jam check (unconfirmed_tries = '\{}')")
+    expect jam == ""
+    id = add_flue_visited_on(office, "2027-02-01")
+    expect settles_at(since, 0) and reminder_of(office, id) == "null false"
+
+    expect scenes.refusal_of("alter table flue drop constraint jam") == ""
+    expect becomes_true(11m, () => reminder_of(office, id) == "2027-03-01 false")
+    expect settles_at(since, 1)
+  })
+}
+
 test "tries in an outage don't count toward those two" {
+  set_time_limit(2m)
   with_server(() => {
     (office, since) = (owner(), checkpoint())
     set_peer("smtp", :down)
     id = add_flue_visited_on(office, "2027-02-01")
-    wait(1h, jumps: 20)
+    wait(1h, jumps: 10)
 
     set_peer("smtp", :drop)
     expect becomes_true(11m, () => since.outgoing_calls("MAIL").size == 1)

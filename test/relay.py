@@ -7,16 +7,18 @@ import threading
 
 
 class Relay(socketserver.ThreadingTCPServer):
-    """`answer` gives the reply to each recipient. A client has to trust ca.pem."""
+    """`answer` gives the reply to each recipient, and `confirm` to their whole mail, or None to take
+    it and hang up. A client has to trust ca.pem."""
 
     allow_reuse_address = True
     daemon_threads = True
     request_queue_size = 64
 
-    def __init__(self, port, user, password, answer):
+    def __init__(self, port, user, password, answer, confirm):
         super().__init__(("127.0.0.1", port), Conversation)
         self.login = f"\0{user}\0{password}".encode()
         self.answer = answer
+        self.confirm = confirm
         self.delivered = []
         make_certificate("ca")
         make_certificate(
@@ -64,7 +66,11 @@ class Conversation(socketserver.StreamRequestHandler):
             elif command == "DATA":
                 self.say("354 go ahead")
                 if b".\r\n" in self.rfile:  # This reads as far as the line that ends the mail.
-                    self.server.delivered.append(recipient)
-                    self.say("250 taken")
+                    reply = self.server.confirm(recipient)
+                    if reply is None or reply.startswith("250"):
+                        self.server.delivered.append(recipient)
+                    if reply is None:
+                        return
+                    self.say(reply)
             else:
                 self.say("250 ok")

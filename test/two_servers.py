@@ -31,6 +31,11 @@ def answer(recipient):
     return "550 5.4.1 access denied" if recipient == "gone@example.com" else "250 ok"
 
 
+def confirm(recipient):
+    unusual = {"unconfirmed@example.com": None, "deferred@example.com": "451 4.7.1 try later"}
+    return unusual.get(recipient, "250 taken")
+
+
 def add_flue(office, email):
     flue = {"customer": "c", "email": email, "address": "a", "fuel_id": 1, "hours": 1}
     return office.call("POST", "/flues", flue)["id"]
@@ -57,9 +62,16 @@ def check_resend_during_refusal():
     wait_until("it has gone", lambda: first.call("GET", f"/flues/{id}")["reminded_on"])
 
 
-def check_refusal_is_shown():
-    path = f"/flues/{add_flue(first, 'gone@example.com')}"
+def check_refusal_is_shown(email):
+    path = f"/flues/{add_flue(first, email)}"
     wait_until("the office is told", lambda: second.call("GET", path)["was_reminder_refused"])
+    assert second.call("GET", path)["reminded_on"] is None
+
+
+# The scenes' relay can't turn a mail away once it has all of it. The next try is minutes off.
+def check_late_deferral_is_not_counted():
+    check_refusal_is_shown("deferred@example.com")
+    assert sql("select unconfirmed_tries from flue where email = 'deferred@example.com'") == "{}"
 
 
 def add_flue_and_plan(n):
@@ -81,7 +93,8 @@ def check_work_at_once():
     in_book = [int(id) for id in sql("select id from flue order by id").split()]
     assert sorted(line["flue_id"] for line in lines) == in_book
 
-    expected = sorted(CUSTOMERS + ["ann@example.org", "bert@example.org", "unrelayed@example.com"])
+    earlier = ["unrelayed@example.com", "unconfirmed@example.com", "unconfirmed@example.com"]
+    expected = sorted(CUSTOMERS + ["ann@example.org", "bert@example.org"] + earlier)
     wait_until("the mail has gone", lambda: len(relay.delivered) >= len(expected))
     time.sleep(2)  # Long enough for the other copy to send a second one.
     assert sorted(relay.delivered) == expected
@@ -104,7 +117,7 @@ def check_moves_at_once():
         assert sql("select count(distinct flue_id), count(*) from stop") == "8|8"
 
 
-relay = Relay(RELAY_PORT, "firm", "secret", answer)
+relay = Relay(RELAY_PORT, "firm", "secret", answer, confirm)
 settings = {
     "SMTP": f"localhost:{RELAY_PORT}",
     "SMTP_LOGIN": "firm:secret@localhost",
@@ -114,6 +127,8 @@ with running_server(PORTS[0], **settings) as first, running_server(PORTS[1], **s
     first.call("POST", "/fuels", {"name": "wood", "interval_months": 12})
     check_refusal_of_corrected_address()
     check_resend_during_refusal()
-    check_refusal_is_shown()
+    check_refusal_is_shown("gone@example.com")
+    check_refusal_is_shown("unconfirmed@example.com")
+    check_late_deferral_is_not_counted()
     check_work_at_once()
     check_moves_at_once()
