@@ -123,9 +123,40 @@ def check_bookings():
     timed("DELETE", "/flues/2/booking")
 
 
+def check_corrected_hours():
+    sql("update flue set hours = 24")
+    routes = timed("GET", "/routes")["routes"]
+    assert all(stop["hours_now"] == 24 for route in routes for stop in route["stops"])
+    rows = csv.DictReader(io.StringIO(timed("GET", "/routes.csv")))
+    assert sum(row["Hours now"] == "24.00" for row in rows) == sum(len(route["stops"]) for route in routes)
+
+
+def check_missed_bookings():
+    sql("update flue set booking_note = repeat('n', 200), booked_on = current_date - 2 - (id % 9)::int")
+    missed = [line["flue_id"] for line in timed("GET", "/diary")["missed"]]
+    assert missed == sorted(range(1, FLUES + 1), key=lambda id: (-(id % 9), id))
+    timed("DELETE", "/flues/2/booking")
+
+
+def check_resend():
+    # Every reminder was refused, as an older build saved that.
+    sql("""
+        update flue
+        set email = 'c' || id || '@example.com', was_reminder_refused = true, reminded_on = due_on
+        """)
+    assert timed("GET", "/flues?was_reminder_refused=false")["items"] == []
+    assert timed("POST", "/reminders/resend", {})["flues"] == list(range(1, FLUES + 1))
+    sent = "select count(*) from flue where not was_reminder_refused"
+    wait_until("the reminders are going out", lambda: int(sql(sent)) >= REMINDERS)
+    assert len(timed("POST", "/reminders/resend", {})["flues"]) <= FLUES - REMINDERS
+
+
 with running_server() as office:
     fill_book()
     check_morning()
     check_planning_again()
     check_moves()
     check_bookings()
+    check_corrected_hours()
+    check_missed_bookings()
+    check_resend()
