@@ -31,9 +31,9 @@ None.
 
 ## Other rules
 **Queries**
-- The 400 for a name that a call doesn't take names the first such, even if it has no value. It comes
-  after a 401 or any 403, including one for being outranked, and before a bad body, a missing row or
-  a used `Idempotency-Key`.
+- The 400 for a name that a call doesn't take names the first such, even if it has no value. It
+  comes after a 401 or any 403, including one for being outranked, and before a bad body, a missing
+  row or a used `Idempotency-Key`.
 
 **Visits and flues**
 - A visit can't be dated in the future. A second visit on one day changes nothing.
@@ -78,7 +78,7 @@ None.
 - Routes stay as they were planned until the office moves a stop or plans again, even if a flue's
   hours change, it stops being due, its booking changes, or its sweep is shut out.
 - An unvisited stop on today's routes shows its flue's hours as `hours_now`, if they differ from its
-  own. Every other line has null there. Totals, plans and moves go by the stop's own hours.
+  own. Every other line has null there. A route's total still counts the stop's own.
 - Planning again keeps each stop with its sweep, and counts its hours. A visited stop always stays.
   Any other is given up only if its sweep is named as off or is shut out, its flue is neither due
   nor treated as due, its flue is booked for a later day, or its flue's hours now differ from the
@@ -116,8 +116,8 @@ None.
   5. 409 `visited_today`, `booked_for_later` or `over_cap`.
 - To give out a flue that's booked for later, the office cancels the booking or changes it to today.
 - A flue that's taken off is on the overflow list if it's due or treated as due. Its booking stands.
-- Nothing marks a stop as moved. Planning again keeps it or gives it up like any other, and may place
-  a flue that was taken off. Starting over pays no heed to earlier moves.
+- Nothing marks a stop as moved. Planning again keeps it or gives it up like any other, and may
+  place a flue that was taken off. Starting over pays no heed to earlier moves.
 
 **Reminders**
 - One is mailed as the due date begins, or at once for a flue that's added when it's already due. A
@@ -126,21 +126,23 @@ None.
   mail says which day the sweep will call. It never gives the note.
 - If a due date moves, another is mailed only if the new date is after the day on which the last was
   confirmed or given up. A changed email address gets the reminder afresh.
-- While the relay is down, it's tried until it's sent or the flue is no longer due. Those tries don't
-  count, and nor does any that the relay turns away.
+- While the relay is down, it's tried until it's sent or the flue is no longer due.
 - A try is *unconfirmed* if the whole mail may have gone and no answer was saved: the relay hung up
-  or took over ten minutes, or the server crashed or lost its database. After two for one due date and
-  address, the reminder is given up and shown as refused. A resend allows two more.
+  or took over ten minutes, or the server crashed or lost its database. After two for one due date
+  and address, the reminder is given up and shown as refused. A resend allows two more. No other try
+  counts, including one that the relay turns away once it has the whole mail.
 - If the relay turns it away, the flue shows `was_reminder_refused` until one is sent or its email
-  address changes. If the relay's code says that the address or the mail is bad, as a plain 550 does,
-  it isn't tried again for that due date and address. After any other code it's still tried, every
-  five to ten minutes.
-- A refusal leaves `reminded_on` as it was. One that an older build saved may have its own day there.
-- After a resend, each flue that shows a refusal and is due is owed its reminder afresh. One that was
-  given up goes at once, and one that's still being tried goes at its next try. The flue shows the
-  refusal until then, so a second resend may list it again, but sends no second mail.
-- A resend leaves out a flue whose due date has moved back to one that its customer was told of, even
-  if it shows a later reminder's refusal. It can't tell that of a refusal that an older build saved.
+  address changes. If the relay's code says that the address or the mail is bad, as a plain 550
+  does, it isn't tried again for that due date and address. After any other code it's still tried,
+  every five to ten minutes.
+- A refusal leaves `reminded_on` as it was. One that an older build saved may have its own day
+  there.
+- After a resend, each flue that shows a refusal and is due is owed its reminder afresh. One that
+  was given up goes at once, and one that's still being tried goes at its next try. The flue shows
+  the refusal until then, so a second resend may list it again, but sends no second mail.
+- A resend leaves out a flue whose due date has moved back to one that its customer was told of,
+  even if it shows a later reminder's refusal. It can't tell that of a refusal that an older build
+  saved.
 
 **People**
 - The owner outranks the office, and the office outranks sweeps. People can add, shut out and let
@@ -149,6 +151,6 @@ None.
   they've joined.
 - An invitation is the firm's, so it still works after its sender is shut out. It lasts a week, and
   adding the person again sends a new one. A reset code lasts an hour, and a session 30 days.
-- A sweep can send 5,000 sign-offs in any 24 hours, counting retries, and then gets 429. Each copy of
-  the server keeps its own count. The office has no limit.
+- A sweep can send 5,000 sign-offs in any 24 hours, counting retries, and then gets 429. Each copy
+  of the server keeps its own count. The office has no limit.
 - Someone who's shut out gets no reset code until they're let back.

@@ -81,10 +81,10 @@ If a flue's hours are corrected, its stop keeps the old ones, and so does its ro
 it's visited, today's stop shows the new ones as `hours_now`, and in the CSV's last column, "Hours
 now". Planning again gives such a stop up, and places the flue afresh.
 
-A booked flue gets no new stop before its day. On its day it counts as due until it's visited, and is
-placed before the others, though it never pushes out a kept stop. Booking changes no route until the
-office plans again, and a stop whose flue is booked for later is then given up. So before you plan
-again after booking a return call, enter the first visit. A missed booking puts no flue on a
+A booked flue gets no new stop before its day. On its day it counts as due until it's visited, and
+is placed before the others, though it never pushes out a kept stop. Booking changes no route until
+the office plans again, and a stop whose flue is booked for later is then given up. So before you
+plan again after booking a return call, enter the first visit. A missed booking puts no flue on a
 route, so look at the diary's `missed` each morning, and book those flues again or cancel them.
 
 A move gets 409 if the stop has been visited today. So does giving a flue that's booked for a later
@@ -164,18 +164,18 @@ that a refused one changes nothing, and that a move leaves due dates and booking
 - A route closes to its sweep after seven days, and a booking lapses when its day ends. Both are in
   the generated runs, and are tried on each side of the firm's midnight in three time zones.
 - Generated runs of visits, intervals, bookings, changed email addresses, refusals, resends, outages
-  and crashes, in three time zones, have to send exactly the reminders that are owed, with any booked
-  day and no note. `reminded_on` has to be the day of a mail that the relay confirmed, and once the
-  relay is mended, a resend has to leave no due flue's customer untold.
+  and crashes, in three time zones, have to send exactly the reminders that are owed, with any
+  booked day and no note. `reminded_on` has to be the day of a mail that the relay confirmed, and
+  once the relay is mended, a resend has to leave no due flue's customer untold.
 - Generated runs of a relay that hangs up, stays silent, is down or defers, with crashes, database
   outages and resends, have to send a reminder until it's confirmed or two copies have gone.
 - A sweep's replies are the same whether or not another sweep's flue is in the book, and
   whatever has become of a flue on a route that has closed. A stranger's are the same whether or not
   someone works here. How long they take isn't compared.
-- Every call that needs a sign-in is sent names that it doesn't take. It has to refuse each, after any
-  401 or 403, and leave the book as it was.
-- Examples cover passwords, roles, requests at the same time, crashes while a reminder is being sent,
-  a book of 10,000 overdue flues with and without bookings, a sweep who floods the server with
+- Every call that needs a sign-in is sent names that it doesn't take. It has to refuse each, after
+  any 401 or 403, and leave the book as it was.
+- Examples cover passwords, roles, requests at the same time, crashes while a reminder is being
+  sent, a book of 10,000 overdue flues with and without bookings, a sweep who floods the server with
   sign-offs, and that a move sends no mail.
 - Two copies of the server share a database, and mail each customer once through a local relay that
   needs STARTTLS and a login. They keep to two copies when it hangs up, and a resend outlasts a try

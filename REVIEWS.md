@@ -1,5 +1,8 @@
 # Reviews
 
+The owner has settled all ten questions below. The program has since changed for the first review's
+1 and 3, and the second's 1, 4 and 5. The others stay as they are.
+
 ## 2027-01-07, at 11cd64b: no bug found
 
 ### What I tried

@@ -27,7 +27,7 @@ pub fn run(relay: mail.Relay, sender: smtp.Address) {
     once_per: "reminder_count",
     begin,
     job => send(relay, sender, job),
-    save,
+    (tx, _, outcome) => save(edit tx, outcome),
     pace: :one_peer,
   )
 }
@@ -49,7 +49,7 @@ data Reminder is Row {
   due_on: Date,
   booked_on: Date?,
   reminder_count: Int,
-  unconfirmed_tries: List<Date>,
+  unconfirmed_tries: List<Date>,  // Each is the due date that it was for.
 }
 
 // Nobody can tell whether a mail that wasn't confirmed arrived. Two reminders are better than none.
@@ -62,7 +62,7 @@ fn Reminder.tries_left(self) -> Int {
 // There are no tries left here only if the last was cut short, as by a crash.
 fn begin(edit tx: Tx, reminder: Reminder, _was_cut_short: Bool) -> Reminder? {
   if reminder.tries_left() > 0 { return copy reminder }
-  save(edit tx, none, Outcome { tried: reminder, was_refused: true })
+  save(edit tx, Outcome { tried: reminder, was_refused: true })
   none
 }
 
@@ -168,7 +168,7 @@ fn letter(reminder: Reminder) -> Text {
 
 fn in_words(day: Date) -> Text { zone.format("%-d %B %Y", day.start_of_day()) }
 
-fn save(edit tx: Tx, _found: Reminder?, outcome: Outcome) {
+fn save(edit tx: Tx, outcome: Outcome) {
   (tried, today) = (outcome.tried, calendar.today())
   if outcome.was_refused {
     tx.execute("""

@@ -126,13 +126,16 @@ def check_bookings():
 def check_corrected_hours():
     sql("update flue set hours = 24")
     routes = timed("GET", "/routes")["routes"]
-    assert all(stop["hours_now"] == 24 for route in routes for stop in route["stops"])
+    stops = [stop for route in routes for stop in route["stops"]]
+    assert all(stop["hours_now"] == 24 for stop in stops)
     rows = csv.DictReader(io.StringIO(timed("GET", "/routes.csv")))
-    assert sum(row["Hours now"] == "24.00" for row in rows) == sum(len(route["stops"]) for route in routes)
+    assert sum(row["Hours now"] == "24.00" for row in rows) == len(stops)
 
 
 def check_missed_bookings():
-    sql("update flue set booking_note = repeat('n', 200), booked_on = current_date - 2 - (id % 9)::int")
+    sql("""
+        update flue set booking_note = repeat('n', 200), booked_on = current_date - 2 - (id % 9)::int
+        """)
     missed = [line["flue_id"] for line in timed("GET", "/diary")["missed"]]
     assert missed == sorted(range(1, FLUES + 1), key=lambda id: (-(id % 9), id))
     timed("DELETE", "/flues/2/booking")

@@ -7,8 +7,8 @@ import threading
 
 
 class Relay(socketserver.ThreadingTCPServer):
-    """`answer` gives the reply to each recipient, and `confirm` to their whole mail, or None to take
-    it and hang up. A client has to trust ca.pem."""
+    """`answer` gives the reply to each recipient, and `confirm` to their whole mail, or None to
+    take it and hang up. A client has to trust ca.pem."""
 
     allow_reuse_address = True
     daemon_threads = True
