@@ -34,7 +34,7 @@ fn check_run(troubles: [(Relay, Spell, Event)]) {
     var since = checkpoint()
     for (relay, spell, event) in troubles {
       set_peer("smtp", relay.response, optional: true)
-      wait(spell.length, jumps: 12)
+      wait(spell.length, jumps: 3)
       expect since.outgoing_calls("MAIL").size <= 2
       match event {
         :nothing => {}
@@ -55,7 +55,7 @@ fn check_run(troubles: [(Relay, Spell, Event)]) {
     // Only two copies that the relay really took can use up the reminder, and then that's shown.
     unconfirmed = since.outgoing_calls("MAIL").size
     set_peer("smtp", :ok)
-    wait(25m, jumps: 25)
+    wait(25m, jumps: 6)
     (copies, flue) = (since.outgoing_calls("MAIL").size, office.get("/flues/1"))
     shown = (flue.json_at("reminded_on"), flue.json_at("was_reminder_refused"))
     if unconfirmed < 2 {

@@ -7,6 +7,7 @@ import server/scenarios {
   Checkpoint, OutgoingCall, PeerResponse, checkpoint, kill, move_clock, set_peer, start, wait,
   wait_for,
 }
+import server/test_db
 import ./firm { Ahead, Firm, Fuel, Pick, When, open_firm }
 import ./model { ModelFlue, days_after }
 import ./scenes { with_server }
@@ -164,7 +165,9 @@ fn Run.is_book_up_to_date(self) -> Bool {
     }
   }
 
-  true
+  // A flue that's resent still shows its refusal, so only its row says when it's refused again.
+  test_db.rows("select given_up_on::text from flue order by id").map(row => copy row[0])
+    == @firm.book.flues.map(flue => flue.given_up_on.map(day => "{day}"))
 }
 
 const month_names: List<Text> = [
@@ -266,4 +269,11 @@ test "the same holds after any run that begins with refused reminders" (
   set_time_limit(5m)
   refused: List<Step> = [:set_relay(:refusing), :visit(0, :today), :go_to_due_date(0)]
   check_run(place, refused + steps)
+}
+
+// The search above found that a run didn't wait for these tries.
+test "the same holds of a resend in an outage, if the relay then fails again" {
+  set_time_limit(2m)
+  resent: List<Step> = [:set_relay(:refusing), :go_to_due_date(1), :set_relay(:down), :resend]
+  check_run(:greenwich, resent + [:set_relay(each(Relay.hanging_up, Relay.refusing))])
 }
