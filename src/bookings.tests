@@ -1,6 +1,6 @@
 import tasks
 import server/scenarios { Reply, TestClient, move_clock }
-import ./scenes { Place, add_seven_flues, owner, plan, visit, with_server }
+import ./scenes { Place, add_flues, owner, plan, visit, with_server }
 
 with scenarios
 
@@ -12,7 +12,7 @@ fn booking_in(reply: Reply, at: Str = "") -> Text {
 test "a new booking replaces the old one, note and all, and can be cancelled once" {
   with_server(() => {
     office = owner()
-    add_seven_flues(office)
+    add_flues(office, due: 6, not_due: 1, hours: 4)
     unbooked = office.get("/flues/7")
     expect booking_in(unbooked) == "null null"
 
@@ -31,7 +31,7 @@ test "a new booking replaces the old one, note and all, and can be cancelled onc
 test "a bad day or note is refused by name, and changes nothing" {
   with_server(() => {
     office = owner()
-    add_seven_flues(office)
+    add_flues(office, due: 6, not_due: 1, hours: 4)
     booked = scenes.book(office, 7, "2027-03-28", "ü".repeat(200))
     for day in [
       "2027-02-28", "2029-03-01", "2027-04-31", "0001-01-01", "9999-12-31", "Friday", "",
@@ -66,7 +66,7 @@ test "a booking outlasts a visit, and lapses at the firm's midnight" {
     place = each(Place.all)
     scenarios.start(["TIME_ZONE={place.zone}"])
     (office, day) = (owner(), place.first_day)
-    add_seven_flues(office)
+    add_flues(office, due: 6, not_due: 1, hours: 4)
     move_clock(1h * place.hours_to_midnight - 10m)
     _ = scenes.book(office, 1, day, "Key")
     _ = visit(office, 1, day)
@@ -82,7 +82,7 @@ test "a booking outlasts a visit, and lapses at the firm's midnight" {
 test "a stop and an overflow line show their flue's present booking, whichever day is read" {
   with_server(() => {
     (office, ann) = (owner(), scenes.join("ann").client)
-    add_seven_flues(office)
+    add_flues(office, due: 6, not_due: 1, hours: 4)
     _ = plan(office, 8)
     _ = scenes.book(office, 1, "2027-03-01", "Key next door")
     _ = scenes.book(office, 3, "2027-03-02")
@@ -99,7 +99,7 @@ test "a stop and an overflow line show their flue's present booking, whichever d
 test "two bookings and a visit at once leave one whole booking, and the visit's due date" {
   with_server(() => {
     office = owner()
-    add_seven_flues(office)
+    add_flues(office, due: 6, not_due: 1, hours: 4)
     statuses = simulate(
       only: [],
       () => tasks.all(

@@ -59,7 +59,7 @@ test "a stop that was missed is planned again the next day, and the old routes a
 test "a day's overflow list begins with its bookings, due or not, until they're visited or lapse" {
   with_server(() => {
     office = owner()
-    scenes.add_seven_flues(office)
+    scenes.add_flues(office, due: 6, not_due: 1, hours: 4)
     _ = visit(office, 1, "2027-02-28")
     for id in [1, 7, 5] { _ = scenes.book(office, id, "2027-03-01") }
     _ = scenes.book(office, 4, "2027-03-02")
@@ -83,7 +83,7 @@ test "a stop shows its flue's corrected hours, and still counts for its own" {
   with_server(() => {
     (office, ann) = (owner(), scenes.join("ann").client)
     _ = add_sweep(office, "bert")
-    scenes.add_six_flues(office)
+    scenes.add_flues(office, due: 4, not_due: 2, hours: 1)
     _ = plan(office, 2)
     expect summary(office) == "ann [1, 3], bert [2, 4], overflow []"
 

@@ -1,5 +1,5 @@
 import server/scenarios { TestClient, move_clock }
-import ./scenes { add_seven_flues, book, cancel, owner, plan, summary, visit, with_server }
+import ./scenes { add_flues, book, cancel, owner, plan, summary, visit, with_server }
 
 with scenarios
 
@@ -13,7 +13,7 @@ fn days_in(office: TestClient, query: Str = "") -> List<Text> {
 test "the diary has the booked days of the next 28, with their flues and hours" {
   with_server(() => {
     office = owner()
-    add_seven_flues(office)
+    add_flues(office, due: 6, not_due: 1, hours: 4)
     expect office.get("/diary").body == `{"days":[],"missed":[]}`
     for id in [7, 1] { _ = book(office, id, "2027-03-05") }
     _ = book(office, 2, "2027-03-28")
@@ -38,7 +38,7 @@ test "the diary has the booked days of the next 28, with their flues and hours" 
 test "a visited booking is in the diary until it lapses, even if the diary begins earlier" {
   with_server(() => {
     office = owner()
-    add_seven_flues(office)
+    add_flues(office, due: 6, not_due: 1, hours: 4)
     _ = book(office, 1, "2027-03-01")
     _ = book(office, 2, "2027-03-02")
     for id in [1, 2] { _ = visit(office, id, "2027-03-01") }
@@ -54,7 +54,7 @@ test "a visited booking is in the diary until it lapses, even if the diary begin
 test "the diary can begin on any date, and on nothing else" {
   with_server(() => {
     office = owner()
-    add_seven_flues(office)
+    add_flues(office, due: 6, not_due: 1, hours: 4)
     _ = book(office, 1, "2027-03-01")
     for from in ["0000-01-01", "9999-12-31"] { expect days_in(office, "?from={from}").is_empty() }
     for from in ["2027-02-30", "Friday"] {
@@ -76,7 +76,7 @@ test "a missed booking is in the diary until its flue is visited or booked again
   with_server(() => {
     (office, ann) = (owner(), scenes.join("ann").client)
     _ = scenes.add_sweep(office, "bert")
-    scenes.add_six_flues(office)
+    scenes.add_flues(office, due: 4, not_due: 2, hours: 1)
     _ = book(office, 5, "2027-03-01", "smoke in the room")
     _ = book(office, 6, "2027-03-01")
     _ = plan(office, 8)
@@ -107,7 +107,7 @@ test "a missed booking is in the diary until its flue is visited or booked again
 test "missed bookings go by their day and then by number, and a later visit ends one" {
   with_server(() => {
     office = owner()
-    add_seven_flues(office)
+    add_flues(office, due: 6, not_due: 1, hours: 4)
     _ = book(office, 1, "2027-03-02")
     for id in [7, 3, 2] { _ = book(office, id, "2027-03-01") }
     move_clock(24h * 2)
@@ -121,7 +121,7 @@ test "a booking is missed from the firm's midnight" {
     place = each(scenes.Place.all)
     scenarios.start(["TIME_ZONE={place.zone}"])
     office = owner()
-    add_seven_flues(office)
+    add_flues(office, due: 6, not_due: 1, hours: 4)
     _ = book(office, 7, place.first_day)
     move_clock(1h * place.hours_to_midnight - 10m)
     expect missed_in(office).is_empty()

@@ -10,10 +10,9 @@ with scenarios
 const as_planned: Str = "ann [1, 3], bert [2, 4], overflow []"
 
 // Plans five flues of an hour each under a cap of 8. The fifth isn't due. Returns Ann and Bert.
-fn plan_morning(office: TestClient) -> (Colleague, Colleague) {
+fn plan_routes_with_room(office: TestClient) -> (Colleague, Colleague) {
   sweeps = (join("ann"), join("bert"))
-  fuel_id = scenes.add_due_flues(office, [1, 1, 1, 1])
-  _ = scenes.add_flue(office, TestFlue { fuel_id, last_visit_on: date("2026-06-01") })
+  scenes.add_flues(office, due: 4, not_due: 1, hours: 1)
   _ = plan(office, 8)
   expect summary(office) == as_planned
   sweeps
@@ -30,7 +29,7 @@ fn conflict(reply: Reply) -> Text {
 test "a stop that's taken off goes to the overflow list, and its sweep can't sign it off" {
   with_server(() => {
     office = owner()
-    (_, bert) = plan_morning(office)
+    (_, bert) = plan_routes_with_room(office)
     expect take_off(office, 2).status() == 204
     expect summary(office) == "ann [1, 3], bert [4], overflow [2]"
     expect visit(bert.client, 2, "2027-03-01").status() == 404
@@ -45,7 +44,7 @@ test "a stop that's taken off goes to the overflow list, and its sweep can't sig
 test "a flue that's booked for today can be taken off, and the next plan places it first" {
   with_server(() => {
     office = owner()
-    _ = plan_morning(office)
+    _ = plan_routes_with_room(office)
     _ = book(office, 5, "2027-03-01")
     _ = plan(office, 8)
     expect summary(office) == "ann [1, 3, 5], bert [2, 4], overflow []"
@@ -62,7 +61,7 @@ test "a flue that's booked for today can be taken off, and the next plan places 
 test "a flue that's no longer due is on no list once it's taken off" {
   with_server(() => {
     office = owner()
-    _ = plan_morning(office)
+    _ = plan_routes_with_room(office)
     _ = visit(office, 1, "2027-02-28")
     expect take_off(office, 1).status() == 204
     expect summary(office) == "ann [3], bert [2, 4], overflow []"
@@ -72,7 +71,7 @@ test "a flue that's no longer due is on no list once it's taken off" {
 test "a visited stop can't be taken off until its visit is removed" {
   with_server(() => {
     office = owner()
-    (ann, _) = plan_morning(office)
+    (ann, _) = plan_routes_with_room(office)
     _ = visit(if each(true, false) { ann.client } else { office }, 1, "2027-03-01")
     expect conflict(take_off(office, 1)) == "visited_today" and summary(office) == as_planned
 
@@ -84,7 +83,7 @@ test "a visited stop can't be taken off until its visit is removed" {
 test "taking a stop off leaves an earlier day's routes alone" {
   with_server(() => {
     office = owner()
-    _ = plan_morning(office)
+    _ = plan_routes_with_room(office)
     move_clock(24h)
     expect take_off(office, 1).status() == 404
 
@@ -97,7 +96,7 @@ test "taking a stop off leaves an earlier day's routes alone" {
 test "a stop that's signed off as it's taken off is either kept or never visited" {
   with_server(() => {
     office = owner()
-    (ann, _) = plan_morning(office)
+    (ann, _) = plan_routes_with_room(office)
     statuses = simulate(
       only: [],
       () => tasks.all(
@@ -121,7 +120,7 @@ fn total_hours(office: TestClient) -> List<Hours> {
 test "a stop that's given to another sweep is theirs at once, and only they can sign it off" {
   with_server(() => {
     office = owner()
-    (ann, bert) = plan_morning(office)
+    (ann, bert) = plan_routes_with_room(office)
     expect give(office, 1, bert.id).status() == 204
     expect summary(office) == "ann [3], bert [1, 2, 4], overflow []"
     expect total_hours(office) == [1, 3]
@@ -142,7 +141,7 @@ test "a stop that's given to another sweep is theirs at once, and only they can 
 test "an emptied route stays listed, and moves last until the office starts over" {
   with_server(() => {
     office = owner()
-    (_, bert) = plan_morning(office)
+    (_, bert) = plan_routes_with_room(office)
     for id in [1, 3] { _ = give(office, id, bert.id) }
     expect summary(office) == "ann [], bert [1, 2, 3, 4], overflow []"
     expect total_hours(office) == [0, 4]
@@ -158,7 +157,7 @@ test "an emptied route stays listed, and moves last until the office starts over
 test "a flue can be given from the overflow list, even to an empty route" {
   with_server(() => {
     office = owner()
-    (ann, bert) = plan_morning(office)
+    (ann, bert) = plan_routes_with_room(office)
     _ = take_off(office, 2)
     expect give(office, 2, ann.id).status() == 204
     expect summary(office) == "ann [1, 2, 3], bert [4], overflow []"
@@ -173,7 +172,7 @@ test "a flue can be given from the overflow list, even to an empty route" {
 test "a moved stop takes its flue's present hours, unless it's that sweep's already" {
   with_server(() => {
     office = owner()
-    (ann, bert) = plan_morning(office)
+    (ann, bert) = plan_routes_with_room(office)
     _ = office.patch("/flues/1", `{"hours":2.5}`)
     expect give(office, 1, ann.id).status() == 204 and total_hours(office) == [2, 2]
 
@@ -187,7 +186,7 @@ test "a moved stop takes its flue's present hours, unless it's that sweep's alre
 test "only the office gives a flue, which has to be listed, to an active sweep with a route" {
   with_server(() => {
     office = owner()
-    (ann, bert) = plan_morning(office)
+    (ann, bert) = plan_routes_with_room(office)
     expect conflict(give(office, 1, scenes.add_sweep(office, "cara"))) == "no_route"
     for id in [scenes.try_login(scenes.owner_email).text_at("id"), "nobody", "", "\u{0}"] {
       refused = give(office, 1, id)
@@ -212,7 +211,7 @@ test "only the office gives a flue, which has to be listed, to an active sweep w
 test "a move needs a plan for today, and leaves an earlier day's routes alone" {
   with_server(() => {
     office = owner()
-    (_, bert) = plan_morning(office)
+    (_, bert) = plan_routes_with_room(office)
     move_clock(24h)
     expect conflict(give(office, 1, bert.id)) == "no_route"
 
@@ -226,7 +225,7 @@ test "a move needs a plan for today, and leaves an earlier day's routes alone" {
 test "a move can fill a route to its cap and no further, counting its visited stops" {
   with_server(() => {
     office = owner()
-    (_, bert) = plan_morning(office)
+    (_, bert) = plan_routes_with_room(office)
     _ = visit(office, 2, "2027-03-01")
     _ = office.patch("/flues/1", `{"hours":6.01}`)
     expect conflict(give(office, 1, bert.id)) == "over_cap" and summary(office) == as_planned
@@ -240,7 +239,7 @@ test "a move can fill a route to its cap and no further, counting its visited st
 test "a visited stop stays with its sweep" {
   with_server(() => {
     office = owner()
-    (ann, bert) = plan_morning(office)
+    (ann, bert) = plan_routes_with_room(office)
     _ = visit(ann.client, 1, "2027-03-01")
     expect conflict(give(office, 1, bert.id)) == "visited_today"
     expect give(office, 1, ann.id).status() == 204 and summary(office) == as_planned
@@ -250,7 +249,7 @@ test "a visited stop stays with its sweep" {
 test "a flue that's booked for later can be taken off, but not given out until that's cancelled" {
   with_server(() => {
     office = owner()
-    (ann, bert) = plan_morning(office)
+    (ann, bert) = plan_routes_with_room(office)
     _ = book(office, 1, "2027-03-02")
     expect conflict(give(office, 1, bert.id)) == "booked_for_later"
     expect give(office, 1, ann.id).status() == 204 and summary(office) == as_planned
@@ -265,7 +264,7 @@ test "a flue that's booked for later can be taken off, but not given out until t
 test "a stop can be moved though its flue is no longer due" {
   with_server(() => {
     office = owner()
-    (_, bert) = plan_morning(office)
+    (_, bert) = plan_routes_with_room(office)
     _ = visit(office, 1, "2027-02-28")
     expect give(office, 1, bert.id).status() == 204
     expect summary(office) == "ann [3], bert [1, 2, 4], overflow []"
@@ -275,7 +274,7 @@ test "a stop can be moved though its flue is no longer due" {
 test "a move sends no mail" {
   with_server(() => {
     office = owner()
-    (_, bert) = plan_morning(office)
+    (_, bert) = plan_routes_with_room(office)
     _ = office.patch("/flues/1", `{"email":"banks@example.com"}`)
     scenarios.wait(30s)
     since = scenarios.checkpoint()
@@ -289,7 +288,7 @@ test "a move sends no mail" {
 test "of two flues that are given the last room on a route, only one gets it" {
   with_server(() => {
     office = owner()
-    (_, bert) = plan_morning(office)
+    (_, bert) = plan_routes_with_room(office)
     for id in [1, 3] { _ = office.patch("/flues/{id}", `{"hours":6}`) }
     statuses = simulate(
       only: [],
@@ -309,7 +308,7 @@ test "of two flues that are given the last room on a route, only one gets it" {
 test "a flue that's given from the overflow list as the day is planned again goes to that sweep" {
   with_server(() => {
     office = owner()
-    (_, bert) = plan_morning(office)
+    (_, bert) = plan_routes_with_room(office)
     _ = take_off(office, 1)
     statuses = simulate(
       only: [],
@@ -323,7 +322,7 @@ test "a flue that's given from the overflow list as the day is planned again goe
 test "a flue that's given to two sweeps as the day is planned again ends up on one route" {
   with_server(() => {
     office = owner()
-    (ann, bert) = plan_morning(office)
+    (ann, bert) = plan_routes_with_room(office)
     _ = take_off(office, 1)
     statuses = simulate(
       only: [],
@@ -343,7 +342,7 @@ test "a flue that's given to two sweeps as the day is planned again ends up on o
 test "a stop that's signed off as it's given away stays with the sweep who visited it" {
   with_server(() => {
     office = owner()
-    (ann, bert) = plan_morning(office)
+    (ann, bert) = plan_routes_with_room(office)
     statuses = simulate(
       only: [],
       () => tasks.all(
@@ -362,7 +361,7 @@ test "a stop that's signed off as it's given away stays with the sweep who visit
 test "a move that races with shutting out its sweep comes wholly before it or wholly after" {
   with_server(() => {
     office = owner()
-    (_, bert) = plan_morning(office)
+    (_, bert) = plan_routes_with_room(office)
     statuses = simulate(
       only: [],
       () => tasks.all(

@@ -176,7 +176,7 @@ test "a plan that races with a change to its flue or its sweep succeeds, and los
 // ## Planning again
 
 // Plans six flues of four hours each under a cap of 8, and returns Bert's id.
-fn plan_morning(office: TestClient) -> Text {
+fn plan_full_routes_and_overflow(office: TestClient) -> Text {
   _ = add_sweep(office, "ann")
   bert = add_sweep(office, "bert")
   _ = add_due_flues(office, [4, 4, 4, 4, 4, 4])
@@ -193,7 +193,7 @@ fn counts(planned: scenarios.Reply) -> (Int, Int) {
 test "a sweep who works from paper keeps their route when another is taken off" {
   with_server(() => {
     office = owner()
-    bert = plan_morning(office)
+    bert = plan_full_routes_and_overflow(office)
     expect counts(plan(office, 8, off: [bert])) == (2, 4)
     expect summary(office) == "ann [1, 3], overflow [2, 4, 5, 6]"
   })
@@ -202,7 +202,7 @@ test "a sweep who works from paper keeps their route when another is taken off" 
 test "a sweep who's taken off keeps only the stops that they've visited" {
   with_server(() => {
     office = owner()
-    bert = plan_morning(office)
+    bert = plan_full_routes_and_overflow(office)
     _ = visit(office, 2, "2027-03-01")
     expect counts(plan(office, 8, off: [bert])) == (2, 3)
     expect summary(office) == "ann [1, 3], bert [2], overflow [4, 5, 6]"
@@ -213,7 +213,7 @@ test "a sweep who's taken off keeps only the stops that they've visited" {
 test "a sweep who's shut out, or is invited again for the office, gives up their stops" {
   with_server(() => {
     office = owner()
-    bert = plan_morning(office)
+    bert = plan_full_routes_and_overflow(office)
     is_shut_out = each(true, false)
     reply = if is_shut_out {
       scenes.set_active(office, bert, false)
@@ -230,7 +230,7 @@ test "a sweep who's shut out, or is invited again for the office, gives up their
 test "a sweep who's added gets only what was left over" {
   with_server(() => {
     office = owner()
-    _ = plan_morning(office)
+    _ = plan_full_routes_and_overflow(office)
     _ = add_sweep(office, "cara")
     expect counts(plan(office, 8)) == (6, 0)
     expect summary(office) == "ann [1, 3], bert [2, 4], cara [5, 6], overflow []"
@@ -240,7 +240,7 @@ test "a sweep who's added gets only what was left over" {
 test "a cap below the kept hours changes nothing, unless the office starts over" {
   with_server(() => {
     office = owner()
-    _ = plan_morning(office)
+    _ = plan_full_routes_and_overflow(office)
     printed = office.get("/routes").body
     refused = plan(office, 4)
     expect refused.status() == 409 and refused.text_at("code") == "cap_too_low"
@@ -254,7 +254,7 @@ test "a cap below the kept hours changes nothing, unless the office starts over"
 test "a refused cap suggests starting over only if that would work" {
   with_server(() => {
     office = owner()
-    bert = plan_morning(office)
+    bert = plan_full_routes_and_overflow(office)
     _ = visit(office, 2, "2027-03-01")
     off: List<Text> = if each(true, false) { [bert] } else { [] }
     for refused in [plan(office, 3.99, off), start_over(office, 3.99, off)] {
@@ -270,7 +270,7 @@ test "a refused cap suggests starting over only if that would work" {
 test "a stop is given up if its flue's hours have changed, or it's no longer due" {
   with_server(() => {
     office = owner()
-    _ = plan_morning(office)
+    _ = plan_full_routes_and_overflow(office)
     _ = office.patch("/flues/1", `{"hours":5}`)
     _ = visit(office, 2, "2027-02-28")
     expect counts(plan(office, 8)) == (4, 1)
@@ -281,7 +281,7 @@ test "a stop is given up if its flue's hours have changed, or it's no longer due
 test "a flue that has waited longer doesn't push out a kept stop" {
   with_server(() => {
     office = owner()
-    _ = plan_morning(office)
+    _ = plan_full_routes_and_overflow(office)
     _ = scenes.add_flue(office, TestFlue {
       fuel_id: 1,
       hours: 4,
@@ -309,16 +309,11 @@ test "a kept stop doesn't draw its area's other flues to its sweep" {
 
 // ## Bookings
 
-// Ann and Bert are the sweeps, and each has room for two of the seven flues.
-fn open_book(office: TestClient) {
-  for name in ["ann", "bert"] { _ = add_sweep(office, name) }
-  scenes.add_seven_flues(office)
-}
-
 test "a flue that's booked for later stays on the overflow list, even if a route has room" {
   with_server(() => {
     office = owner()
-    open_book(office)
+    for name in ["ann", "bert"] { _ = add_sweep(office, name) }
+    scenes.add_flues(office, due: 6, not_due: 1, hours: 4)
     for id in [1, 7] { _ = book(office, id, "2027-03-02") }
     expect counts(plan(office, 24)) == (5, 1)
     expect summary(office) == "ann [2, 4, 6], bert [3, 5], overflow [1]"
@@ -328,7 +323,8 @@ test "a flue that's booked for later stays on the overflow list, even if a route
 test "planning again gives up a stop whose flue is booked for later, unless it's visited" {
   with_server(() => {
     office = owner()
-    open_book(office)
+    for name in ["ann", "bert"] { _ = add_sweep(office, name) }
+    scenes.add_flues(office, due: 6, not_due: 1, hours: 4)
     _ = plan(office, 8)
     for id in [1, 2] { _ = book(office, id, "2027-03-05") }
     _ = visit(office, 2, "2027-03-01")
@@ -346,7 +342,8 @@ test "planning again gives up a stop whose flue is booked for later, unless it's
 test "a flue that isn't due gets a stop on its booked day, and keeps it until that's cancelled" {
   with_server(() => {
     office = owner()
-    open_book(office)
+    for name in ["ann", "bert"] { _ = add_sweep(office, name) }
+    scenes.add_flues(office, due: 6, not_due: 1, hours: 4)
     _ = book(office, 7, "2027-03-01")
     expect counts(plan(office, 16)) == (7, 0)
     printed = office.get("/routes").body
@@ -361,7 +358,8 @@ test "a flue that isn't due gets a stop on its booked day, and keeps it until th
 test "the day's bookings are placed first, due or not, and one for later is passed over" {
   with_server(() => {
     office = owner()
-    open_book(office)
+    for name in ["ann", "bert"] { _ = add_sweep(office, name) }
+    scenes.add_flues(office, due: 6, not_due: 1, hours: 4)
     for id in [6, 7] { _ = book(office, id, "2027-03-01") }
     _ = book(office, 1, "2027-03-05")
     planned = plan(office, 8)
@@ -375,7 +373,8 @@ test "the day's bookings are placed first, due or not, and one for later is pass
 test "when more are booked than fit, the plan names those that are left over" {
   with_server(() => {
     office = owner()
-    open_book(office)
+    for name in ["ann", "bert"] { _ = add_sweep(office, name) }
+    scenes.add_flues(office, due: 6, not_due: 1, hours: 4)
     for id in [7, 6, 5, 4, 3] { _ = book(office, id, "2027-03-01") }
     planned = plan(office, 8)
     expect counts(planned) == (4, 3) and planned.json_at("unplaced_bookings") == "[7]"
@@ -390,7 +389,8 @@ test "when more are booked than fit, the plan names those that are left over" {
 test "a booking doesn't push out a kept stop, unless the office starts over" {
   with_server(() => {
     office = owner()
-    open_book(office)
+    for name in ["ann", "bert"] { _ = add_sweep(office, name) }
+    scenes.add_flues(office, due: 6, not_due: 1, hours: 4)
     _ = plan(office, 8)
     _ = book(office, 6, "2027-03-01")
     expect plan(office, 8).json_at("unplaced_bookings") == "[6]"
@@ -405,7 +405,7 @@ test "a sweep reads a booking's note, but only the office can cancel it or read 
   with_server(() => {
     (office, ann) = (owner(), scenes.join("ann").client)
     _ = add_sweep(office, "bert")
-    scenes.add_seven_flues(office)
+    scenes.add_flues(office, due: 6, not_due: 1, hours: 4)
     _ = book(office, 7, "2027-03-01", "Key next door")
     _ = plan(office, 8)
     expect summary(office) == "ann [2, 7], bert [1, 3], overflow [4, 5, 6]"
@@ -429,7 +429,7 @@ test "once a booking has lapsed, its flue is planned like any other" {
   with_server(() => {
     (office, bert) = (owner(), scenes.join("bert").client)
     _ = add_sweep(office, "ann")
-    scenes.add_seven_flues(office)
+    scenes.add_flues(office, due: 6, not_due: 1, hours: 4)
     for id in [6, 7] { _ = book(office, id, "2027-03-02") }
     scenarios.move_clock(24h)
     _ = plan(office, 8)

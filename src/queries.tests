@@ -1,7 +1,7 @@
 import json
 import server/scenarios { Reply, TestClient, anonymous, checkpoint, consistently, move_clock }
 import server/test_db
-import ./scenes { add_six_flues, join, owner, plan, summary, visit, with_server }
+import ./scenes { add_flues, join, owner, plan, summary, visit, with_server }
 
 with scenarios
 
@@ -13,7 +13,7 @@ test "a day that's in the wrong place, or misspelled, is refused and isn't taken
   with_server(() => {
     (office, ann) = (owner(), join("ann").client)
     _ = scenes.add_sweep(office, "bert")
-    add_six_flues(office)
+    add_flues(office, due: 4, not_due: 2, hours: 1)
     _ = plan(office, 8)
     move_clock(24h)
     _ = plan(office, 8)
@@ -187,7 +187,7 @@ test "every call takes just its own names in the query, and any other changes no
   with_server(() => {
     (office, ann) = (owner(), join("ann").client)
     bert = scenes.add_sweep(office, "bert")
-    add_six_flues(office)
+    add_flues(office, due: 4, not_due: 2, hours: 1)
     _ = scenes.book(office, 6, "2027-03-05")
     _ = plan(office, 3)
 

@@ -53,7 +53,7 @@ test "a customer is mailed on each due date, once, and not before" {
 test "a booked flue is reminded on its due date, with the day of the call but not the note" {
   with_server(() => {
     (office, since) = (owner(), checkpoint())
-    scenes.add_seven_flues(office)
+    scenes.add_flues(office, due: 6, not_due: 1, hours: 4)
     id = scenes.add_flue(office, TestFlue { fuel_id: 1, email, last_visit_on: date("2026-03-03") })
     _ = scenes.book(office, id, "2027-03-10", "Key next door")
     move_clock(day + 14h + 55m)  // five minutes to midnight
@@ -261,7 +261,7 @@ fn ids_listed(office: TestClient, query: Str) -> List<Int> {
 test "the office lists the reminders that a badly set relay refused, and sends them again" {
   with_server(() => {
     (office, ann) = (owner(), scenes.join("ann").client)
-    scenes.add_six_flues(office)
+    scenes.add_flues(office, due: 4, not_due: 2, hours: 1)
     set_peer("smtp", :status(550))
     for id in 1..=3 { give_address(office, id) }
     expect becomes_true(30s, () => [1, 2, 3].all(id => shows_refusal(office, id)))
@@ -289,7 +289,7 @@ test "the office lists the reminders that a badly set relay refused, and sends t
 test "flues are listed by their refusals, alone or with a due date, a page at a time" {
   with_server(() => {
     office = owner()
-    scenes.add_six_flues(office)
+    scenes.add_flues(office, due: 4, not_due: 2, hours: 1)
     set_peer("smtp", :status(550))
     for id in [1, 3, 4] { give_address(office, id) }
     expect becomes_true(30s, () => ids_listed(office, "was_reminder_refused=true") == [1, 3, 4])

@@ -127,17 +127,12 @@ pub fn add_due_flues(office: TestClient, visit_hours: [Hours]) -> Int {
   fuel_id
 }
 
-// Adds seven flues of four hours each. The first six are due today, and the last on 2027-06-01.
-pub fn add_seven_flues(office: TestClient) {
-  fuel_id = add_due_flues(office, [4, 4, 4, 4, 4, 4])
-  _ = add_flue(office, TestFlue { fuel_id, hours: 4, last_visit_on: date("2026-06-01") })
-}
-
-// Adds six flues of an hour each. The first four are due today, and the others on 2027-06-01.
-pub fn add_six_flues(office: TestClient) {
-  fuel_id = add_due_flues(office, [1, 1, 1, 1])
-  for _ in 0..2 {
-    _ = add_flue(office, TestFlue { fuel_id, last_visit_on: date("2026-06-01") })
+// Adds that fuel, and flues that each take those hours. The first are due today, and the others on
+// 2027-06-01.
+pub fn add_flues(office: TestClient, due: Size, not_due: Size, hours: Hours) {
+  fuel_id = add_due_flues(office, List.filled(due, hours))
+  for _ in 0..not_due {
+    _ = add_flue(office, TestFlue { fuel_id, hours, last_visit_on: date("2026-06-01") })
   }
 }
 
