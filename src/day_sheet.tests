@@ -105,6 +105,24 @@ test "a stop shows its flue's corrected hours, and still counts for its own" {
   })
 }
 
+test "a booked flue's corrected hours are its stop's hours now, and its hours in the diary" {
+  with_server(() => {
+    office = owner()
+    for name in ["ann", "bert"] { _ = add_sweep(office, name) }
+    scenes.add_flues(office, due: 4, not_due: 2, hours: 1)
+    _ = plan(office, 8)
+    _ = office.patch("/flues/1", `{"hours":6}`)
+    _ = scenes.book(office, 1, "2027-03-01", "Key")
+    expect hours_in(office.get("/routes"), "routes.0.stops.0") == "1.00 6.00"
+
+    diary = office.get("/diary")
+    expect hours_in(diary, "days.0.flues.0") == "6.00 null"
+    expect diary.json_at("days.0.total_hours") == "6.00"
+    rows = office.get("/routes.csv").body.lines()
+    expect rows[1].ends_with(",1.00,,2027-03-01,Key,6.00") and rows[3].ends_with(",2.00,,,,")
+  })
+}
+
 test "corrected hours aren't shown on a visited stop, or after the firm's midnight" {
   with_server(() => {
     place = each(scenes.Place.all)

@@ -271,6 +271,46 @@ test "a stop can be moved though its flue is no longer due" {
   })
 }
 
+test "a move that has several faults is refused for the first of them" {
+  with_server(() => {
+    office = owner()
+    (_, bert) = (scenes.add_sweep(office, "ann"), scenes.add_sweep(office, "bert"))
+    clara = join("clara", :office)
+    scenes.add_flues(office, due: 4, not_due: 2, hours: 1)
+    _ = plan(office, 2)
+    _ = office.patch("/flues/1", `{"hours":6}`)
+    _ = book(office, 1, "2027-03-05")
+    _ = visit(office, 1, "2027-03-01")
+    expect conflict(give(office, 1, bert)) == "visited_today" and summary(office) == as_planned
+
+    _ = office.delete("/flues/1/visits/2027-03-01")
+    expect conflict(give(office, 1, bert)) == "booked_for_later" and summary(office) == as_planned
+    _ = scenes.cancel(office, 1)
+    expect conflict(give(office, 1, bert)) == "over_cap" and summary(office) == as_planned
+    _ = scenes.set_active(office, bert, false)
+    expect conflict(give(office, 1, bert)) == "shut_out" and summary(office) == as_planned
+
+    expect give(office, 5, bert).status() == 404 and summary(office) == as_planned
+    refused = give(office, 5, clara.id)
+    expect refused.status() == 400 and refused.text_at("field") == "sweep_id"
+    expect summary(office) == as_planned
+  })
+}
+
+test "a sweep who's off but kept a visited stop can be given a flue, until the next plan" {
+  with_server(() => {
+    office = owner()
+    (_, bert) = plan_routes_with_room(office)
+    _ = visit(office, 2, "2027-03-01")
+    _ = plan(office, 8, off: [bert.id])
+    expect summary(office) == "ann [1, 3, 4], bert [2], overflow []"
+
+    expect give(office, 4, bert.id).status() == 204 and summary(office) == as_planned
+    _ = plan(office, 8, off: [bert.id])
+    expect summary(office) == "ann [1, 3, 4], bert [2], overflow []"
+  })
+}
+
 test "a move sends no mail" {
   with_server(() => {
     office = owner()

@@ -14,6 +14,11 @@ fn saved_stops() -> List<Text> {
     .map(cells => cells[0] else panic("neither part is null"))
 }
 
+// The reply's `routed` and `overflow`.
+fn counts(planned: scenarios.Reply) -> (Int, Int) {
+  (planned.int_at("routed"), planned.int_at("overflow"))
+}
+
 test "the flues that are due are shared among the sweeps who are working" {
   with_server(() => {
     office = owner()
@@ -30,6 +35,23 @@ test "the flues that are due are shared among the sweeps who are working" {
     expect plan(office, 8, off: ["nobody"]).text_at("field") == "sweeps_off"
     expect plan(office, 0).status() == 400 and plan(office, 25).status() == 400
     expect saved_stops() == ["ann 1", "ann 4", "cy 2"]
+  })
+}
+
+test "any sweep can be named as off, even twice or when they're shut out, and nobody else can" {
+  with_server(() => {
+    office = owner()
+    (ann, bert) = (add_sweep(office, "ann"), add_sweep(office, "bert"))
+    scenes.add_flues(office, due: 4, not_due: 2, hours: 1)
+    refused = plan(office, 8, off: [scenes.join("clara", :office).id])
+    expect refused.status() == 400 and refused.text_at("field") == "sweeps_off"
+    expect summary(office) == "overflow [1, 2, 3, 4]"
+
+    _ = scenes.set_active(office, bert, false)
+    expect plan(office, 8, off: [bert, bert]).status() == 200
+    expect summary(office) == "ann [1, 2, 3, 4], overflow []"
+    expect counts(plan(office, 8, off: [ann])) == (0, 4)
+    expect summary(office) == "overflow [1, 2, 3, 4]"
   })
 }
 
@@ -183,11 +205,6 @@ fn plan_full_routes_and_overflow(office: TestClient) -> Text {
   _ = plan(office, 8)
   expect summary(office) == "ann [1, 3], bert [2, 4], overflow [5, 6]"
   bert
-}
-
-// The reply's `routed` and `overflow`.
-fn counts(planned: scenarios.Reply) -> (Int, Int) {
-  (planned.int_at("routed"), planned.int_at("overflow"))
 }
 
 test "a sweep who works from paper keeps their route when another is taken off" {

@@ -53,6 +53,33 @@ test "a caller who's outranked gets 403 whatever the query, and a refused call i
   })
 }
 
+test "a call on someone of lower rank is refused for its query, whatever else is wrong with it" {
+  with_server(() => {
+    (clara, ann) = (join("clara", :office).client, join("ann"))
+    again = `{"name":"ann","email":"ann@example.com","role":"sweep"}`
+    expect clara.post("/people", again).status() == 409
+    for body in [again, "[", " ".repeat(70_000)] {
+      expect is_refused_for(clara.post("/people?x=1", body), "x")
+    }
+
+    expect is_refused_for(clara.patch("/people/{ann.id}?x=1", `{"is_active":false}`), "x")
+    keyed = clara.with_header("idempotency-key", "k")
+    expect scenes.set_active(keyed, ann.id, true).status() == 200
+    expect is_refused_for(keyed.patch("/people/{ann.id}?x=1", `{"is_active":true}`), "x")
+    expect ann.client.post("/logout", "").status() == 204
+  })
+}
+
+test "an empty day is today, and a day that's given twice is refused" {
+  with_server(() => {
+    office = owner()
+    add_flues(office, due: 4, not_due: 2, hours: 1)
+    expect office.get("/routes?day=").text_at("day") == "2027-03-01"
+    expect summary(office, "?day=") == "overflow [1, 2, 3, 4]"
+    expect is_refused_for(office.get("/routes?day=2027-03-01&day=2027-03-01"), "day")
+  })
+}
+
 test "a name is refused however it's written, and one that's taken is read however it's written" {
   with_server(() => {
     office = owner()

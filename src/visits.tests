@@ -19,6 +19,28 @@ test "the latest visit sets the due date, in whatever order they're entered" {
   })
 }
 
+test "a flue's visits are listed from the latest, with who recorded each, a page at a time" {
+  with_server(() => {
+    (office, ann) = (owner(), scenes.join("ann"))
+    owner_id = scenes.try_login(scenes.owner_email).text_at("id")
+    _ = scenes.add_sweep(office, "bert")
+    scenes.add_flues(office, due: 4, not_due: 2, hours: 1)
+    _ = scenes.plan(office, 8)
+    _ = visit(ann.client, 1, "2027-03-01")
+    for day in ["2027-03-01", "2026-12-31", "2027-01-30"] { _ = visit(office, 1, day) }
+
+    first = office.get("/flues/1/visits?limit=2")
+    expect json.decode<List<Visit>>(first.json_at("items")) == [
+      Visit { day: date("2027-03-01"), recorded_by: ann.id },
+      Visit { day: date("2027-01-30"), recorded_by: owner_id },
+    ]
+
+    second = office.get("/flues/1/visits?limit=2&after={first.text_at("next")}")
+    expect second.int_at("items.size") == 1 and second.text_at("items.0.day") == "2026-12-31"
+    expect office.get("/flues/7/visits").status() == 404
+  })
+}
+
 test "removing a visit puts the due date back" {
   with_server(() => {
     office = owner()
