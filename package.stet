@@ -7,8 +7,11 @@ limits src/main.stet
 
   // One file says which rows a statement can reach. Plain SQL can reach any (stet doc POSTGRES).
   only src/access may use server/tables
-  only src/reminders may use src/access.flues_for_reminders
   nobody may use db.unchecked
+
+  // Only the reminders reach flues with no caller.
+  only src/reminder_state may use src/access.flues_for_reminders
+  only src/reminders may use src/reminder_state.stet except src/reminder_state.forget
 
   // A sweep changes the book only as a caller from src/access, which limits how often. Signing out
   // and reading their route leave no rows behind.

@@ -90,7 +90,7 @@ pub Flues is row_ids.Table {
 
 pub fn flues(_: Staff<Text>) -> Writable<Flues, Everyone> { Flues.rows() }
 
-// Every flue, with no caller. package.stet lets only reminders.stet call this.
+// Every flue, with no caller. package.stet lets only reminder_state.stet call this.
 pub fn flues_for_reminders() -> Writable<Flues, Everyone> { Flues.rows() }
 
 pub type Visits {}

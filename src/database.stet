@@ -114,6 +114,8 @@ pub Migrations is db.Schema {
           where stop.day = route.day and stop.sweep_id = route.sweep_id)
         """,
     ),
+
+    // reminder_state.stet explains the reminders' columns, including those of later steps.
     db.step(
       "add_reminders",
       """
@@ -168,9 +170,6 @@ pub Migrations is db.Schema {
         create index flue_by_booking on flue (booked_on) where booked_on is not null
         """,
     ),
-
-    // `refused_on` is the day of the latest refusal, and `given_up_on` of the latest that ended a
-    // reminder. Before this step that day was saved as `reminded_on`, and older rows still have it.
     db.step(
       "add_refusal_days",
       """
@@ -181,8 +180,6 @@ pub Migrations is db.Schema {
             and (given_up_on is null or given_up_on < due_on)
         """,
     ),
-
-    // This has a due date once for each try at its reminder that may have arrived.
     db.step(
       "add_unconfirmed_tries",
       "alter table flue add unconfirmed_tries date[] not null default '\{}'",

@@ -15,6 +15,7 @@ import ./calendar
 import ./due_dates { Interval }
 import ./fields { Address, Area, Email, Name, WorkHours }
 import ./fuels
+import ./reminder_state
 
 pub fn add_routes(edit router: http.Router<Text>) {
   router.read("GET /flues", list_flues)
@@ -116,16 +117,7 @@ fn change_flue(staff: Staff<Text>, edit tx: Tx, id: Int, patch: http.Patch<Detai
   new = patch.applied_to(row.required(tx.one<Details>("select * from {rows} where id = {id}")))
   interval = chosen_interval(edit tx, new.fuel_id)
   due_on = due_dates.of_flue(flue.added_on, flue.last_visit_on, interval)
-
-  // The last reminder may have gone to the wrong address, so the new one hasn't had it.
-  if new.email != flue.email {
-    tx.execute("""
-      update {rows}
-      set reminded_on = null, was_reminder_refused = false, refused_on = null, given_up_on = null,
-        unconfirmed_tries = default
-      where id = {id}
-      """)
-  }
+  if new.email != flue.email { reminder_state.forget(staff, edit tx, id) }
 
   changed = row.required(tx.execute_one<Flue>("""
     update {rows}

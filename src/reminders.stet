@@ -1,11 +1,10 @@
 // Mails a customer once each time that their flue falls due.
 //
 // Nothing is queued ahead. Whether a reminder is owed follows from the flue's row, so no route that
-// moves a due date has to remember to add or cancel one.
+// moves a due date has to remember to add or cancel one. reminder_state.stet explains the row.
 
 import json { Json }
 import smtp
-import sql { Everyone, Row, Writable }
 import time { Date }
 import zone
 import server/db { Tx }
@@ -14,15 +13,15 @@ import server/jobs { Job }
 import server/jobs_sql
 import server/mail
 import server/verbs { Verbs }
-import ./access { Flues }
 import ./calendar
 import ./limits
+import ./reminder_state { Reminder }
 
 // Runs until the server stops.
 pub fn run(relay: mail.Relay, sender: smtp.Address) {
   jobs_sql.run_due(
     "reminders",
-    owed,
+    reminder_state.owed,
     "earliest_reminder",
     once_per: "reminder_count",
     begin,
@@ -32,48 +31,21 @@ pub fn run(relay: mail.Relay, sender: smtp.Address) {
   )
 }
 
-// The index `flue_to_remind` has this condition, apart from today's date.
-fn owed() -> Writable<Flues, Everyone> {
-  access.flues_for_reminders().where("""
-    email is not null and (reminded_on is null or reminded_on < due_on)
-      and (given_up_on is null or given_up_on < due_on) and due_on <= {calendar.today()}
-    """)
-}
-
-// A booking's note is for the sweep, so it isn't read here.
-data Reminder is Row {
-  id: Int,
-  customer: Text,
-  email: Text?,
-  address: Text,
-  due_on: Date,
-  booked_on: Date?,
-  reminder_count: Int,
-  unconfirmed_tries: List<Date>,  // Each is the due date that it was for.
-}
-
-// Nobody can tell whether a mail that wasn't confirmed arrived. Two reminders are better than none.
-const most_unconfirmed_tries = 2
-
-fn Reminder.tries_left(self) -> Int {
-  most_unconfirmed_tries - @unconfirmed_tries.count(due_on => due_on == @due_on)
-}
-
 // There are no tries left here only if the last was cut short, as by a crash.
 fn begin(edit tx: Tx, reminder: Reminder, _was_cut_short: Bool) -> Reminder? {
   if reminder.tries_left() > 0 { return copy reminder }
-  save(edit tx, Outcome { tried: reminder, was_refused: true })
+  reminder_state.save_given_up(edit tx, reminder)
   none
 }
 
-data Outcome { tried: Reminder, was_refused: Bool }
+data Outcome { tried: Reminder, is_given_up: Bool }
 
 // Fails, and so is tried again, unless the relay confirms the mail, refuses it for good, or leaves
 // the last try unconfirmed.
 fn send(relay: mail.Relay, sender: smtp.Address, job: Job<Reminder>) -> Outcome {
   claim if succeeds {
     last mail.try_send_smtp_if returned answer
-      and if result.was_refused {
+      and if result.is_given_up {
         answer is :give_up(_, _) or (answer is :outcome_unknown(_) and job.value.tries_left() == 1)
       } else {
         answer is :done(_)
@@ -108,7 +80,7 @@ fn send(relay: mail.Relay, sender: smtp.Address, job: Job<Reminder>) -> Outcome 
   // copy. If that fails, the mail is held back, which is no refusal by the relay.
   var is_held_back = false
   verdict = mail.try_send_smtp_if(relay, key, message, confirm: () => {
-    count_try(reminder) catch e {
+    reminder_state.count_try(reminder) catch e {
       is_held_back = true
       fail e
     }
@@ -116,38 +88,12 @@ fn send(relay: mail.Relay, sender: smtp.Address, job: Job<Reminder>) -> Outcome 
     true
   })
 
-  if verdict is :retry(_) | :busy(_) { take_back_try(reminder) }
-  if verdict is :retry(_) and not is_held_back { show_refusal(reminder) }
-  was_refused =
+  if verdict is :retry(_) | :busy(_) { reminder_state.take_back_try(reminder) }
+  if verdict is :retry(_) and not is_held_back { reminder_state.show_refusal(reminder) }
+  is_given_up =
     verdict is :give_up(_, _) or (verdict is :outcome_unknown(_) and reminder.tries_left() == 1)
-  if not was_refused { jobs.require_sent(verdict) }
-  Outcome { tried: reminder, was_refused }
-}
-
-fn count_try(tried: Reminder) {
-  _ = db.execute("""
-    update {if_unchanged(tried)}
-    set unconfirmed_tries = array_append(unconfirmed_tries, {tried.due_on}::date)
-    """)
-}
-
-// For a try that can't have delivered anything, whether or not it got as far as being counted.
-fn take_back_try(tried: Reminder) {
-  earlier = tried.unconfirmed_tries.size
-  _ = db.execute("""
-    update {if_unchanged(tried)} set unconfirmed_tries = unconfirmed_tries[1:{earlier}::int]
-    where cardinality(unconfirmed_tries) > {earlier}
-    """)
-}
-
-// A relay may use one code for both a sending limit and an address that it will never take. So the
-// reminder is still owed, but the office is told now, since a try that fails doesn't reach `save`.
-fn show_refusal(tried: Reminder) {
-  today = calendar.today()
-  _ = db.execute("""
-    update {if_same_address(tried)} set was_reminder_refused = true, refused_on = {today}
-    where not was_reminder_refused or refused_on is distinct from {today}
-    """)
+  if not is_given_up { jobs.require_sent(verdict) }
+  Outcome { tried: reminder, is_given_up }
 }
 
 fn letter(reminder: Reminder) -> Text {
@@ -169,33 +115,11 @@ fn letter(reminder: Reminder) -> Text {
 fn in_words(day: Date) -> Text { zone.format("%-d %B %Y", day.start_of_day()) }
 
 fn save(edit tx: Tx, outcome: Outcome) {
-  (tried, today) = (outcome.tried, calendar.today())
-  if outcome.was_refused {
-    tx.execute("""
-      update {if_unchanged(tried)}
-      set was_reminder_refused = true, refused_on = {today}, given_up_on = {today}
-      """)
+  if outcome.is_given_up {
+    reminder_state.save_given_up(edit tx, outcome.tried)
   } else {
-    tx.execute("""
-      update {if_same_address(tried)}
-      set reminded_on = {today}, was_reminder_refused = false, unconfirmed_tries = default
-      """)
+    reminder_state.save_confirmed(edit tx, outcome.tried)
   }
-
-  tx.execute("""
-    update {access.flues_for_reminders()} set reminder_count = reminder_count + 1
-    where id = {tried.id}
-    """)
-}
-
-// If the address was corrected while the mail was on its way, the new one is still owed a reminder.
-fn if_same_address(tried: Reminder) -> Writable<Flues, Everyone> {
-  access.flues_for_reminders().where("id = {tried.id} and email = {tried.email}")
-}
-
-// Nor is a resend used up by a try that began before it.
-fn if_unchanged(tried: Reminder) -> Writable<Flues, Everyone> {
-  if_same_address(tried).where("reminder_count = {tried.reminder_count}")
 }
 
 // ## Sending again
@@ -207,17 +131,6 @@ pub fn add_routes(edit router: http.Router<Text>) {
 data Resend is Json {}
 data Resent is Json { flues: List<Int> }
 
-// If a due date has moved back, a flue's refusal may be of a later reminder than this date's. Then
-// `reminded_on` is before the refusal, and that mail was confirmed. Any other `reminded_on` that
-// isn't before the due date is an older build's record of the refusal itself.
 fn resend_refused(staff: Staff<Text>, edit tx: Tx, _: Resend) -> Resent {
-  ids = tx.execute_all<Int>("""
-    update {access.flues(staff)}
-    set given_up_on = null, unconfirmed_tries = default, reminder_count = reminder_count + 1,
-      reminded_on = case when reminded_on < due_on then reminded_on end
-    where was_reminder_refused and due_on <= {calendar.today()}
-      and (due_on <= reminded_on and reminded_on < refused_on) is not true
-    returning id
-    """)
-  Resent { flues: ids.sorted() }
+  Resent { flues: reminder_state.resend(staff, edit tx).sorted() }
 }

@@ -1,4 +1,5 @@
 import json
+import sql
 import tasks
 import server/scenarios {
   Checkpoint, TestClient, becomes_true, checkpoint, consistently, day, kill, last_as_reply,
