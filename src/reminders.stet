@@ -3,6 +3,7 @@
 // Nothing is queued ahead. Whether a reminder is owed follows from the flue's row, so no route that
 // moves a due date has to remember to add or cancel one. reminder_state.stet explains the row.
 
+import error { Verdict }
 import json { Json }
 import smtp
 import time { Date }
@@ -31,6 +32,8 @@ pub fn run(relay: mail.Relay, sender: smtp.Address) {
   )
 }
 
+// ## A try
+
 // There are no tries left here only if the last was cut short, as by a crash.
 fn begin(edit tx: Tx, reminder: Reminder, _was_cut_short: Bool) -> Reminder? {
   if reminder.tries_left() > 0 { return copy reminder }
@@ -38,6 +41,7 @@ fn begin(edit tx: Tx, reminder: Reminder, _was_cut_short: Bool) -> Reminder? {
   none
 }
 
+// A reminder that isn't given up was confirmed.
 data Outcome { tried: Reminder, is_given_up: Bool }
 
 // Fails, and so is tried again, unless the relay confirms the mail, refuses it for good, or leaves
@@ -63,21 +67,26 @@ fn send(relay: mail.Relay, sender: smtp.Address, job: Job<Reminder>) -> Outcome 
   }
 
   reminder = job.value
-  email = reminder.email else panic("only a flue with an email address is owed a reminder")
-  to = smtp.Address.parse_international(email) else panic("it was checked as it came in")
-  message = smtp.Mail {
-    sender: smtp.Mailbox { name: "", address: sender },
-    to: [smtp.Mailbox { name: "", address: to }],
-    subject: "Your flue is due for inspection",
-    text: letter(reminder),
-  }
 
   // A mailbox may hide a second mail with the same key. The date is in it because a try that was
   // never saved leaves the job's key to the next due date.
   key = "{job.idempotency_key}-{reminder.due_on}"
+  attempt = send_counted(relay, key, mail_for(reminder, sender), reminder)
+  note_if_undelivered(reminder, attempt)
+  judge(reminder, attempt.verdict)
+}
 
-  // The try is counted just before the line that completes the mail, so that no crash can hide a
-  // copy. If that fails, the mail is held back, which is no refusal by the relay.
+// A mail that was held back has the verdict `:retry`, though the relay didn't refuse it.
+data Attempt { verdict: Verdict<Text>, is_held_back: Bool }
+
+// The try is counted just before the line that completes the mail, so that no crash can hide a
+// copy. If counting fails, the mail is held back.
+fn send_counted(
+  relay: mail.Relay,
+  key: Str,
+  take message: smtp.Mail,
+  reminder: Reminder,
+) -> Attempt {
   var is_held_back = false
   verdict = mail.try_send_smtp_if(relay, key, message, confirm: () => {
     reminder_state.count_try(reminder) catch e {
@@ -88,12 +97,46 @@ fn send(relay: mail.Relay, sender: smtp.Address, job: Job<Reminder>) -> Outcome 
     true
   })
 
-  if verdict is :retry(_) | :busy(_) { reminder_state.take_back_try(reminder) }
-  if verdict is :retry(_) and not is_held_back { reminder_state.show_refusal(reminder) }
+  Attempt { verdict, is_held_back }
+}
+
+fn note_if_undelivered(tried: Reminder, attempt: Attempt) {
+  if attempt.verdict is :retry(_) | :busy(_) { reminder_state.take_back_try(tried) }
+
+  // A relay may use one code for both a sending limit and an address that it will never take. So
+  // it's tried again, but the office is told now, since a try that fails doesn't reach `save`.
+  if attempt.verdict is :retry(_) and not attempt.is_held_back {
+    reminder_state.show_refusal(tried)
+  }
+}
+
+// Fails if the reminder is to be tried again.
+fn judge(tried: Reminder, verdict: Verdict<Text>) -> Outcome {
   is_given_up =
-    verdict is :give_up(_, _) or (verdict is :outcome_unknown(_) and reminder.tries_left() == 1)
+    verdict is :give_up(_, _) or (verdict is :outcome_unknown(_) and tried.tries_left() == 1)
   if not is_given_up { jobs.require_sent(verdict) }
-  Outcome { tried: reminder, is_given_up }
+  Outcome { tried, is_given_up }
+}
+
+fn save(edit tx: Tx, outcome: Outcome) {
+  if outcome.is_given_up {
+    reminder_state.save_given_up(edit tx, outcome.tried)
+  } else {
+    reminder_state.save_confirmed(edit tx, outcome.tried)
+  }
+}
+
+// ## The mail
+
+fn mail_for(reminder: Reminder, sender: smtp.Address) -> smtp.Mail {
+  email = reminder.email else panic("only a flue with an email address is owed a reminder")
+  to = smtp.Address.parse_international(email) else panic("it was checked as it came in")
+  smtp.Mail {
+    sender: smtp.Mailbox { name: "", address: sender },
+    to: [smtp.Mailbox { name: "", address: to }],
+    subject: "Your flue is due for inspection",
+    text: letter(reminder),
+  }
 }
 
 fn letter(reminder: Reminder) -> Text {
@@ -113,14 +156,6 @@ fn letter(reminder: Reminder) -> Text {
 }
 
 fn in_words(day: Date) -> Text { zone.format("%-d %B %Y", day.start_of_day()) }
-
-fn save(edit tx: Tx, outcome: Outcome) {
-  if outcome.is_given_up {
-    reminder_state.save_given_up(edit tx, outcome.tried)
-  } else {
-    reminder_state.save_confirmed(edit tx, outcome.tried)
-  }
-}
 
 // ## Sending again
 
