@@ -5,7 +5,7 @@ import error
 import json { Json }
 import sql { Row }
 import server/db { Page, Tx }
-import server/http { Created, Request, Staff }
+import server/http { Created, Staff }
 import server/members
 import server/owned
 import server/password_reset
@@ -18,8 +18,8 @@ import ./queries
 
 pub fn add_routes(edit router: http.Router<Text>) {
   router.read("GET /people", list_people)
-  router.change("POST /people", add_person)
-  router.change("PATCH /people/:id", set_active)
+  queries.add_ranked_change(edit router, "POST /people", add_person)
+  queries.add_ranked_change(edit router, "PATCH /people/:id", set_active)
 }
 
 // The library keeps the account. This row, which has the same id, is what the book's statements
@@ -59,16 +59,10 @@ data NewPerson is Json { name: Name, email: Email, role: Role }
 
 // They're mailed a code with which to choose a password, so the office never knows it. Until then,
 // adding them again sends a new code.
-fn add_person(
-  staff: Staff<Text>,
-  edit tx: Tx,
-  request: Request,
-  new: NewPerson,
-) -> Created<Person> {
+fn add_person(staff: Staff<Text>, edit tx: Tx, new: NewPerson) -> Created<Person> {
   permission = access.permission_to_add(staff, new.role)
   member = password_reset.invite(edit tx, new.email, permission, accounts)
   members.set_role(edit tx, member.id, Int(new.role), permission, accounts)
-  queries.refuse_unknown(request)
   Created(row.required(tx.execute_one<Person>("""
     insert into {access.people(staff)} (id, name, email, role, is_active)
     values ({member.id}, {new.name}, {member.name}, {new.role}, true)
@@ -81,13 +75,7 @@ data Activity is Json { is_active: Bool }
 
 // For the end of a season, and the start of the next. The library refuses unless the caller
 // outranks them.
-fn set_active(
-  staff: Staff<Text>,
-  edit tx: Tx,
-  request: Request,
-  id: Str,
-  wanted: Activity,
-) -> Person {
+fn set_active(staff: Staff<Text>, edit tx: Tx, id: Str, wanted: Activity) -> Person {
   person = error.found(
     tx.execute_one<Person>(
       "update {access.people(staff)} set is_active = {wanted.is_active} where id = {id} returning *"
@@ -100,6 +88,5 @@ fn set_active(
     members.disable(edit tx, id, members.as_staff(staff), accounts)
   }
 
-  queries.refuse_unknown(request)
   person
 }
