@@ -1,9 +1,9 @@
-// The days that the office has promised to customers. A booking is two columns of its flue's row.
-// Nothing clears them when its day ends, so whatever reads them has to compare the day with today.
+// The days on which the office has booked flues. A booking is two columns of its flue's row, and
+// lapsing.stet says how long it counts.
 
 import error
 import json { Json }
-import sql { Fragment, Rows }
+import sql { Rows }
 import time { Date }
 import server/db { Tx }
 import server/http { Staff }
@@ -12,6 +12,7 @@ import ./access { Flues }
 import ./calendar
 import ./fields { Note }
 import ./flues { Flue }
+import ./lapsing { is_missed, is_standing }
 
 pub fn add_routes(edit router: http.Router<Text>) {
   router.change("POST /flues/:id/booking", book)
@@ -23,13 +24,8 @@ pub fn add_routes(edit router: http.Router<Text>) {
 pub fn flues_due(staff: Staff<Text>, day: Date, today: Date) -> Rows<Flues> {
   access.flues(staff).read_only().where("""
     due_on <= {day}
-      or (booked_on = {day} and booked_on >= {today} and last_visit_on is distinct from {day})
+      or (booked_on = {day} and {is_standing(today)} and last_visit_on is distinct from {day})
     """)
-}
-
-// The booking's day has ended, and the flue has no visit on that day or later.
-pub fn is_missed(today: Date) -> Fragment<Flues> {
-  "booked_on < {today} and (last_visit_on is null or last_visit_on < booked_on)"
 }
 
 const most_days_ahead = 730
@@ -54,6 +50,6 @@ fn cancel(staff: Staff<Text>, edit tx: Tx, id: Int) {
   today = calendar.today()
   tx.must_change("""
     update {access.flues(staff)} set booked_on = null, booking_note = null
-    where id = {id} and (booked_on >= {today} or {is_missed(today)})
+    where id = {id} and ({is_standing(today)} or {is_missed(today)})
     """)
 }

@@ -11,6 +11,7 @@ import ./access { RouteRows }
 import ./bookings
 import ./calendar
 import ./fields { Hours }
+import ./lapsing
 import ./limits
 
 pub fn add_routes(edit router: http.Router<Text>) {
@@ -37,8 +38,8 @@ pub Line is Json { writes_null = true }
 // A line's last two columns. They're null once the booking has lapsed, even on its own day's sheet.
 fn present_booking(today: Date) -> Fragment<Line> {
   """
-    case when booked_on >= {today} then booked_on end as booked_on,
-    case when booked_on >= {today} then booking_note end as booking_note
+    case when {lapsing.is_standing(today)} then booked_on end as booked_on,
+    case when {lapsing.is_standing(today)} then booking_note end as booking_note
     """
 }
 

@@ -8,10 +8,10 @@ import server/db { Tx }
 import server/http { Staff }
 import server/verbs { Verbs }
 import ./access { Flues }
-import ./bookings
 import ./calendar
 import ./day_sheet { Line }
 import ./fields { Hours }
+import ./lapsing
 import ./limits
 
 // No day is refused for being full, so the whole book may be in the diary.
@@ -29,16 +29,8 @@ const days_shown = 28
 
 fn show_diary(staff: Staff<Text>, edit tx: Tx, which: WhichDays) -> Diary {
   today = calendar.today()
-  from = which.from else today
-
-  // The days before today count toward the 28, but their bookings have lapsed.
-  first = max(from, today)
-  days_left = days_shown - (first.day_number() - from.day_number())
-  lines = booked_lines(
-    staff,
-    edit tx,
-    "booked_on >= {first} and booked_on < {first}::date + {days_left}::int",
-  )
+  shown = is_in_days_shown(which.from else today, today)
+  lines = booked_lines(staff, edit tx, "{lapsing.is_standing(today)} and {shown}")
 
   var days = List<BookedDay>()
   for flues in lines.chunks_by(line => line.booked_on) {
@@ -46,7 +38,14 @@ fn show_diary(staff: Staff<Text>, edit tx: Tx, which: WhichDays) -> Diary {
     days.push(BookedDay { day, total_hours: flues.sum(line => line.hours), flues })
   }
 
-  Diary { days, missed: booked_lines(staff, edit tx, bookings.is_missed(today)) }
+  Diary { days, missed: booked_lines(staff, edit tx, lapsing.is_missed(today)) }
+}
+
+// The days are counted from today, since `from` may be in the year 0, which Postgres refuses.
+fn is_in_days_shown(from: Date, today: Date) -> Fragment<Flues> {
+  first = from.day_number() - today.day_number()
+  last = first + days_shown - 1
+  "booked_on between {today}::date + {first}::int and {today}::date + {last}::int"
 }
 
 fn booked_lines(staff: Staff<Text>, edit tx: Tx, condition: Fragment<Flues>) -> List<Line> {

@@ -15,6 +15,7 @@ import ./calendar
 import ./due_dates { Interval }
 import ./fields { Address, Area, Email, Name, WorkHours }
 import ./fuels
+import ./lapsing
 import ./reminder_state
 
 pub fn add_routes(edit router: http.Router<Text>) {
@@ -46,7 +47,7 @@ pub Flue is Json { writes_null = true }
 
 // A booking that has lapsed is still in the row, but isn't shown.
 fn Flue.as_of(take self, today: Date) -> Flue {
-  has_lapsed = @booked_on is some(day) and day < today
+  has_lapsed = @booked_on is some(day) and not lapsing.stands(day, today)
   if has_lapsed { Flue { ..self, booked_on: none, booking_note: none } } else { self }
 }
 

@@ -15,6 +15,7 @@ import server/jobs_sql
 import server/mail
 import server/verbs { Verbs }
 import ./calendar
+import ./lapsing
 import ./limits
 import ./reminder_state { Reminder }
 
@@ -140,7 +141,7 @@ fn mail_for(reminder: Reminder, sender: smtp.Address) -> smtp.Mail {
 }
 
 fn letter(reminder: Reminder) -> Text {
-  when = if reminder.booked_on is some(day) and day >= calendar.today() {
+  when = if reminder.booked_on is some(day) and lapsing.stands(day, calendar.today()) {
     " on {in_words(day)}"
   } else {
     ""
