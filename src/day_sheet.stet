@@ -2,7 +2,7 @@
 
 import error
 import json { Json }
-import sql { Fragment, Row }
+import sql { Row }
 import time { Date }
 import server/db { Tx }
 import server/http { SignedIn, Staff }
@@ -11,36 +11,12 @@ import ./access { RouteRows }
 import ./bookings
 import ./calendar
 import ./fields { Hours }
-import ./lapsing
 import ./limits
+import ./sheet_line { Line, flue_columns, present_booking }
 
 pub fn add_routes(edit router: http.Router<Text>) {
   router.with(limits.whole_book, group => group.query("GET /routes", of_day))
   router.query("GET /my-route", show_own_route)
-}
-
-pub data Line is Row {
-  flue_id: Int,
-  customer: Text,
-  address: Text,
-  area: Text,
-  fuel: Text,
-  due_on: Date,
-  hours: Hours,
-  hours_now: Hours?,  // The flue's, on a stop that's still to do today, if they aren't `hours`.
-  is_visited: Bool,
-  booked_on: Date?,
-  booking_note: Text?,
-}
-
-pub Line is Json { writes_null = true }
-
-// A line's last two columns. They're null once the booking has lapsed, even on its own day's sheet.
-fn present_booking(today: Date) -> Fragment<Line> {
-  """
-    case when {lapsing.is_standing(today)} then booked_on end as booked_on,
-    case when {lapsing.is_standing(today)} then booking_note end as booking_note
-    """
 }
 
 pub data Route is Json {
@@ -81,7 +57,7 @@ fn routes_on(rows: RouteRows, edit tx: Tx, day: Date) -> List<Route> {
   var routes = List<Route>()
   for heading in take headings {
     Heading { sweep_id, sweep, cap_hours } = take heading
-    stops = stops_on(rows, edit tx, day, sweep_id)
+    stops = lines_of_route(rows, edit tx, day, sweep_id)
     total_hours = stops.sum(stop => stop.hours)
     routes.push(Route { sweep_id, sweep, cap_hours, total_hours, stops })
   }
@@ -89,13 +65,13 @@ fn routes_on(rows: RouteRows, edit tx: Tx, day: Date) -> List<Route> {
   routes
 }
 
-fn stops_on(rows: RouteRows, edit tx: Tx, day: Date, sweep_id: Str) -> List<Line> {
+data StopRow is Row { line: Line, stop_hours: Hours }
+
+fn lines_of_route(rows: RouteRows, edit tx: Tx, day: Date, sweep_id: Str) -> List<Line> {
   today = calendar.today()
-  tx.all<Line>("""
-    select stop.flue_id, customer, address, area, fuel.name as fuel, due_on, stop.hours,
-      case when stop.day = {today} and visit.day is null then nullif(flue.hours, stop.hours) end
-        as hours_now,
-      visit.day is not null as is_visited, {present_booking(today)}
+  stops = tx.all<StopRow>("""
+    select {flue_columns}, visit.day is not null as is_visited, {present_booking(today)},
+      stop.hours as stop_hours
     from {rows.stops}
       join {rows.flues} on flue.id = stop.flue_id
       join {access.readable_fuels()} on fuel.id = flue.fuel_id
@@ -103,6 +79,14 @@ fn stops_on(rows: RouteRows, edit tx: Tx, day: Date, sweep_id: Str) -> List<Line
     where stop.day = {day} and stop.sweep_id = {sweep_id}
     order by lower(area), address, flue.id
     """)
+
+  var lines = List<Line>()
+  for stop in take stops {
+    StopRow { line, stop_hours } = take stop
+    lines.push(line.as_stop(stop_hours, is_today: day == today))
+  }
+
+  lines
 }
 
 // The list isn't saved with the plan. It's every due flue that has no stop, so one that's added or
@@ -110,8 +94,7 @@ fn stops_on(rows: RouteRows, edit tx: Tx, day: Date, sweep_id: Str) -> List<Line
 fn overflow_on(staff: Staff<Text>, edit tx: Tx, day: Date) -> List<Line> {
   today = calendar.today()
   var lines = tx.all<Line>("""
-    select flue.id as flue_id, customer, address, area, fuel.name as fuel, due_on, hours,
-      null::numeric as hours_now, false as is_visited, {present_booking(today)}
+    select {flue_columns}, false as is_visited, {present_booking(today)}
     from {bookings.flues_due(staff, day, today)}
       join {access.readable_fuels()} on fuel.id = flue.fuel_id
     where not exists (

@@ -9,10 +9,10 @@ import server/http { Staff }
 import server/verbs { Verbs }
 import ./access { Flues }
 import ./calendar
-import ./day_sheet { Line }
 import ./fields { Hours }
 import ./lapsing
 import ./limits
+import ./sheet_line { Line, flue_columns }
 
 // No day is refused for being full, so the whole book may be in the diary.
 pub fn add_routes(edit router: http.Router<Text>) {
@@ -50,8 +50,7 @@ fn is_in_days_shown(from: Date, today: Date) -> Fragment<Flues> {
 
 fn booked_lines(staff: Staff<Text>, edit tx: Tx, condition: Fragment<Flues>) -> List<Line> {
   tx.all<Line>("""
-    select flue.id as flue_id, customer, address, area, fuel.name as fuel, due_on, hours,
-      null::numeric as hours_now, last_visit_on is not distinct from booked_on as is_visited,
+    select {flue_columns}, last_visit_on is not distinct from booked_on as is_visited,
       booked_on, booking_note
     from {access.flues(staff)} join {access.readable_fuels()} on fuel.id = flue.fuel_id
     where {condition}

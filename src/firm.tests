@@ -4,13 +4,14 @@
 import json
 import time { Date }
 import server/scenarios { TestClient, day, move_clock }
-import ./day_sheet { Line, Sheet }
+import ./day_sheet { Sheet }
 import ./diary { Diary }
 import ./fields { Hours }
 import ./model {
   Model, ModelBooking, ModelFuel, ModelRoute, ModelStop, ModelSweep, days_after, printed_rows,
 }
 import ./scenes { TestFlue, owner }
+import ./sheet_line { Line }
 
 pub type Pick = Int where 0 <= it <= 5
 pub type SomeHours = Int where 1 <= it <= 8

@@ -2,10 +2,11 @@
 // server with. It takes the shapes of the server's replies, and none of its logic.
 
 import time { Date }
-import ./day_sheet { Line, Route, Sheet }
+import ./day_sheet { Route, Sheet }
 import ./diary { BookedDay, Diary }
 import ./fields { Hours }
 import ./scenes { TestFlue }
+import ./sheet_line { Line }
 
 pub data ModelFuel { id: Int, name: Text, months: Int }
 

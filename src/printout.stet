@@ -5,8 +5,9 @@ import server/db { Tx }
 import server/http { Staff }
 import server/sheets
 import server/verbs { Verbs }
-import ./day_sheet { Line, Sheet, WhichDay }
+import ./day_sheet { Sheet, WhichDay }
 import ./limits
+import ./sheet_line { Line }
 
 pub fn add_routes(edit router: http.Router<Text>) {
   router.with(limits.whole_book, group => group.query("GET /routes.csv", download))
