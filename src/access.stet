@@ -131,7 +131,7 @@ pub fn every_route(staff: Staff<Text>) -> RouteRows {
 
 pub fn own_route(caller: SignedIn<Text>, day: Date) -> RouteRows {
   routes = route_if_recent(caller, day)
-  stops = stops_on(routes)
+  stops = stops_of_routes(routes)
   RouteRows {
     routes,
     flues: flues_at(stops).read_only(),
@@ -144,7 +144,7 @@ pub fn own_route(caller: SignedIn<Text>, day: Date) -> RouteRows {
 // The office can record a visit to any flue, and a sweep to those on their route for that day.
 pub fn flues_to_visit(user: Worker, day: Date) -> Writable<Flues, Everyone> {
   if user.staff is some(staff) { return flues(staff) }
-  flues_at(stops_on(route_if_recent(user.caller, day)))
+  flues_at(stops_of_routes(route_if_recent(user.caller, day)))
 }
 
 pub fn own_visits(caller: SignedIn<Text>) -> Writable<Visits, Everyone> {
@@ -161,7 +161,7 @@ fn route_if_recent(caller: SignedIn<Text>, day: Date) -> Rows<Routes> {
   Routes.rows().where("sweep_id = {caller.id} and day = {day} and day >= {oldest}").read_only()
 }
 
-fn stops_on(routes: Rows<Routes>) -> Rows<Stops> {
+fn stops_of_routes(routes: Rows<Routes>) -> Rows<Stops> {
   Stops.rows()
     .where("(day, sweep_id) in (select route.day, route.sweep_id from {routes})")
     .read_only()

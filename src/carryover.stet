@@ -3,19 +3,19 @@
 import sql { Row }
 import time { Date }
 import ./day_plan { Stop }
-import ./planner { DueFlue }
+import ./planner { FlueToPlace }
 
-pub data EarlierStop is Row { stop: Stop, is_visited: Bool }
+pub data SavedStop is Row { stop: Stop, is_visited: Bool }
 
 // `waiting` is the due flues that have no stop among those that are kept.
-pub data Carryover { kept: List<Stop>, given_up: List<Stop>, waiting: List<DueFlue> }
+pub data Carryover { kept: List<Stop>, given_up: List<Stop>, waiting: List<FlueToPlace> }
 
 // A sweep who works from paper may have done a stop that isn't yet visited in the book. So it stays
 // theirs, and its hours count, for as long as it's still the job that they were given.
 spec fn stays(
-  each: EarlierStop,
+  each: SavedStop,
   day: Date,
-  due: [DueFlue],
+  due: [FlueToPlace],
   sweep_ids: [Text],
   start_over: Bool,
 ) -> Bool {
@@ -27,8 +27,8 @@ spec fn stays(
 
 pub fn decide(
   day: Date,
-  earlier: [EarlierStop],
-  due: [DueFlue],
+  earlier: [SavedStop],
+  due: [FlueToPlace],
   sweep_ids: [Text],
   start_over: Bool,
 ) -> Carryover {

@@ -3,7 +3,7 @@
 import sql { Row }
 import time { Date }
 import ./fields { Hours, WorkHours }
-import ./planner { DueFlue, Placement }
+import ./planner { FlueToPlace, Placement }
 
 pub data Stop is Row { day: Date, flue_id: Int, sweep_id: Text, hours: WorkHours }
 
@@ -12,9 +12,9 @@ spec fn hours_of(sweep_id: Str, stops: [Stop]) -> Hours {
 }
 
 // The hours of those stops whose flues are booked for the day.
-spec fn promised_hours_of(sweep_id: Str, stops: [Stop], day: Date, due: [DueFlue]) -> Hours {
+spec fn booked_hours_of(sweep_id: Str, stops: [Stop], day: Date, due: [FlueToPlace]) -> Hours {
   stops.sum(stop => {
-    is_promised = any flue in due { flue.id == stop.flue_id and planner.is_promised(flue, day) }
+    is_promised = any flue in due { flue.id == stop.flue_id and planner.is_booked_for(flue, day) }
     if stop.sweep_id == sweep_id and is_promised { stop.hours } else { 0 }
   })
 }
@@ -23,7 +23,7 @@ spec fn promised_hours_of(sweep_id: Str, stops: [Stop], day: Date, due: [DueFlue
 pub spec fn is_sound(
   added: [Stop],
   day: Date,
-  due: [DueFlue],
+  due: [FlueToPlace],
   sweep_ids: [Text],
   kept: [Stop],
   cap: Hours,
@@ -49,19 +49,19 @@ pub spec fn is_sound(
 }
 
 // Only kept stops and other bookings can crowd out a flue that's booked for the day.
-pub spec fn keeps_promises(
+pub spec fn puts_bookings_first(
   added: [Stop],
   day: Date,
-  due: [DueFlue],
+  due: [FlueToPlace],
   sweep_ids: [Text],
   kept: [Stop],
   cap: Hours,
 ) -> Bool {
   every flue in due {
-    not planner.is_promised(flue, day)
+    not planner.is_booked_for(flue, day)
       or (any stop in added { stop.flue_id == flue.id })
       or every id in sweep_ids {
-        hours_of(id, kept) + promised_hours_of(id, added, day, due) + flue.hours > cap
+        hours_of(id, kept) + booked_hours_of(id, added, day, due) + flue.hours > cap
       }
   }
 }
@@ -69,7 +69,7 @@ pub spec fn keeps_promises(
 // Returns none only if a sweep's kept stops are over the cap, even if that sweep is off now.
 pub fn new_stops(
   day: Date,
-  due: [DueFlue],
+  due: [FlueToPlace],
   sweep_ids: [Text],
   kept: [Stop],
   cap: WorkHours,
@@ -83,7 +83,7 @@ pub fn new_stops(
     none => any id: Text { hours_of(id, kept) > cap }
   }
 
-  claim if result is some(added) { keeps_promises(added, day, due, sweep_ids, kept, cap) }
+  claim if result is some(added) { puts_bookings_first(added, day, due, sweep_ids, kept, cap) }
 
   filled = hours_by_sweep(kept)
   if filled.any((_, hours) => hours > cap) { return none }
@@ -127,10 +127,10 @@ fn to_stops(day: Date, placements: [Placement], sweep_ids: [Text]) -> List<Stop>
   }
 
   claim every route, id in sweep_ids { hours_of(id, result) == planner.hours_on(route, placements) }
-  claim every due: List<DueFlue> {
+  claim every due: List<FlueToPlace> {
     if every each in placements { due.has(each.flue) } {
       every route, id in sweep_ids {
-        promised_hours_of(id, result, day, due) >= planner.promised_hours_on(route, day, placements)
+        booked_hours_of(id, result, day, due) >= planner.booked_hours_on(route, day, placements)
       }
     }
   }

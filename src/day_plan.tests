@@ -3,7 +3,7 @@ type Name = ann | bert | cy
 // The claims only cover calls that return. Cy is never working, but may have stops that were kept.
 test "any rows can be planned, unless the kept stops are over the cap" (
   day: Date,
-  due: List<DueFlue>,
+  due: List<FlueToPlace>,
   earlier: List<(Name, WorkHours)>,
   cap: WorkHours,
 ) {

@@ -31,8 +31,8 @@ import ./reminders
 import ./sign_in
 import ./visits
 
-// The only routes that someone outside the office may call.
-const open_routes: List<Text> = [
+// The only calls that someone outside the office may make.
+const calls_outside_office: List<Text> = [
   "POST /login",
   "POST /forgot-password",
   "POST /password",
@@ -45,7 +45,7 @@ fn add_routes(edit router: http.Router<Text>, relay: mail.Relay, sender: smtp.Ad
   from relay
 
   claim before http.Router.adds(_, route, _) {
-    route.entry is :staff or open_routes.has(route.text)
+    route.entry is :staff or calls_outside_office.has(route.text)
   }
 
   sign_in.add_routes(edit router)

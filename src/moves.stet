@@ -11,11 +11,11 @@ import server/verbs { Verbs }
 import ./access
 import ./bookings
 import ./calendar
-import ./carryover { EarlierStop }
+import ./carryover { SavedStop }
 import ./day_plan { Stop }
 import ./fields { Hours, WorkHours }
 import ./people { Person }
-import ./planner { DueFlue }
+import ./planner { FlueToPlace }
 
 pub fn add_routes(edit router: http.Router<Text>) {
   router.change("POST /flues/:id/stop", give_to_sweep)
@@ -34,7 +34,7 @@ fn give_to_sweep(staff: Staff<Text>, edit tx: Tx, id: Int, which: WhichSweep) {
       and not is_visited(found)
   }
 
-  // Nobody is given more than a day's work, or is sent to a customer before the promised day.
+  // Nobody is given more than a day's work, or is sent to a booked flue before its day.
   claim before save_stop(_, _, saved) {
     last calendar.today returned today
       and last chosen_sweep(_, _, which.sweep_id) returned taker
@@ -91,9 +91,9 @@ fn take_off_route(staff: Staff<Text>, edit tx: Tx, id: Int) {
 
 data RouteHours is Row { cap: WorkHours, filled: Hours }
 
-spec fn is_visited(present: EarlierStop?) -> Bool { present is some(held) and held.is_visited }
+spec fn is_visited(present: SavedStop?) -> Bool { present is some(held) and held.is_visited }
 
-spec fn is_theirs(present: EarlierStop?, sweep: Person) -> Bool {
+spec fn is_theirs(present: SavedStop?, sweep: Person) -> Bool {
   present is some(held) and held.stop.sweep_id == sweep.id.value
 }
 
@@ -101,8 +101,8 @@ spec fn is_theirs(present: EarlierStop?, sweep: Person) -> Bool {
 // already. `route` is the sweep's, if they have one that day.
 fn new_stop(
   day: Date,
-  flue: DueFlue,
-  present: EarlierStop?,
+  flue: FlueToPlace,
+  present: SavedStop?,
   sweep: Person,
   route: RouteHours?,
 ) -> Stop? {
@@ -138,7 +138,7 @@ fn new_stop(
 }
 
 // If a visited stop left its route, its sweep's hours of work could be given out again.
-fn refuse_visited(present: EarlierStop) {
+fn refuse_visited(present: SavedStop) {
   if present.is_visited {
     fail error.conflict(
       "that stop has been visited, and counts toward its sweep's hours today",
@@ -157,14 +157,20 @@ fn chosen_sweep(staff: Staff<Text>, edit tx: Tx, sweep_id: Str) -> Person {
 }
 
 // A flue that has no stop is on the overflow list if it's due, or is treated as due.
-fn listed_flue(staff: Staff<Text>, edit tx: Tx, today: Date, id: Int, is_routed: Bool) -> DueFlue {
+fn listed_flue(
+  staff: Staff<Text>,
+  edit tx: Tx,
+  today: Date,
+  id: Int,
+  is_routed: Bool,
+) -> FlueToPlace {
   rows = if is_routed {
     access.flues(staff).read_only()
   } else {
     bookings.flues_due(staff, today, today)
   }
 
-  tx.find<DueFlue>(rows, id)
+  tx.find<FlueToPlace>(rows, id)
     else fail error.not_found("that flue is on neither a route nor the overflow list today")
 }
 
@@ -177,8 +183,8 @@ fn route_of(staff: Staff<Text>, edit tx: Tx, day: Date, sweep_id: Str) -> RouteH
     """)
 }
 
-fn stop_of(staff: Staff<Text>, edit tx: Tx, day: Date, flue_id: Int) -> EarlierStop? {
-  tx.one<EarlierStop>("""
+fn stop_of(staff: Staff<Text>, edit tx: Tx, day: Date, flue_id: Int) -> SavedStop? {
+  tx.one<SavedStop>("""
     select stop.*, visit.day is not null as is_visited
     from {access.stops(staff)} left join {access.visits(staff)} using (flue_id, day)
     where stop.day = {day} and stop.flue_id = {flue_id}

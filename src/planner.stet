@@ -5,30 +5,37 @@ import time { Date }
 import unicode
 import ./fields { Hours, WorkHours }
 
-// `booked_on` may be a day that has passed, which counts for nothing.
-pub data DueFlue is Row { id: Int, due_on: Date, area: Text, hours: WorkHours, booked_on: Date? }
+// What a plan or a move has to know of a flue. `booked_on` may be a day that has passed, which
+// counts for nothing.
+pub data FlueToPlace is Row {
+  id: Int,
+  due_on: Date,
+  area: Text,
+  hours: WorkHours,
+  booked_on: Date?,
+}
 
-pub fn DueFlue.is_booked_after(self, day: Date) -> Bool {
+pub fn FlueToPlace.is_booked_after(self, day: Date) -> Bool {
   claim result == not may_call(self, day)
 
   @booked_on is some(booked_on) and booked_on > day
 }
 
-// A customer who has been promised a day isn't called on before it.
-pub spec fn may_call(flue: DueFlue, day: Date) -> Bool { (flue.booked_on else day) <= day }
+// No sweep calls at a booked flue before its day.
+pub spec fn may_call(flue: FlueToPlace, day: Date) -> Bool { (flue.booked_on else day) <= day }
 
 // `route` is a position in the list of routes, or none for the overflow list.
-pub data Placement { flue: DueFlue, route: Size? }
+pub data Placement { flue: FlueToPlace, route: Size? }
 
 pub spec fn hours_on(route: Int, placements: [Placement]) -> Hours {
   placements.sum(each => if each.route is some(at) and at == route { each.flue.hours } else { 0 })
 }
 
-pub spec fn is_promised(flue: DueFlue, day: Date) -> Bool { flue.booked_on == some(day) }
+pub spec fn is_booked_for(flue: FlueToPlace, day: Date) -> Bool { flue.booked_on == some(day) }
 
-pub spec fn promised_hours_on(route: Int, day: Date, placements: [Placement]) -> Hours {
+pub spec fn booked_hours_on(route: Int, day: Date, placements: [Placement]) -> Hours {
   placements.sum(each => {
-    if each.route is some(at) and at == route and is_promised(each.flue, day) {
+    if each.route is some(at) and at == route and is_booked_for(each.flue, day) {
       each.flue.hours
     } else {
       0
@@ -36,9 +43,12 @@ pub spec fn promised_hours_on(route: Int, day: Date, placements: [Placement]) ->
   })
 }
 
-spec fn may_precede(first: DueFlue, second: DueFlue, day: Date) -> Bool {
-  if is_promised(first, day) == is_promised(second, day) { return first.due_on <= second.due_on }
-  is_promised(first, day)
+spec fn may_precede(first: FlueToPlace, second: FlueToPlace, day: Date) -> Bool {
+  if is_booked_for(first, day) == is_booked_for(second, day) {
+    return first.due_on <= second.due_on
+  }
+
+  is_booked_for(first, day)
 }
 
 // The route that was last given a flue in this area, whatever its case. An empty area has none.
@@ -65,7 +75,7 @@ spec fn is_best_route(next: Placement, earlier: [Placement], kept: [Hours], cap:
 }
 
 // There's a route for each item of `kept`, which is the hours of the stops that it has already.
-pub fn plan(day: Date, due: [DueFlue], kept: [Hours], cap: WorkHours) -> List<Placement> {
+pub fn plan(day: Date, due: [FlueToPlace], kept: [Hours], cap: WorkHours) -> List<Placement> {
   require every hours in kept { 0 <= hours <= cap }
 
   // Each flue is placed exactly once, on a route that exists or on the overflow list.
@@ -97,11 +107,11 @@ pub fn plan(day: Date, due: [DueFlue], kept: [Hours], cap: WorkHours) -> List<Pl
     }
   }
 
-  // Only kept stops and other bookings can crowd out a customer who was promised the day.
+  // Only kept stops and other bookings can crowd out a flue that's booked for the day.
   claim every each in result {
-    if each.route is none and is_promised(each.flue, day) {
+    if each.route is none and is_booked_for(each.flue, day) {
       every route in 0..kept.size {
-        kept[route] + promised_hours_on(route, day, result) + each.flue.hours > cap
+        kept[route] + booked_hours_on(route, day, result) + each.flue.hours > cap
       }
     }
   }

@@ -1,13 +1,15 @@
 fn march(day: Int) -> Date { Date.of(2027, 3, day) else panic("not a day in March") }
 
-fn flue(id: Int, hours: WorkHours, day: Int = 1, area: Str = "") -> DueFlue {
-  DueFlue { id, due_on: march(day), area, hours, booked_on: none }
+fn flue(id: Int, hours: WorkHours, day: Int = 1, area: Str = "") -> FlueToPlace {
+  FlueToPlace { id, due_on: march(day), area, hours, booked_on: none }
 }
 
-fn DueFlue.booked(take self, day: Int) -> DueFlue { DueFlue { ..self, booked_on: march(day) } }
+fn FlueToPlace.booked(take self, day: Int) -> FlueToPlace {
+  FlueToPlace { ..self, booked_on: march(day) }
+}
 
 // Plans 20 March. Returns the ids on each route, and then those on the overflow list.
-fn planned(due: [DueFlue], kept: [Hours], cap: WorkHours = 8) -> Text {
+fn planned(due: [FlueToPlace], kept: [Hours], cap: WorkHours = 8) -> Text {
   var lists = List.filled(kept.size + 1, List<Int>())
   for each in plan(march(20), due, kept, cap) {
     lists[each.route else kept.size].push(each.flue.id)
@@ -66,7 +68,7 @@ test "with no sweeps, or a visit that's longer than the cap, a flue is left over
 // The claims only cover calls that return.
 test "any day can be planned" (
   day: Date,
-  due: List<DueFlue>,
+  due: List<FlueToPlace>,
   kept: List<WorkHours>,
   cap: WorkHours,
 ) {

@@ -10,12 +10,12 @@ import server/verbs { Verbs }
 import ./access
 import ./bookings
 import ./calendar
-import ./carryover { Carryover, EarlierStop }
+import ./carryover { Carryover, SavedStop }
 import ./day_plan { Stop }
 import ./fields { WorkHours }
 import ./limits
 import ./people { Person }
-import ./planner { DueFlue }
+import ./planner { FlueToPlace }
 
 pub fn add_routes(edit router: http.Router<Text>) {
   router.with(limits.whole_book, group => group.change("POST /routes", plan_today))
@@ -43,23 +43,25 @@ fn plan_today(staff: Staff<Text>, edit tx: Tx, wanted: Wanted) -> Planned {
   claim before save_stops(_, _, saved) {
     last calendar.today returned today
       and last working_sweeps returned working
-      and last stops_on(_, _, today) returned found
+      and last stops_of_day(_, _, today) returned found
       and last due_flues(_, _, today) returned all_due
       and last carryover.decide(today, found, all_due, working, wanted.start_over) returned left
       and day_plan.is_sound(saved, today, left.waiting, working, left.kept, wanted.cap_hours)
-      and day_plan.keeps_promises(saved, today, left.waiting, working, left.kept, wanted.cap_hours)
+      and day_plan.puts_bookings_first(
+        saved, today, left.waiting, working, left.kept, wanted.cap_hours,
+      )
   }
 
   (day, cap) = (calendar.today(), wanted.cap_hours)
   sweep_ids = working_sweeps(staff, edit tx, wanted.sweeps_off)
-  earlier = stops_on(staff, edit tx, day)
+  earlier = stops_of_day(staff, edit tx, day)
   due = due_flues(staff, edit tx, day)
   Carryover { kept, given_up, waiting } =
     carryover.decide(day, earlier, due, sweep_ids, wanted.start_over)
   added = day_plan.new_stops(day, waiting, sweep_ids, kept, cap) else fail cap_too_low(earlier, cap)
 
   remove_stops(staff, edit tx, day, given_up)
-  open_routes(staff, edit tx, day, sweep_ids, cap)
+  save_routes(staff, edit tx, day, sweep_ids, cap)
   save_stops(staff, edit tx, added)
   overflow = waiting.size - added.size
   Planned {
@@ -71,7 +73,7 @@ fn plan_today(staff: Staff<Text>, edit tx: Tx, wanted: Wanted) -> Planned {
 }
 
 // The ids of the day's booked flues that were left over, in the overflow list's order.
-fn unplaced_bookings(day: Date, waiting: [DueFlue], added: [Stop]) -> List<Int> {
+fn unplaced_bookings(day: Date, waiting: [FlueToPlace], added: [Stop]) -> List<Int> {
   placed = Set.of(added.map(stop => stop.flue_id))
   waiting
     .filter(flue => flue.booked_on == some(day) and not placed.has(flue.id))
@@ -80,7 +82,7 @@ fn unplaced_bookings(day: Date, waiting: [DueFlue], added: [Stop]) -> List<Int> 
 }
 
 // Starting over only helps if the visited stops fit.
-fn cap_too_low(earlier: [EarlierStop], cap: WorkHours) -> error.Error {
+fn cap_too_low(earlier: [SavedStop], cap: WorkHours) -> error.Error {
   visited = earlier.filter(each => each.is_visited).map(each => copy each.stop)
   if day_plan.hours_by_sweep(visited).any((_, hours) => hours > cap) {
     return error.conflict("a sweep has already worked more than that today", code: "cap_too_low")
@@ -104,16 +106,16 @@ fn working_sweeps(staff: Staff<Text>, edit tx: Tx, sweeps_off: [Text]) -> List<T
     .map(sweep => copy sweep.id.value)
 }
 
-fn stops_on(staff: Staff<Text>, edit tx: Tx, day: Date) -> List<EarlierStop> {
-  tx.all<EarlierStop>("""
+fn stops_of_day(staff: Staff<Text>, edit tx: Tx, day: Date) -> List<SavedStop> {
+  tx.all<SavedStop>("""
     select stop.*, visit.day is not null as is_visited
     from {access.stops(staff)} left join {access.visits(staff)} using (flue_id, day)
     where stop.day = {day}
     """)
 }
 
-fn due_flues(staff: Staff<Text>, edit tx: Tx, today: Date) -> List<DueFlue> {
-  tx.all<DueFlue>("select * from {bookings.flues_due(staff, today, today)} order by id")
+fn due_flues(staff: Staff<Text>, edit tx: Tx, today: Date) -> List<FlueToPlace> {
+  tx.all<FlueToPlace>("select * from {bookings.flues_due(staff, today, today)} order by id")
 }
 
 // A route that's left with no stops goes too.
@@ -128,7 +130,7 @@ fn remove_stops(staff: Staff<Text>, edit tx: Tx, day: Date, given_up: [Stop]) {
 
 // The cap goes on the routes that are left from an earlier plan too. moves.save_stop relies on
 // their being written, even if the cap is the same.
-fn open_routes(staff: Staff<Text>, edit tx: Tx, day: Date, sweep_ids: [Text], cap: WorkHours) {
+fn save_routes(staff: Staff<Text>, edit tx: Tx, day: Date, sweep_ids: [Text], cap: WorkHours) {
   routes = access.routes(staff)
   tx.execute("update {routes} set cap_hours = {cap} where day = {day}")
   for sweep_id in sweep_ids {
