@@ -1,11 +1,9 @@
 // Decides what's left of the day's earlier plan when the office plans again.
 
-import sql { Row }
 import time { Date }
 import ./day_plan { Stop }
 import ./planner { FlueToPlace }
-
-pub data SavedStop is Row { stop: Stop, is_visited: Bool }
+import ./saved_stops { SavedStop }
 
 // `waiting` is the due flues that have no stop among those that are kept.
 pub data Carryover { kept: List<Stop>, given_up: List<Stop>, waiting: List<FlueToPlace> }

@@ -11,11 +11,11 @@ import server/verbs { Verbs }
 import ./access
 import ./bookings
 import ./calendar
-import ./carryover { SavedStop }
 import ./day_plan { Stop }
 import ./fields { Hours, WorkHours }
 import ./people { Person }
 import ./planner { FlueToPlace }
+import ./saved_stops { SavedStop }
 
 pub fn add_routes(edit router: http.Router<Text>) {
   router.change("POST /flues/:id/stop", give_to_sweep)
@@ -28,7 +28,7 @@ fn give_to_sweep(staff: Staff<Text>, edit tx: Tx, id: Int, which: WhichSweep) {
   // A sweep's finished work never leaves their route, and no other flue or day loses a stop.
   claim before remove_stop(_, _, day, flue_id) {
     last calendar.today returned today
-      and last stop_of(_, _, today, id) returned found
+      and last saved_stops.of_flue(_, _, today, id) returned found
       and day == today
       and flue_id == id
       and not is_visited(found)
@@ -52,14 +52,14 @@ fn give_to_sweep(staff: Staff<Text>, edit tx: Tx, id: Int, which: WhichSweep) {
   // Unless the flue was theirs already, its old stop makes way for exactly one new one.
   claim if succeeds {
     last chosen_sweep returned taker
-      and last stop_of returned found
+      and last saved_stops.of_flue returned found
       and save_stop.calls.size == (if is_theirs(found, taker) { 0 } else { 1 })
       and remove_stop.calls.size == save_stop.calls.size
   }
 
   today = calendar.today()
   sweep = chosen_sweep(staff, edit tx, which.sweep_id)
-  present = stop_of(staff, edit tx, today, id)
+  present = saved_stops.of_flue(staff, edit tx, today, id)
   flue = listed_flue(staff, edit tx, today, id, is_routed: present is not none)
   route = route_of(staff, edit tx, today, sweep.id.value)
   stop = new_stop(today, flue, present, sweep, route) else return
@@ -74,15 +74,15 @@ fn take_off_route(staff: Staff<Text>, edit tx: Tx, id: Int) {
   claim if succeeds { remove_stop returned _ }
   claim before remove_stop(_, _, day, flue_id) {
     last calendar.today returned today
-      and last stop_of(_, _, today, id) returned found
+      and last saved_stops.of_flue(_, _, today, id) returned found
       and day == today
       and flue_id == id
       and not is_visited(found)
   }
 
   today = calendar.today()
-  present =
-    stop_of(staff, edit tx, today, id) else fail error.not_found("that flue is on no route today")
+  present = saved_stops.of_flue(staff, edit tx, today, id)
+    else fail error.not_found("that flue is on no route today")
   refuse_visited(present)
   remove_stop(staff, edit tx, today, id)
 }
@@ -151,7 +151,7 @@ fn refuse_visited(present: SavedStop) {
 
 // The id isn't sent to Postgres, whose refusal of a NUL wouldn't name the field.
 fn chosen_sweep(staff: Staff<Text>, edit tx: Tx, sweep_id: Str) -> Person {
-  sweeps = tx.all<Person>("select * from {access.people(staff)} where role = 'sweep'")
+  sweeps = people.sweeps(staff, edit tx)
   chosen: Person? = sweeps.first_where(sweep => sweep.id.value == sweep_id)
   error.check_field("sweep_id", chosen, "isn't a sweep's id")
 }
@@ -180,14 +180,6 @@ fn route_of(staff: Staff<Text>, edit tx: Tx, day: Date, sweep_id: Str) -> RouteH
     from {access.routes(staff)} left join {access.stops(staff)} using (day, sweep_id)
     where route.day = {day} and route.sweep_id = {sweep_id}
     group by cap_hours
-    """)
-}
-
-fn stop_of(staff: Staff<Text>, edit tx: Tx, day: Date, flue_id: Int) -> SavedStop? {
-  tx.one<SavedStop>("""
-    select stop.*, visit.day is not null as is_visited
-    from {access.stops(staff)} left join {access.visits(staff)} using (flue_id, day)
-    where stop.day = {day} and stop.flue_id = {flue_id}
     """)
 }
 

@@ -55,6 +55,11 @@ fn list_people(staff: Staff<Text>, paging: owned.Wanted<100>) -> Page<Person> {
   db.page<Person>(access.people(staff), "name, id", paging.page())
 }
 
+// That includes those who are shut out. A plan breaks ties by this order.
+pub fn sweeps(staff: Staff<Text>, edit tx: Tx) -> List<Person> {
+  tx.all<Person>("select * from {access.people(staff)} where role = 'sweep' order by name, id")
+}
+
 data NewPerson is Json { name: Name, email: Email, role: Role }
 
 // They're mailed a code with which to choose a password, so the office never knows it. Until then,

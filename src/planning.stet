@@ -10,12 +10,13 @@ import server/verbs { Verbs }
 import ./access
 import ./bookings
 import ./calendar
-import ./carryover { Carryover, SavedStop }
+import ./carryover { Carryover }
 import ./day_plan { Stop }
 import ./fields { WorkHours }
 import ./limits
-import ./people { Person }
+import ./people
 import ./planner { FlueToPlace }
+import ./saved_stops { SavedStop }
 
 pub fn add_routes(edit router: http.Router<Text>) {
   router.with(limits.whole_book, group => group.change("POST /routes", plan_today))
@@ -43,7 +44,7 @@ fn plan_today(staff: Staff<Text>, edit tx: Tx, wanted: Wanted) -> Planned {
   claim before save_stops(_, _, saved) {
     last calendar.today returned today
       and last working_sweeps returned working
-      and last stops_of_day(_, _, today) returned found
+      and last saved_stops.of_day(_, _, today) returned found
       and last due_flues(_, _, today) returned all_due
       and last carryover.decide(today, found, all_due, working, wanted.start_over) returned left
       and day_plan.is_sound(saved, today, left.waiting, working, left.kept, wanted.cap_hours)
@@ -54,7 +55,7 @@ fn plan_today(staff: Staff<Text>, edit tx: Tx, wanted: Wanted) -> Planned {
 
   (day, cap) = (calendar.today(), wanted.cap_hours)
   sweep_ids = working_sweeps(staff, edit tx, wanted.sweeps_off)
-  earlier = stops_of_day(staff, edit tx, day)
+  earlier = saved_stops.of_day(staff, edit tx, day)
   due = due_flues(staff, edit tx, day)
   Carryover { kept, given_up, waiting } =
     carryover.decide(day, earlier, due, sweep_ids, wanted.start_over)
@@ -95,8 +96,7 @@ fn cap_too_low(earlier: [SavedStop], cap: WorkHours) -> error.Error {
 }
 
 fn working_sweeps(staff: Staff<Text>, edit tx: Tx, sweeps_off: [Text]) -> List<Text> {
-  sweeps =
-    tx.all<Person>("select * from {access.people(staff)} where role = 'sweep' order by name, id")
+  sweeps = people.sweeps(staff, edit tx)
   if not sweeps_off.all(id => sweeps.any(sweep => sweep.id.value == id)) {
     fail error.with_field(error.bad_request("has an id that isn't a sweep's"), "sweeps_off")
   }
@@ -104,14 +104,6 @@ fn working_sweeps(staff: Staff<Text>, edit tx: Tx, sweeps_off: [Text]) -> List<T
   sweeps
     .filter(sweep => sweep.is_active and not sweeps_off.has(sweep.id.value))
     .map(sweep => copy sweep.id.value)
-}
-
-fn stops_of_day(staff: Staff<Text>, edit tx: Tx, day: Date) -> List<SavedStop> {
-  tx.all<SavedStop>("""
-    select stop.*, visit.day is not null as is_visited
-    from {access.stops(staff)} left join {access.visits(staff)} using (flue_id, day)
-    where stop.day = {day}
-    """)
 }
 
 fn due_flues(staff: Staff<Text>, edit tx: Tx, today: Date) -> List<FlueToPlace> {
