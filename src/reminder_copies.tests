@@ -1,17 +1,11 @@
 // Checks the limit on a reminder's copies, over generated runs of whatever can go wrong with a try.
 
-import server/scenarios { PeerResponse, checkpoint, kill, set_peer, start, wait }
-import ./scenes { TestFlue, owner, with_server }
+import server/scenarios { checkpoint, kill, set_peer, start, wait }
+import ./scenes { Relay, TestFlue, owner, with_server }
 
 with scenarios
 
-// The first two take the mail, and don't confirm it.
-table Relay  | response: PeerResponse {
-  hanging_up | :drop
-  silent     | :stall
-  down       | :down
-  deferring  | :status(450)
-}
+type FailingRelay = Relay where it is :hanging_up | :silent | :down | :deferring
 
 // A crashed try's lease lasts 20 seconds, a relay has ten minutes to confirm a mail, and tries are
 // up to ten minutes apart.
@@ -22,9 +16,9 @@ table Spell | length: Duration {
 }
 
 type Event = nothing | crash | database_outage | resend
-type Troubles = List<(Relay, Spell, Event)> where it.size <= 6
+type Troubles = List<(FailingRelay, Spell, Event)> where it.size <= 6
 
-fn check_run(troubles: [(Relay, Spell, Event)]) {
+fn check_run(troubles: [(FailingRelay, Spell, Event)]) {
   with_server(() => {
     office = owner()
     fuel_id = scenes.add_fuel(office, 12)
@@ -74,5 +68,5 @@ test "a reminder is sent until it's confirmed or two copies have gone, whatever 
 }
 
 test "copies whose tries end in a crash count too" {
-  check_run(List<(Relay, Spell, Event)>.filled(4, (:silent, :short, :crash)))
+  check_run(List<(FailingRelay, Spell, Event)>.filled(4, (:silent, :short, :crash)))
 }

@@ -4,33 +4,28 @@
 import json
 import time { Date }
 import server/scenarios {
-  Checkpoint, OutgoingCall, PeerResponse, checkpoint, kill, move_clock, set_peer, start, wait,
-  wait_for,
+  Checkpoint, OutgoingCall, checkpoint, kill, move_clock, set_peer, start, wait, wait_for,
 }
 import server/test_db
 import ./firm { Ahead, Firm, Fuel, Pick, When, open_firm }
 import ./model { ModelFlue, days_after }
-import ./scenes { with_server }
+import ./scenes { Place, Relay, with_server }
 
 with scenarios
-
-// None of these has summer time.
-table Place | zone: Str            | hours_ahead: Int {
-  greenwich | "UTC"                | 0
-  far_east  | "Pacific/Kiritimati" | 14
-  far_west  | "Pacific/Pago_Pago"  | -11
-}
 
 type Mailbox = banks | dawes
 
 // Just after the firm's midnight, or in the last hour before it.
 type Hour = early | late
 
-table Relay  | response: PeerResponse | copies: Int {
-  working    | :ok                    | 1
-  down       | :down                  | 0
-  refusing   | :status(550)           | 0
-  hanging_up | :drop                  | 2
+// The model doesn't know the other two, which reminder_copies.tests covers.
+type ModeledRelay = Relay where it is :working | :down | :refusing | :hanging_up
+
+// How many copies of a reminder the relay takes.
+table copies_taken(relay: Relay) -> Int {
+  :working                         => 1
+  :hanging_up or :silent           => 2
+  :down or :refusing or :deferring => 0
 }
 
 type Step =
@@ -47,7 +42,7 @@ type Step =
   | go_to_tomorrow(Hour)
   | go_to_eve_of_due_date(Pick)
   | go_to_due_date(Pick)
-  | set_relay(Relay)
+  | set_relay(ModeledRelay)
   | resend
   | crash
 
@@ -147,9 +142,10 @@ fn Run.check_mail(edit self) {
 
   mails = @since.outgoing_calls("MAIL")
   @since = checkpoint()
-  expect mails.size == tried.size * @relay.copies
+  copies = copies_taken(@relay)
+  expect mails.size == tried.size * copies
   for flue in tried {
-    expect mails.count(mail => is_reminder(mail, flue, @firm.book.due_on(flue))) == @relay.copies
+    expect mails.count(mail => is_reminder(mail, flue, @firm.book.due_on(flue))) == copies
   }
 
   @check_against_spec(mails)

@@ -6,7 +6,7 @@ import json { Json }
 import sql
 import time { Date }
 import server/db { Db, Schema }
-import server/scenarios { Reply, TestClient, anonymous, as_user }
+import server/scenarios { PeerResponse, Reply, TestClient, anonymous, as_user }
 import server/test_db
 import ./access { Role }
 import ./database
@@ -30,11 +30,22 @@ pub fn with_upgrade(steps: [db.Step], inserts: [Sql], scene: fn()) {
   test_db.run(main.main, steps, settings: settings, inserts: inserts, scene)
 }
 
-// A scene begins just after 09:00 UTC. Each of these has a day that begins at another hour.
-pub table Place | zone: Str            | first_day: Str | hours_to_midnight: Int {
-  greenwich     | "UTC"                | "2027-03-01"   | 15
-  far_east      | "Pacific/Kiritimati" | "2027-03-01"   | 1
-  far_west      | "Pacific/Pago_Pago"  | "2027-02-28"   | 2
+// A scene begins just after 09:00 UTC. Each of these has a day that begins at another hour, and
+// none has summer time.
+pub table Place | zone: Str            | hours_ahead: Int | first_day: Str | hours_to_midnight: Int {
+  greenwich     | "UTC"                | 0                | "2027-03-01"   | 15
+  far_east      | "Pacific/Kiritimati" | 14               | "2027-03-01"   | 1
+  far_west      | "Pacific/Pago_Pago"  | -11              | "2027-02-28"   | 2
+}
+
+// How the mail relay behaves. The last two take the mail, and don't confirm it.
+pub table Relay | response: PeerResponse {
+  working       | :ok
+  down          | :down
+  refusing      | :status(550)
+  deferring     | :status(450)
+  hanging_up    | :drop
+  silent        | :stall
 }
 
 pub fn try_login(email: Str, typed: Str = password) -> Reply {
