@@ -1,5 +1,5 @@
-import server/scenarios
-import ./scenes { invite, join, owner, try_login, with_server }
+import server/scenarios { becomes_true, checkpoint, move_clock, wait }
+import ./scenes { TestFlue, date, invite, join, owner, try_login, with_server }
 
 with scenarios
 
@@ -75,5 +75,25 @@ test "an invitation outlasts its sender" {
     code = scenes.code_mailed_to("bert@example.com", () => { _ = invite(clerk.client, "bert") })
     expect scenes.set_active(owner(), clerk.id, false).status() == 200
     expect scenes.set_password(code).status() == 204
+  })
+}
+
+// A search in reminders.tests found that this stopped the server, as it was adding the owner. The
+// replay counts its faults from the steps of that test, so they have to stay.
+test "the server starts even if its connections are reset as it does" {
+  with_server(() => {
+    since = checkpoint()
+    (office, email) = (owner(), "banks@example.com")
+    fuel_id = scenes.add_fuel(office, 1)
+    _ = scenes.add_flue(office, TestFlue { fuel_id, email, last_visit_on: date("2027-02-02") })
+    simulate(
+      replay: "random_fault(step, 1), random_fault(step, 3), random_fault(step, 13), random_fault(step, 15), random_fault(step, 17), order(4091629824), dice(754472)",
+      () => {
+        move_clock(24h)
+        wait(2s)
+      },
+    )
+
+    expect becomes_true(15m, () => not since.outgoing_calls("MAIL {email}").is_empty())
   })
 }

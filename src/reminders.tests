@@ -12,6 +12,22 @@ with scenarios
 
 const email: Str = "banks@example.com"
 
+// An older build, which saved a refusal's day as `reminded_on`, had the migrations that come before
+// `add_refusal_days`.
+const old_step_count = 19
+
+// In its book, flue 1 was refused, and flue 2 was sent its reminder.
+const old_flues: Sql = """
+  insert into fuel (name, interval_months) values ('wood', 12);
+  insert into flue
+    (customer, email, address, area, fuel_id, hours, added_on, due_on, reminded_on,
+     was_reminder_refused, reminder_count)
+  select 'c', n || '@example.com', 'a', '', 1, 1, '2027-02-20', '2027-02-20', '2027-02-20', n = 1, 1
+  from generate_series(1, 2) n
+  """
+
+// ## Helpers
+
 // The flue is inspected monthly.
 fn add_flue_visited_on(office: TestClient, last_visit: Str) -> Int {
   fuel_id = scenes.add_fuel(office, 1)
@@ -23,6 +39,24 @@ fn settles_at(since: Checkpoint, count: Int, to: Str = email) -> Bool {
   becomes_true(30s, () => since.outgoing_calls("MAIL {to}").size >= count)
     and consistently(5s, () => since.outgoing_calls("MAIL {to}").size == count)
 }
+
+// The flue's `reminded_on`, and whether it shows a refusal.
+fn reminder_of(office: TestClient, flue_id: Int) -> Text {
+  flue = office.get("/flues/{flue_id}")
+  "{flue.json_at("reminded_on").trim_chars("\"")} {flue.json_at("was_reminder_refused")}"
+}
+
+fn give_address(office: TestClient, flue_id: Int) {
+  body = json.object().put("email", "{flue_id}@example.com").finish()
+  expect office.patch("/flues/{flue_id}", body).status() == 200
+}
+
+fn ids_listed(office: TestClient, query: Str) -> List<Int> {
+  page = office.get("/flues?{query}")
+  List.filled_by(page.int_at("items.size"), at => page.int_at("items.{at}.id"))
+}
+
+// ## When a reminder goes, and what it says
 
 test "a customer is mailed on each due date, once, and not before" {
   with_server(() => {
@@ -123,6 +157,16 @@ test "correcting the book doesn't mail a customer again, but correcting their ad
   })
 }
 
+test "a flue is reminded however long it has been due, as after a mistyped year" {
+  with_server(() => {
+    since = checkpoint()
+    _ = add_flue_visited_on(owner(), each("0001-01-01", "0202-01-31", "1969-11-30"))
+    expect settles_at(since, 1)
+  })
+}
+
+// ## While the mail is on its way
+
 test "a reminder outlasts an outage and a crash, unless the flue is visited meanwhile" {
   with_server(() => {
     (office, since) = (owner(), checkpoint())
@@ -168,24 +212,28 @@ test "a flue that's visited or removed while its mail is on the way holds up no 
   })
 }
 
-test "a flue is reminded however long it has been due, as after a mistyped year" {
+test "a reminder arrives, whatever fails on the way" {
+  set_time_limit(5m)
   with_server(() => {
     since = checkpoint()
-    _ = add_flue_visited_on(owner(), each("0001-01-01", "0202-01-31", "1969-11-30"))
-    expect settles_at(since, 1)
+    _ = add_flue_visited_on(owner(), "2027-02-02")
+    simulate(() => {
+      move_clock(day)
+      wait(2s)
+    })
+
+    expect becomes_true(15m, () => not since.outgoing_calls("MAIL {email}").is_empty())
   })
 }
 
-fn shows_refusal(office: TestClient, flue_id: Int) -> Bool {
-  office.get("/flues/{flue_id}").json_at("was_reminder_refused") == "true"
-}
+// ## Refusals
 
 test "the office can see that the relay refused a reminder" {
   with_server(() => {
     office = owner()
     set_peer("smtp", :status(550))
     id = add_flue_visited_on(office, "2027-02-01")
-    expect becomes_true(30s, () => shows_refusal(office, id))
+    expect becomes_true(30s, () => reminder_of(office, id) == "null true")
 
     set_peer("smtp", :ok)
     since = checkpoint()
@@ -195,12 +243,12 @@ test "the office can see that the relay refused a reminder" {
   })
 }
 
-test "a plain 550 ends a reminder, until the office clears the address and puts it back" {
+test "a reminder that's given up after a plain 550 goes if its address is cleared and put back" {
   with_server(() => {
     office = owner()
     set_peer("smtp", :status(550))
     id = add_flue_visited_on(office, "2027-02-01")
-    expect becomes_true(30s, () => shows_refusal(office, id))
+    expect becomes_true(30s, () => reminder_of(office, id) == "null true")
 
     set_peer("smtp", :ok)
     since = checkpoint()
@@ -223,8 +271,8 @@ test "the office can see a refusal whatever its code, and only on that flue" {
 
     set_peer("smtp", :status(code))
     refused = scenes.add_flue(office, TestFlue { fuel_id: 1, email })
-    expect becomes_true(30s, () => shows_refusal(office, refused))
-    expect not shows_refusal(office, reached)
+    expect becomes_true(30s, () => reminder_of(office, refused) == "null true")
+    expect reminder_of(office, reached) == "2027-03-01 false"
   })
 }
 
@@ -234,56 +282,11 @@ test "the office can see a refusal that may not last, and the reminder goes if i
     (office, since) = (owner(), checkpoint())
     set_peer("smtp", :status(554))
     id = add_flue_visited_on(office, "2027-02-01")
-    expect becomes_true(30s, () => shows_refusal(office, id))
-    expect office.get("/flues/{id}").json_at("reminded_on") == "null"
+    expect becomes_true(30s, () => reminder_of(office, id) == "null true")
 
     set_peer("smtp", :ok)
-    expect becomes_true(11m, () => not shows_refusal(office, id))
+    expect becomes_true(11m, () => reminder_of(office, id) == "2027-03-01 false")
     expect settles_at(since, 1)
-  })
-}
-
-// The flue's `reminded_on`, and whether it shows a refusal.
-fn reminder_of(office: TestClient, flue_id: Int) -> Text {
-  flue = office.get("/flues/{flue_id}")
-  "{flue.json_at("reminded_on").trim_chars("\"")} {flue.json_at("was_reminder_refused")}"
-}
-
-fn give_address(office: TestClient, flue_id: Int) {
-  body = json.object().put("email", "{flue_id}@example.com").finish()
-  expect office.patch("/flues/{flue_id}", body).status() == 200
-}
-
-fn ids_listed(office: TestClient, query: Str) -> List<Int> {
-  page = office.get("/flues?{query}")
-  List.filled_by(page.int_at("items.size"), at => page.int_at("items.{at}.id"))
-}
-
-test "the office lists the reminders that a badly set relay refused, and sends them again" {
-  with_server(() => {
-    (office, ann) = (owner(), scenes.join("ann").client)
-    scenes.add_flues(office, due: 4, not_due: 2, hours: 1)
-    set_peer("smtp", :status(550))
-    for id in 1..=3 { give_address(office, id) }
-    expect becomes_true(30s, () => [1, 2, 3].all(id => shows_refusal(office, id)))
-    for id in 1..=3 { expect reminder_of(office, id) == "null true" }
-    expect ids_listed(office, "was_reminder_refused=true") == [1, 2, 3]
-
-    set_peer("smtp", :ok)
-    since = checkpoint()
-    give_address(office, 4)
-    expect settles_at(since, 1, "4@example.com") and since.outgoing_calls("MAIL").size == 1
-
-    _ = visit(office, 3, "2027-03-01")
-    expect resend(ann).status() == 403
-    expect resend(office).body == `{"flues":[1,2]}`
-    for id in [1, 2] {
-      expect settles_at(since, 1, "{id}@example.com")
-      expect reminder_of(office, id) == "2027-03-01 false"
-    }
-
-    expect resend(office).body == `{"flues":[]}`
-    expect consistently(20s, () => since.outgoing_calls("MAIL").size == 3)
   })
 }
 
@@ -306,12 +309,41 @@ test "flues are listed by their refusals, alone or with a due date, a page at a 
   })
 }
 
+// ## Resends
+
+test "the office lists the reminders that a badly set relay refused, and sends them again" {
+  with_server(() => {
+    (office, ann) = (owner(), scenes.join("ann").client)
+    scenes.add_flues(office, due: 4, not_due: 2, hours: 1)
+    set_peer("smtp", :status(550))
+    for id in 1..=3 { give_address(office, id) }
+    expect becomes_true(30s, () => [1, 2, 3].all(id => reminder_of(office, id) == "null true"))
+    expect ids_listed(office, "was_reminder_refused=true") == [1, 2, 3]
+
+    set_peer("smtp", :ok)
+    since = checkpoint()
+    give_address(office, 4)
+    expect settles_at(since, 1, "4@example.com") and since.outgoing_calls("MAIL").size == 1
+
+    _ = visit(office, 3, "2027-03-01")
+    expect resend(ann).status() == 403
+    expect resend(office).body == `{"flues":[1,2]}`
+    for id in [1, 2] {
+      expect settles_at(since, 1, "{id}@example.com")
+      expect reminder_of(office, id) == "2027-03-01 false"
+    }
+
+    expect resend(office).body == `{"flues":[]}`
+    expect consistently(20s, () => since.outgoing_calls("MAIL").size == 3)
+  })
+}
+
 test "a reminder that's still being tried is resent once, and a resend takes no list of flues" {
   with_server(() => {
     (office, since) = (owner(), checkpoint())
     set_peer("smtp", :status(each(450, 554)))
     id = add_flue_visited_on(office, "2027-02-01")
-    expect becomes_true(30s, () => shows_refusal(office, id))
+    expect becomes_true(30s, () => reminder_of(office, id) == "null true")
 
     set_peer("smtp", :ok)
     expect office.post("/reminders/resend", `{"flues":[1]}`).text_at("field") == "flues"
@@ -344,7 +376,7 @@ test "resends at the same time, and while the mail is on its way, send it once" 
     (office, since) = (owner(), checkpoint())
     set_peer("smtp", :status(550))
     id = add_flue_visited_on(office, "2027-02-01")
-    expect becomes_true(30s, () => shows_refusal(office, id))
+    expect becomes_true(30s, () => reminder_of(office, id) == "null true")
 
     set_peer("smtp", :slow(5s))
     statuses = simulate(only: [], () => tasks.map_index(4, at => {
@@ -358,18 +390,8 @@ test "resends at the same time, and while the mail is on its way, send it once" 
   })
 }
 
-// Flue 1 was refused, and flue 2 was sent its reminder.
-const old_flues: Sql = """
-  insert into fuel (name, interval_months) values ('wood', 12);
-  insert into flue
-    (customer, email, address, area, fuel_id, hours, added_on, due_on, reminded_on,
-     was_reminder_refused, reminder_count)
-  select 'c', n || '@example.com', 'a', '', 1, 1, '2027-02-20', '2027-02-20', '2027-02-20', n = 1, 1
-  from generate_series(1, 2) n
-  """
-
 test "a reminder that an older build gave up is sent by a resend, and not before" {
-  scenes.with_upgrade(database.Migrations.steps[..19], [old_flues], () => {
+  scenes.with_upgrade(database.Migrations.steps[..old_step_count], [old_flues], () => {
     (office, since) = (owner(), checkpoint())
     expect settles_at(since, 0, "1@example.com")
     expect reminder_of(office, 1) == "2027-02-20 true"
@@ -379,6 +401,8 @@ test "a reminder that an older build gave up is sent by a resend, and not before
     expect reminder_of(office, 1) == "2027-03-01 false"
   })
 }
+
+// ## Unconfirmed tries
 
 test "a reminder that the relay never confirms goes twice, and then waits for a resend" {
   with_server(() => {
@@ -460,36 +484,5 @@ test "tries in an outage don't count toward those two" {
     set_peer("smtp", :ok)
     expect becomes_true(11m, () => reminder_of(office, id) == "2027-03-01 false")
     expect settles_at(since, 2)
-  })
-}
-
-test "a reminder arrives, whatever fails on the way" {
-  set_time_limit(5m)
-  with_server(() => {
-    since = checkpoint()
-    _ = add_flue_visited_on(owner(), "2027-02-02")
-    simulate(() => {
-      move_clock(day)
-      wait(2s)
-    })
-
-    expect becomes_true(15m, () => not since.outgoing_calls("MAIL {email}").is_empty())
-  })
-}
-
-// The search above found that this stopped the server, as it was adding the owner.
-test "the server starts even if its connections are reset as it does" {
-  with_server(() => {
-    since = checkpoint()
-    _ = add_flue_visited_on(owner(), "2027-02-02")
-    simulate(
-      replay: "random_fault(step, 1), random_fault(step, 3), random_fault(step, 13), random_fault(step, 15), random_fault(step, 17), order(4091629824), dice(754472)",
-      () => {
-        move_clock(day)
-        wait(2s)
-      },
-    )
-
-    expect becomes_true(15m, () => not since.outgoing_calls("MAIL {email}").is_empty())
   })
 }
