@@ -4,6 +4,7 @@ import itertools
 import os
 import threading
 import time
+from collections import Counter
 from concurrent.futures import ThreadPoolExecutor
 
 from relay import Relay
@@ -15,6 +16,7 @@ RELAY_PORT = PORT + 2
 is_being_sent, was_corrected = threading.Event(), threading.Event()
 is_being_refused, was_resent = threading.Event(), threading.Event()
 unrelayed_tries = itertools.count(1)
+expected_mail = Counter()
 
 
 def answer(recipient):
@@ -41,6 +43,13 @@ def add_flue(office, email):
     return office.call("POST", "/flues", flue)["id"]
 
 
+def expect_mail(recipients):
+    """Each check names the mail that it causes, and check_no_other_mail rules out any more."""
+    wanted = Counter(recipients)
+    expected_mail.update(wanted)
+    wait_until("the mail has gone", lambda: not wanted - Counter(relay.delivered))
+
+
 # The scenes' relay can't delay a refusal.
 def check_refusal_of_corrected_address():
     path = f"/flues/{add_flue(first, 'mistyped@example.com')}"
@@ -60,12 +69,18 @@ def check_resend_during_refusal():
     assert second.call("POST", "/reminders/resend", {}) == {"flues": [id]}
     was_resent.set()
     wait_until("it has gone", lambda: first.call("GET", f"/flues/{id}")["reminded_on"])
+    expect_mail(["unrelayed@example.com"])
 
 
 def check_refusal_is_shown(email):
     path = f"/flues/{add_flue(first, email)}"
     wait_until("the office is told", lambda: second.call("GET", path)["was_reminder_refused"])
     assert second.call("GET", path)["reminded_on"] is None
+
+
+def check_unconfirmed_mail_goes_twice():
+    check_refusal_is_shown("unconfirmed@example.com")
+    expect_mail(["unconfirmed@example.com"] * 2)
 
 
 # The scenes' relay can't turn a mail away once it has all of it. The next try is minutes off.
@@ -92,12 +107,12 @@ def check_work_at_once():
     lines = [stop for route in sheet["routes"] for stop in route["stops"]] + sheet["overflow"]
     in_book = [int(id) for id in sql("select id from flue order by id").split()]
     assert sorted(line["flue_id"] for line in lines) == in_book
+    expect_mail(CUSTOMERS + ["ann@example.org", "bert@example.org"])
 
-    earlier = ["unrelayed@example.com", "unconfirmed@example.com", "unconfirmed@example.com"]
-    expected = sorted(CUSTOMERS + ["ann@example.org", "bert@example.org"] + earlier)
-    wait_until("the mail has gone", lambda: len(relay.delivered) >= len(expected))
+
+def check_no_other_mail():
     time.sleep(2)  # Long enough for the other copy to send a second one.
-    assert sorted(relay.delivered) == expected
+    assert Counter(relay.delivered) == expected_mail
 
 
 # The scenes try only a few orders of such a race. Every route has room, so nothing may be refused.
@@ -128,7 +143,8 @@ with running_server(PORTS[0], **settings) as first, running_server(PORTS[1], **s
     check_refusal_of_corrected_address()
     check_resend_during_refusal()
     check_refusal_is_shown("gone@example.com")
-    check_refusal_is_shown("unconfirmed@example.com")
+    check_unconfirmed_mail_goes_twice()
     check_late_deferral_is_not_counted()
     check_work_at_once()
+    check_no_other_mail()
     check_moves_at_once()
