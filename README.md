@@ -1,19 +1,54 @@
 # Chimney Sweep Due Book
 
-An HTTP service on Postgres that keeps a chimney sweeping firm's book of flues. It sets each flue's
-next due date after a visit, groups the flues that are due into day routes under a cap on hours,
-gives the routes as a CSV to print, and mails customers when their flue falls due. The office can
-book a flue for a day when its customer is home, and move today's stops by hand.
+This program keeps a chimney sweeping firm's book of flues, as an HTTP service on Postgres. After a
+visit, it works out when the flue is next due, and it mails the customer when that day comes. Each
+morning the office has it share the due flues among the sweeps, under a cap on their hours, and
+prints the routes. The office can also book a flue for a day when its customer is home, and move
+today's stops by hand.
 
-## Running it
+## Planning a day
+
+You need Postgres 14 or later, curl and jq. These commands start the server at
+http://127.0.0.1:8080, on a development database:
 
     stet build
     export OWNER_EMAIL=owner@example.com OWNER_PASSWORD='soot and cinders'
     export MAIL_FROM=office@example.com SMTP=log
     kit/bin/with-database tmp/main
 
-That serves http://127.0.0.1:8080 on a development database, for which Postgres 14 or later has to
-be installed. To ship it, build with `stet release`, and run what that writes to out/.
+In another shell, sign in and add a sweep, a fuel and two flues to the empty book. Then plan the day
+with a cap of 8 hours, and print its sheet:
+
+    url=http://127.0.0.1:8080
+    token=$(curl -s $url/login --json '{"email":"owner@example.com","password":"soot and cinders"}' | jq -r .token)
+    call() { route=$1; shift; curl -s "$url$route" -H "Authorization: Bearer $token" "$@"; echo; }
+
+    call /people --json '{"name":"Bert","email":"bert@example.com","role":"sweep"}'
+    call /fuels --json '{"name":"wood","interval_months":6}'
+    call /flues --json '{"customer":"Mrs Banks","email":"banks@example.com","address":"17 Cherry Tree Lane",
+      "area":"NW1","fuel_id":1,"hours":1.5,"last_visit_on":"2025-08-31"}'
+    call /flues --json '{"customer":"Mr Dawes","address":"1 Bank Street",
+      "area":"EC2","fuel_id":1,"hours":7,"last_visit_on":"2025-09-15"}'
+    call /routes --json '{"cap_hours":8}'
+    call /routes.csv
+
+The last call prints this sheet, with the day on which you run it in the first column:
+
+    Day,Route,Flue,Customer,Address,Area,Fuel,Due,Hours,Visited,Booked,Note,Hours now
+    2027-01-07,Bert,1,Mrs Banks,17 Cherry Tree Lane,NW1,wood,2026-02-28,1.50,,,,
+    2027-01-07,Bert,,"Total, of at most 8.00 hours",,,,,1.50,,,,
+    2027-01-07,Overflow,2,Mr Dawes,1 Bank Street,EC2,wood,2026-03-15,7.00,,,,
+
+Mrs Banks's flue fell due on 28 February, since that month has no 31st. Mr Dawes's would take Bert
+over the cap, so it's on the overflow list. Once Bert has called, this records his visit and returns
+the flue's next due date:
+
+    call /flues/1/visits --json '{}'
+
+## Settings
+
+To ship the server, build it with `stet release`, and run what that writes to out/. It reads these
+settings from its environment.
 
 | Setting | |
 |-|-|
@@ -27,20 +62,6 @@ be installed. To ship it, build with `stet release`, and run what that writes to
 
 Give the owner's account a mailbox that belongs to the firm, and not to one person. Nobody can shut
 an owner out or change their address, and whoever reads that mailbox can reset the password.
-
-In another shell, with curl and jq:
-
-    url=http://127.0.0.1:8080
-    token=$(curl -s $url/login --json '{"email":"owner@example.com","password":"soot and cinders"}' | jq -r .token)
-    call() { path=$1; shift; curl -s "$url$path" -H "Authorization: Bearer $token" "$@"; echo; }
-
-    call /people --json '{"name":"Bert","email":"bert@example.com","role":"sweep"}'
-    call /fuels --json '{"name":"wood","interval_months":6}'
-    call /flues --json '{"customer":"Mrs Banks","email":"banks@example.com","address":"17 Cherry Tree Lane",
-      "area":"NW1","fuel_id":1,"hours":1.5,"last_visit_on":"2025-08-31"}'   # due on 2026-02-28
-    call /routes --json '{"cap_hours":8}'
-    call /routes.csv
-    call /flues/1/visits --json '{}'
 
 ## The API
 
@@ -73,6 +94,8 @@ take gets 400, apart from on the three calls that are open to anyone.
 | | `GET /routes?day=`, `GET /routes.csv?day=` | The routes and the overflow list |
 | | `POST /reminders/resend` | `{}`. Each due flue that shows a refusal is owed its reminder afresh. `flues` has their ids |
 
+## What the office should know
+
 Planning again leaves each sweep the stops that they have, and fills the room that's left. With
 `"start_over": true` it keeps only the visited stops. That's for before the sweeps set out, or once
 their visits are entered, since it gives out again the hours of any work that's only on paper.
@@ -102,83 +125,78 @@ the relay is down, doesn't count.
 
 NOTES.md has the finer rules.
 
-## What's proved, checked and tested
+## What's proved
 
-**Proved,** of what the server does with the rows that it has read. Reading and saving those rows is
-only tested, which includes finding the flues that count as due and listing the overflow. So is
-telling which day is today.
+The proofs are about what the server does with the rows that it has read. The last section says
+where they stop.
 
-*Due dates*
+**Due dates**
 - A due date is exactly the interval's months after the visit, on the same day or on the last day of
-  a shorter month. It's always after the visit, and a later visit never gives an earlier due date.
+  a shorter month.
+- It's always after the visit, and a later visit never gives an earlier due date.
 
-*Plans*
+**Plans**
+- No sweep goes over the cap, counting the stops that were kept.
 - A plan keeps today's visited stops. Unless it starts over, it also keeps each stop whose sweep is
   working, and whose flue still counts as due, has the same hours and isn't booked for a later day.
   It gives up all the others.
 - Each new stop is for today and for a working sweep, and has its flue's hours. The flue counts as
   due, has no other stop today, and isn't booked for a later day.
-- No sweep goes over the cap, counting the stops that were kept.
 - A due flue is left over only if it's booked for a later day, or fits on no working sweep's route.
   One that's booked for today can be crowded out only by kept stops and other bookings.
-- The planner takes today's booked flues and then the others, each lot by due date. It leaves a flue
-  over only if no route has room when its turn comes. A flue goes to the route that this plan last
-  gave its area if that has room, and otherwise to one with the fewest hours. That the saved routes
-  follow these choices is only tested, and so is breaking ties by number.
 
-*Moves*
+**The planner's choices**
+- It takes today's booked flues and then the others, each lot by due date. It leaves a flue over
+  only if no route has room when its turn comes.
+- It chooses the route that this plan last gave the flue's area if that has room, and otherwise one
+  with the fewest hours.
+
+**Moves**
 - A move removes only that flue's stop for today, and never a visited one.
 - Giving a flue to a sweep saves one stop, unless it was theirs already. The stop is for today, has
   the flue's hours and fits under the cap. The sweep is active and has a route, and the flue isn't
   booked for a later day.
 
-For plans and moves, it's only tested that a valid request is accepted and gets the right reply,
-that a refused one changes nothing, and that a move leaves due dates and bookings alone.
-
-*Reminders*
+**Reminders**
 - Each try sends at most one mail, and only to the flue's own address.
-- A try counts as sent only if the relay confirmed it. Saving that as `reminded_on` is only tested,
-  and so are resends, the limit of two unconfirmed tries, when a reminder is owed, and what it says.
+- A try counts as sent only if the relay confirmed it.
 
-*Access*
-- Every API call needs a member of staff, apart from the six that the table above opens to anyone or
-  to those signed in. That staff means the office and the owner is only tested, and so is what a
-  sweep can reach by those six.
+**Access**
+- Every call needs a member of staff, apart from the six that the table above opens to anyone or to
+  those signed in.
 
-**Checked by the database at every commit:**
+## What the database checks at every commit
+
 - A flue's saved due date follows from its latest visit and its fuel's interval, so no booking can
   move it.
 - No saved route is over its cap, and no flue is on two routes on one day. A stop counts for the
   hours that its flue had when it was planned or moved.
 - A new stop is for an active sweep, and a visit that a sweep records is to their own stop that day.
 
-**Only tested:**
-- Generated runs of the office's and the sweeps' work are compared with a plain model after each
-  action: the due dates, the bookings, the diary, the routes, the overflow list, the CSV and each
-  sweep's own route. A fresh plan has to leave each kept stop with its sweep, and may add only flues
-  that count as due and aren't booked for later. It may leave one of those over only if it wouldn't
-  fit in place of new stops whose turn comes after its own. No action makes a plan forget a visited
-  stop's hours, except removing the visit. The runs also move stops, and the model says what each
-  move's status and routes have to be. Each booking that's left undone has to stay in the diary,
-  and each of today's unvisited stops has to show its flue's present hours.
-- A route closes to its sweep after seven days, and a booking lapses when its day ends. Both are in
-  the generated runs, and are tried on each side of the firm's midnight in three time zones.
-- Generated runs of visits, intervals, bookings, changed email addresses, refusals, resends, outages
-  and crashes, in three time zones, have to send exactly the reminders that are owed, with any
-  booked day and no note. `reminded_on` has to be the day of a mail that the relay confirmed, and
-  once the relay is mended, a resend has to leave no due flue's customer untold.
-- Generated runs of a relay that hangs up, stays silent, is down or defers, with crashes, database
-  outages and resends, have to send a reminder until it's confirmed or two copies have gone.
-- A sweep's replies are the same whether or not another sweep's flue is in the book, and
-  whatever has become of a flue on a route that has closed. A stranger's are the same whether or not
-  someone works here. How long they take isn't compared.
-- Every call that needs a sign-in is sent names that it doesn't take. It has to refuse each, after
-  any 401 or 403, and leave the book as it was.
-- Examples cover passwords, roles, requests at the same time, crashes while a reminder is being
-  sent, a book of 10,000 overdue flues with and without bookings, a sweep who floods the server with
-  sign-offs, and that a move sends no mail.
-- Two copies of the server share a database, and mail each customer once through a local relay that
-  needs STARTTLS and a login. They keep to two copies when it hangs up, and a resend outlasts a try
-  that's being refused. They also move a flue and plan the day at the same time.
+## What's only tested
 
-**Not tested:** a hosted mail relay, or one on port 465.
+- **Rows and days.** Reading and saving rows is only tested, which includes finding the flues that
+  count as due and listing the overflow. So is telling which day is today.
+- **Plans and moves.** Tests check that the saved routes follow the planner's choices, with ties
+  broken by number. They check that a valid request is accepted and gets the right reply, that a
+  refused one changes nothing, and that a move sends no mail and leaves due dates and bookings
+  alone.
+- **Sheets and bookings.** Tests check what the routes, the CSV and the diary show, including
+  corrected hours, and that a booking lapses when its day ends and stays listed if it was missed.
+- **Reminders.** Tests check when one is owed, what it says, and that `reminded_on` is the day of a
+  confirmed mail. They also check resends, and the limit of two unconfirmed tries.
+- **Access.** Tests check passwords, that staff means the office and the owner, what a sweep can
+  reach, and that a route closes to them after seven days. They check that replies tell a sweep
+  nothing of other flues, and don't tell a stranger who works here.
+- **Queries.** Tests check that each call that needs a sign-in refuses a name that it doesn't take,
+  and changes nothing.
+
+Many of these tests are generated runs, which compare the server with a plain model after each
+action. Others try crashes, outages, callers at the same time, and midnight in three time zones. The
+scripts in test/ run a book of 10,000 flues, a sweep who floods the server with sign-offs, and two
+copies of the server with a local relay that needs STARTTLS and a login.
+
+Nothing tests a hosted mail relay or one on port 465, or whether the time that a reply takes gives
+anything away.
+
+To check it all, run `stet prove --thorough` and then `stet test --thorough --scripts`.
